@@ -1,0 +1,20 @@
+# Notes
+
+## Open questions
+- **Is a club that gets in on percentage "safe"?** The spec allows the mark only when too few rivals
+  can reach the club's points. So a club that ends level on points with one that misses out is never
+  marked safe, even after the last game. The finished ladder says "On percentage" beside it.
+- **Do a club's own byes to come count towards its safety?** The spec says "its points", so they
+  don't until their round is reached, while a rival's byes to come do count against it. Where byes
+  earn points, the mark can be later than a sharper sum would put it, but never earlier.
+- **Where does a club with no score for or against stand?** 0/0 isn't a ratio. It's ranked as 100%,
+  between the winners and the losers on the same points.
+
+## Rules that must always hold
+1. A club that's marked safe makes the finals, however the remaining games go, postponed ones too.
+2. A goal counts six and a behind one, and each game and bye earns the league's points, once.
+3. No club is shown above one with more points, or with the same points and a better ratio of scores
+   for to scores against, however small the difference.
+4. Every club has a row to itself in every round. Fully tied clubs share a position, not a row.
+5. A round's ladder and marks use only what had been played by then.
+6. A season file with a mistake or a missing fixture is refused, and never drawn wrongly.
