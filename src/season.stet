@@ -1,0 +1,79 @@
+// A season as the secretary describes it: the rules, the clubs, the fixture and the results so far.
+import colors { Color }
+
+// These ranges are far beyond any real game. They keep a season's totals inside an Int.
+pub const max_number = 1_000_000
+pub type Count = Int where 0 <= it <= max_number
+pub type SignedCount = Int where -max_number <= it <= max_number
+
+pub type Round = Int where 1 <= it <= max_number
+
+// A club's index in `Season.clubs`.
+pub type ClubId = Size
+
+pub data Club { name: Text, colors: List<Color> = [] }
+
+// The premiership points for each result. Only the club that forfeits can lose points.
+pub data Rules {
+  win: Count = 4,
+  draw: Count = 2,
+  loss: Count = 0,
+  bye: Count = 0,
+  cancelled: Count = 2,
+  forfeit_win: Count = 4,
+  forfeit_loss: SignedCount = 0,
+  // The score that a forfeit is recorded as, which goes into both clubs' ratios.
+  forfeit_winner_score: Count = 0,
+  forfeit_loser_score: Count = 0,
+}
+
+pub data Score { goals: Count, behinds: Count }
+
+pub fn Score.total(self) -> Int { 6 * @goals + @behinds }
+
+pub type Side = home | away
+pub type Outcome = played(home: Score, away: Score) | forfeited(by: Side) | cancelled
+
+// A game that's `postponed` has no new date yet.
+pub type Timing = on_time | postponed | postponed_to(Round)
+
+pub data Game {
+  round: Round,  // where the fixture first had it
+  home: ClubId,
+  away: ClubId,
+  timing: Timing = :on_time,
+  outcome: Outcome? = none,
+}
+
+pub data Bye { round: Round, club: ClubId }
+
+pub data Season {
+  league: Text = "",
+  year: Text = "",
+  finals_places: Size,
+  rules: Rules = Rules {},
+  clubs: List<Club>,
+  round_dates: List<Text>,  // one for each round, and empty where none was given
+  games: List<Game> = [],
+  byes: List<Bye> = [],
+}
+
+pub fn Game.side_of(self, club: ClubId) -> Side? {
+  if club == @home { :home } else if club == @away { :away } else { none }
+}
+
+// The round whose ladder first includes this game.
+pub fn Game.due_round(self) -> Round? {
+  match @timing {
+    :on_time => @round
+    :postponed => none
+    :postponed_to(round) => round
+  }
+}
+
+// The outcome as it was known after a round. All that the ladders know of results comes from here.
+pub fn Game.outcome_after(self, round: Int) -> Outcome? {
+  if @due_round() is some(due) and due <= round { @outcome } else { none }
+}
+
+pub fn Season.round_count(self) -> Size { @round_dates.size }

@@ -1,0 +1,145 @@
+// Adds up one club's results to the end of a round.
+import ./season { ClubId, Game, Outcome, Rules, Season, Side }
+
+pub data Tally {
+  won: Int = 0,
+  drawn: Int = 0,
+  lost: Int = 0,
+  cancelled: Int = 0,
+  byes: Int = 0,
+  points: Int = 0,
+  score_for: Int = 0,
+  score_against: Int = 0,
+  games_left: Int = 0,
+  byes_left: Int = 0,
+}
+
+// What a game came to for one of its two clubs.
+type Verdict = win | draw | loss | forfeit_win | forfeit_loss | cancelled
+
+fn verdict(outcome: Outcome, side: Side) -> Verdict {
+  match outcome {
+    :played(home, away) => {
+      margin = if side is :home { home.total() - away.total() } else { away.total() - home.total() }
+      if margin > 0 { :win } else if margin == 0 { :draw } else { :loss }
+    }
+    :forfeited(by) => if by == side { :forfeit_loss } else { :forfeit_win }
+    :cancelled => :cancelled
+  }
+}
+
+fn points_for(verdict: Verdict, rules: Rules) -> Int {
+  match verdict {
+    :win => rules.win
+    :draw => rules.draw
+    :loss => rules.loss
+    :forfeit_win => rules.forfeit_win
+    :forfeit_loss => rules.forfeit_loss
+    :cancelled => rules.cancelled
+  }
+}
+
+// Returns the scores for and against one side.
+fn scores(outcome: Outcome, side: Side, rules: Rules) -> (Int, Int) {
+  winner = rules.forfeit_winner_score
+  loser = rules.forfeit_loser_score
+  match outcome {
+    :played(home, away) => {
+      if side is :home { (home.total(), away.total()) } else { (away.total(), home.total()) }
+    }
+    :forfeited(by) => if by == side { (loser, winner) } else { (winner, loser) }
+    :cancelled => (0, 0)
+  }
+}
+
+fn Tally.add(edit self, outcome: Outcome, side: Side, rules: Rules) {
+  club_verdict = verdict(outcome, side)
+  match club_verdict {
+    :win | :forfeit_win => @won += 1
+    :draw => @drawn += 1
+    :loss | :forfeit_loss => @lost += 1
+    :cancelled => @cancelled += 1
+  }
+
+  (own, other) = scores(outcome, side, rules)
+  @points += points_for(club_verdict, rules)
+  @score_for += own
+  @score_against += other
+}
+
+pub fn tally_after(season: Season, club: ClubId, round: Int) -> Tally {
+  claim result.points == earned_points(season, club, round)
+  claim result.score_for == season.games.sum(game => scored(game, season.rules, club, round))
+  claim result.score_against == season.games.sum(game => conceded(game, season.rules, club, round))
+  claim result.games_left == season.games.count(game => is_to_come(game, club, round))
+  claim result.byes_left == season.byes.count(bye => bye.club == club and bye.round > round)
+
+  var tally = Tally {}
+  for game in season.games {
+    side = game.side_of(club) else continue
+    if game.outcome_after(round) is some(outcome) {
+      tally.add(outcome, side, season.rules)
+    } else {
+      tally.games_left += 1
+    }
+  }
+
+  tally.byes = season.byes.count(bye => bye.club == club and bye.round <= round)
+  tally.byes_left = season.byes.count(bye => bye.club == club and bye.round > round)
+  tally.points += tally.byes * season.rules.bye
+  tally
+}
+
+// The rest of this file says what a tally should be, without calling any of the code above.
+
+pub spec fn is_decided(game: Game, round: Int) -> Bool {
+  game.outcome is not none and match game.timing {
+    :on_time => game.round <= round
+    :postponed => false
+    :postponed_to(later) => later <= round
+  }
+}
+
+pub spec fn plays_in(game: Game, club: Int) -> Bool { game.home == club or game.away == club }
+
+pub spec fn is_to_come(game: Game, club: Int, round: Int) -> Bool {
+  plays_in(game, club) and not is_decided(game, round)
+}
+
+spec fn side_score(game: Game, rules: Rules, is_home: Bool) -> Int {
+  match game.outcome {
+    some(:played(home, away)) => {
+      if is_home { home.goals * 6 + home.behinds } else { away.goals * 6 + away.behinds }
+    }
+    some(:forfeited(by)) => {
+      if (by is :home) == is_home { rules.forfeit_loser_score } else { rules.forfeit_winner_score }
+    }
+    some(:cancelled) | none => 0
+  }
+}
+
+pub spec fn scored(game: Game, rules: Rules, club: Int, round: Int) -> Int {
+  if not plays_in(game, club) or not is_decided(game, round) { return 0 }
+  side_score(game, rules, game.home == club)
+}
+
+pub spec fn conceded(game: Game, rules: Rules, club: Int, round: Int) -> Int {
+  if not plays_in(game, club) or not is_decided(game, round) { return 0 }
+  side_score(game, rules, game.home != club)
+}
+
+pub spec fn game_points(game: Game, rules: Rules, club: Int, round: Int) -> Int {
+  if not plays_in(game, club) or not is_decided(game, round) { return 0 }
+  if game.outcome is some(:cancelled) { return rules.cancelled }
+  if game.outcome is some(:forfeited(by)) {
+    return if (by is :home) == (game.home == club) { rules.forfeit_loss } else { rules.forfeit_win }
+  }
+
+  margin = scored(game, rules, club, round) - conceded(game, rules, club, round)
+  if margin > 0 { rules.win } else if margin < 0 { rules.loss } else { rules.draw }
+}
+
+pub spec fn earned_points(season: Season, club: Int, round: Int) -> Int {
+  season.games.sum(game => game_points(game, season.rules, club, round))
+    + season.byes.count(bye => bye.club == club and bye.round <= round) * season.rules.bye
+}
