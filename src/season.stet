@@ -6,6 +6,7 @@ pub const max_number = 1_000_000
 pub type Count = Int where 0 <= it <= max_number
 pub type SignedCount = Int where -max_number <= it <= max_number
 
+pub type Total = Int where it >= 0
 pub type Round = Int where 1 <= it <= max_number
 
 // A club's index in `Season.clubs`.

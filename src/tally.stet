@@ -1,5 +1,5 @@
 // Adds up one club's results to the end of a round.
-import ./season { ClubId, Game, Outcome, Rules, Season, Side }
+import ./season { ClubId, Game, Outcome, Rules, Season, Side, Total }
 
 pub data Tally {
   won: Int = 0,
@@ -8,8 +8,8 @@ pub data Tally {
   cancelled: Int = 0,
   byes: Int = 0,
   points: Int = 0,
-  score_for: Int = 0,
-  score_against: Int = 0,
+  score_for: Total = 0,
+  score_against: Total = 0,
   games_left: Int = 0,
   byes_left: Int = 0,
 }
@@ -68,11 +68,7 @@ fn Tally.add(edit self, outcome: Outcome, side: Side, rules: Rules) {
 }
 
 pub fn tally_after(season: Season, club: ClubId, round: Int) -> Tally {
-  claim result.points == earned_points(season, club, round)
-  claim result.score_for == season.games.sum(game => scored(game, season.rules, club, round))
-  claim result.score_against == season.games.sum(game => conceded(game, season.rules, club, round))
-  claim result.games_left == season.games.count(game => is_to_come(game, club, round))
-  claim result.byes_left == season.byes.count(bye => bye.club == club and bye.round > round)
+  claim is_true_tally(result, season, club, round)
 
   var tally = Tally {}
   for game in season.games {
@@ -91,6 +87,14 @@ pub fn tally_after(season: Season, club: ClubId, round: Int) -> Tally {
 }
 
 // The rest of this file says what a tally should be, without calling any of the code above.
+
+pub spec fn is_true_tally(tally: Tally, season: Season, club: Int, round: Int) -> Bool {
+  tally.points == earned_points(season, club, round)
+    and tally.score_for == season.games.sum(game => scored(game, season.rules, club, round))
+    and tally.score_against == season.games.sum(game => conceded(game, season.rules, club, round))
+    and tally.games_left == season.games.count(game => is_to_come(game, club, round))
+    and tally.byes_left == season.byes.count(bye => bye.club == club and bye.round > round)
+}
 
 pub spec fn is_decided(game: Game, round: Int) -> Bool {
   game.outcome is not none and match game.timing {

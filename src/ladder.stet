@@ -1,0 +1,94 @@
+// Ranks the clubs after each round.
+import ./ratio { Ratio }
+import ./season { ClubId, Season }
+import ./tally { Tally, is_true_tally, tally_after }
+
+pub data Standing { club: ClubId, tally: Tally }
+
+// Every club's standing after one round, from the top row down.
+pub data Ladder { round: Int, rows: List<Standing> }
+
+pub fn Standing.ratio(self) -> Ratio { Ratio(@tally.score_for, @tally.score_against) }
+
+pub fn Standing.is_ahead_of(self, other: Standing) -> Bool {
+  claim result == outranks(@tally, other.tally)
+
+  if @tally.points != other.tally.points { return @tally.points > other.tally.points }
+  @ratio().is_above(other.ratio())
+}
+
+// The ranking rule, in exact arithmetic. A club with no score either way counts as 1 to 1.
+pub spec fn outranks(a: Tally, b: Tally) -> Bool {
+  a_blank = Int(a.score_for == 0 and a.score_against == 0)
+  b_blank = Int(b.score_for == 0 and b.score_against == 0)
+  a.points > b.points
+    or (a.points == b.points
+      and (a.score_for + a_blank) * (b.score_against + b_blank)
+        > (b.score_for + b_blank) * (a.score_against + a_blank))
+}
+
+// Fully tied clubs share the best of the positions that they cover.
+pub fn Ladder.position(self, standing: Standing) -> Int {
+  1 + @rows.count(rival => rival.is_ahead_of(standing))
+}
+
+// The worst of the positions that a club covers, along with any that it's fully tied with.
+pub fn Ladder.last_position(self, standing: Standing) -> Int {
+  @rows.count(rival => not standing.is_ahead_of(rival))
+}
+
+pub fn Ladder.row_of(self, club: ClubId) -> Size {
+  @rows.find_where(standing => standing.club == club) else panic("every club is on the ladder")
+}
+
+// Fully tied clubs keep the order that they have in `clubs`.
+fn ladder_after(season: Season, round: Int, clubs: [ClubId]) -> Ladder {
+  claim result.round == round and is_ranked(result, season)
+  claim is_permutation(result.rows.map(standing => standing.club), clubs)
+
+  var rows = clubs.map(club => Standing { club, tally: tally_after(season, club, round) })
+  rows.sort_with((a, b) => a.is_ahead_of(b))
+  Ladder { round, rows }
+}
+
+// The ladders after rounds 1 to `last_round`. Each starts from the order of the one before, so that
+// lines only cross when one club has really passed another.
+pub fn ladders_through(season: Season, last_round: Size) -> List<Ladder> {
+  claim result.size == last_round
+  claim every at, ladder in result {
+    ladder.round == at + 1 and is_ranked(ladder, season) and has_each_club_once(ladder, season)
+  }
+
+  var ladders = List<Ladder>()
+  var order: List<ClubId> = List.filled_by(season.clubs.size, club => club)
+  for done in 0..last_round {
+    invariant lists_each_once(order, season.clubs.size)
+    invariant every earlier in ladders { has_each_club_once(earlier, season) }
+    ladder = ladder_after(season, done + 1, order)
+    order = ladder.rows.map(standing => standing.club)
+    ladders.push(ladder)
+  }
+
+  ladders
+}
+
+pub spec fn has_each_club_once(ladder: Ladder, season: Season) -> Bool {
+  lists_each_once(ladder.rows.map(standing => standing.club), season.clubs.size)
+}
+
+spec fn lists_each_once(clubs: [ClubId], club_count: Int) -> Bool {
+  clubs.size == club_count and (every club in clubs { club < club_count })
+    and every club in 0..club_count { clubs.has(club) }
+}
+
+// Each row has its club's true figures, and none outranks a row above it.
+pub spec fn is_ranked(ladder: Ladder, season: Season) -> Bool {
+  (every standing in ladder.rows {
+    is_true_tally(standing.tally, season, standing.club, ladder.round)
+  })
+    and every lower in 0..ladder.rows.size {
+      every upper in 0..lower {
+        not outranks(ladder.rows[lower].tally, ladder.rows[upper].tally)
+      }
+    }
+}
