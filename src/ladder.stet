@@ -1,9 +1,10 @@
 // Ranks the clubs after each round.
 import ./ratio { Ratio }
+import ./safety
 import ./season { ClubId, Season }
 import ./tally { Tally, is_true_tally, tally_after }
 
-pub data Standing { club: ClubId, tally: Tally }
+pub data Standing { club: ClubId, tally: Tally, is_safe: Bool }
 
 // Every club's standing after one round, from the top row down.
 pub data Ladder { round: Int, rows: List<Standing> }
@@ -46,7 +47,11 @@ fn ladder_after(season: Season, round: Int, clubs: [ClubId]) -> Ladder {
   claim result.round == round and is_ranked(result, season)
   claim is_permutation(result.rows.map(standing => standing.club), clubs)
 
-  var rows = clubs.map(club => Standing { club, tally: tally_after(season, club, round) })
+  tallies = List.filled_by(season.clubs.size, club => tally_after(season, club, round))
+  var rows = clubs.map(club => {
+    Standing { club, tally: tallies[club], is_safe: safety.is_safe(season, tallies, club) }
+  })
+
   rows.sort_with((a, b) => a.is_ahead_of(b))
   Ladder { round, rows }
 }
@@ -64,6 +69,7 @@ pub fn ladders_through(season: Season, last_round: Size) -> List<Ladder> {
   for done in 0..last_round {
     invariant lists_each_once(order, season.clubs.size)
     invariant every earlier in ladders { has_each_club_once(earlier, season) }
+
     ladder = ladder_after(season, done + 1, order)
     order = ladder.rows.map(standing => standing.club)
     ladders.push(ladder)
@@ -77,14 +83,16 @@ pub spec fn has_each_club_once(ladder: Ladder, season: Season) -> Bool {
 }
 
 spec fn lists_each_once(clubs: [ClubId], club_count: Int) -> Bool {
-  clubs.size == club_count and (every club in clubs { club < club_count })
+  clubs.size == club_count
+    and (every club in clubs { club < club_count })
     and every club in 0..club_count { clubs.has(club) }
 }
 
-// Each row has its club's true figures, and none outranks a row above it.
+// Each row has its club's true figures and safety, and none outranks a row above it.
 pub spec fn is_ranked(ladder: Ladder, season: Season) -> Bool {
   (every standing in ladder.rows {
     is_true_tally(standing.tally, season, standing.club, ladder.round)
+      and standing.is_safe == safety.is_out_of_reach(season, standing.club, ladder.round)
   })
     and every lower in 0..ladder.rows.size {
       every upper in 0..lower {

@@ -1,0 +1,58 @@
+import ./helpers { played, season_of }
+import ./ladder { ladders_through }
+import ./season { Bye }
+
+fn safe_clubs(season: Season, round: Size) -> Text {
+  rows = ladders_through(season, round)[round - 1].rows
+  rows.filter(row => row.is_safe).map(row => season.clubs[row.club].name).join(" ")
+}
+
+// After two rounds A has 8 points, and the others have 2, 4 and 2 with a game each to come.
+fn two_rounds(finals_places: Size) -> Season {
+  season_of(4, finals_places, [
+    played(1, 0, 9, 1, 1),
+    played(1, 2, 5, 3, 5),
+    played(2, 0, 9, 3, 1),
+    played(2, 1, 5, 2, 5),
+    Game { round: 3, home: 0, away: 2 },
+    Game { round: 3, home: 1, away: 3 },
+  ])
+}
+
+test "a rival that can only draw level is still a threat" {
+  expect safe_clubs(two_rounds(1), 2) == ""
+  expect safe_clubs(two_rounds(2), 2) == "A"
+}
+
+test "a postponed game is still within a rival's reach" {
+  var season = two_rounds(2)
+  season.games[1] = Game { round: 1, home: 2, away: 3, timing: :postponed }
+  expect safe_clubs(season, 2) == ""
+}
+
+test "a rival's bye to come counts against a club, and its own doesn't count for it" {
+  var season = two_rounds(2)
+  season.rules.bye = 2
+  season.byes = [Bye { round: 3, club: 0 }, Bye { round: 3, club: 1 }]
+  expect safe_clubs(season, 2) == ""
+}
+
+test "a club that could lose points by forfeiting isn't safe yet" {
+  var season = two_rounds(2)
+  season.rules.forfeit_loss = -2
+  expect safe_clubs(season, 2) == ""
+}
+
+test "a forfeit that's worth more than a win is within reach" {
+  var season = two_rounds(2)
+  season.rules.forfeit_win = 6
+  expect safe_clubs(season, 2) == ""
+}
+
+test "later results don't make a club safe any sooner" {
+  var season = two_rounds(1)
+  season.games[4] = played(3, 0, 9, 2, 1)
+  season.games[5] = played(3, 1, 9, 3, 1)
+  expect safe_clubs(season, 2) == ""
+  expect safe_clubs(season, 3) == "A"
+}
