@@ -1,0 +1,44 @@
+// Splits a season file into lines, and reports a mistake in one.
+import unicode
+import ./season { Count, max_number }
+
+// `text` has no space at its ends, and just one between words.
+pub data Line { number: Int, text: Text }
+
+pub data Mistake { line: Int?, message: Text }
+
+pub fn Line.mistake(self, message: Str) -> Mistake { Mistake { line: @number, message } }
+
+// Leaves out blank lines and comments.
+pub fn meaningful_lines(file: Str) -> List<Line> {
+  var lines = List<Line>()
+  for at, raw in file.trim_prefix("\u{feff}").lines() {
+    line = Line { number: at + 1, text: unicode.words(raw).join(" ") }
+    if line.text.is_empty() or line.text.starts_with("#") { continue }
+    if line.text.char_list().any(c => c.is_unsafe_to_print()) {
+      fail line.mistake("this line has a control character")
+    }
+
+    lines.push(line)
+  }
+
+  lines
+}
+
+// Splits "Key: value" into the key in lower case and the value, if there's a colon.
+pub fn Line.key_and_value(self) -> (Text, Str?) {
+  (key, value) = @text.cut(':')
+  (key.trim().lower_ascii(), value.map(text => text.trim()))
+}
+
+pub fn Line.whole_number(self, text: Str, low: Int, high: Int) -> Int {
+  if text.to_int() is some(number) and low <= number <= high { return number }
+  fail @mistake("expected a number from {low} to {high}, but found \"{text}\"")
+}
+
+pub fn Line.count(self, text: Str) -> Count { @whole_number(text, 0, max_number) }
+
+expect meaningful_lines("\u{feff}# A comment\r\n\r\n  win: \t4 \r\n")
+  == [Line { number: 3, text: "win: 4" }]
+
+expect meaningful_lines("\nclub: \u{1b}[2J") fails Mistake { line: 2, .. }
