@@ -78,3 +78,10 @@ pub fn Game.outcome_after(self, round: Int) -> Outcome? {
 }
 
 pub fn Season.round_count(self) -> Size { @round_dates.size }
+
+// The number of rounds, from the first, in which every game has a result or was postponed.
+pub fn Season.finished_rounds(self) -> Size {
+  open_rounds =
+    @games.filter_map(game => if game.outcome is none { game.due_round() } else { none })
+  if open_rounds.min() is some(first) { first - 1 } else { @round_count() }
+}

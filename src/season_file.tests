@@ -1,0 +1,72 @@
+import ./season { Game }
+
+const file = """
+  league: L
+  rounds: 3
+  finals: 1
+  win: 4
+  draw: 2
+  club: A
+  club: B
+  club: Round Hill
+  Round 1: 4 Apr
+  A 1.1 v B 2.2
+  bye: Round Hill
+  round 2
+  Round Hill v A
+  bye: B
+  round 3
+  B v Round Hill
+  bye: A
+  """
+
+fn complaint(text: Str) -> Text {
+  _ = read_season(text) catch mistake { return "{mistake.line else 0}: {mistake.message}" }
+  "accepted"
+}
+
+test "the fixture is read round by round" {
+  season = read_season(file)
+  expect season.round_dates == ["4 Apr", "", ""]
+  expect season.games[1..]
+    == [Game { round: 2, home: 2, away: 0 }, Game { round: 3, home: 1, away: 2 }]
+  expect season.byes.map(bye => (bye.round, bye.club)) == [(1, 2), (2, 1), (3, 0)]
+  expect season.finished_rounds() == 1
+}
+
+test "a postponed game holds up only the round that it's moved to" {
+  later = file.replace("B v Round Hill", "B 1.1 v Round Hill 1.1")
+  expect read_season(later.replace("Hill v A", "Hill v A, postponed")).finished_rounds() == 3
+  expect read_season(later.replace("Hill v A", "Hill v A, postponed to round 3")).finished_rounds()
+    == 2
+}
+
+test "a forfeit can be known ahead of its round" {
+  expect read_season(file.replace("B v Round Hill", "B v Round Hill, B forfeited"))
+      .finished_rounds()
+    == 1
+}
+
+test "an overlooked result is refused" {
+  expect complaint(file.replace("B v Round Hill", "B 1.1 v Round Hill 1.1"))
+    == "13: later rounds have scores, so give this game's result or mark it postponed"
+}
+
+test "a fixture with a gap or a repeat is refused" {
+  expect complaint(file.replace("bye: B", "")) == "12: B has no game or bye in round 2"
+  expect complaint(file.replace("bye: B", "bye: B, A")) == "14: A is in round 2 twice"
+  expect complaint(file.replace("round 2", "round 3")) == "12: expected round 2"
+  expect complaint(file.replace("rounds: 3", "rounds: 2")) == "15: the season has only 2 rounds"
+  expect complaint(file.replace("rounds: 3", "rounds: 4")).starts_with("0: round 4 is missing")
+}
+
+test "losing any one line is noticed" {
+  lines = file.lines()
+  lost = each(0..17)
+  expect complaint((lines[..lost].join("\n")) + "\n" + lines[lost + 1..].join("\n")) != "accepted"
+}
+
+test "a damaged file is read or refused, and never panics" (at: u8, length: u8, inserted: Text) {
+  start = Int(at) % file.size
+  _ = complaint("{file[..start]}{inserted}{file[min(start + length % 8, file.size)..]}")
+}
