@@ -1,0 +1,68 @@
+// The latest ladder as a table of figures.
+import unicode { Align }
+import ./history { History }
+import ./ladder { Ladder, Standing }
+
+pub table Column | title: Str {
+  played         | "P"
+  won            | "W"
+  lost           | "L"
+  drawn          | "D"
+  cancelled      | "C"
+  byes           | "B"
+  score_for      | "For"
+  score_against  | "Agst"
+  percentage     | "%"
+  points         | "Pts"
+}
+
+pub fn Column.cell(self, standing: Standing) -> Text {
+  tally = standing.tally
+  match self {
+    :played => "{tally.won + tally.lost + tally.drawn}"
+    :won => "{tally.won}"
+    :lost => "{tally.lost}"
+    :drawn => "{tally.drawn}"
+    :cancelled => "{tally.cancelled}"
+    :byes => "{tally.byes}"
+    :score_for => "{tally.score_for}"
+    :score_against => "{tally.score_against}"
+    :percentage => standing.ratio().percentage()
+    :points => "{tally.points}"
+  }
+}
+
+// Leaves out cancelled games and byes if there haven't been any.
+pub fn columns_for(ladder: Ladder) -> List<Column> {
+  Column.all.filter(column => {
+    column is not (:cancelled | :byes) or ladder.rows.any(row => column.cell(row) != "0")
+  })
+}
+
+// A shared position is written as "=3".
+pub fn position_label(ladder: Ladder, standing: Standing) -> Text {
+  position = ladder.position(standing)
+  if ladder.last_position(standing) > position { "={position}" } else { "{position}" }
+}
+
+pub fn as_text(history: History) -> Text {
+  ladder = history.latest()
+  columns = columns_for(ladder)
+  var titles: List<Text> = ["", "Club"], alignments: List<Align> = [:right, :left]
+  for column in columns {
+    titles.push(column.title)
+    alignments.push(:right)
+  }
+
+  var rows: List<List<Text>> = [titles + ["Finals"]]
+  for standing in ladder.rows {
+    var row: List<Text> = [
+      position_label(ladder, standing),
+      history.season.clubs[standing.club].name,
+    ]
+    row.append(columns.map(column => column.cell(standing)))
+    rows.push(row + [history.finals_note(standing)])
+  }
+
+  "{history.title()}\n{history.subtitle()}\n\n{unicode.format_table(rows, alignments + [:left])}"
+}

@@ -1,0 +1,105 @@
+// These tests run the real main on a simulated machine.
+import server/scenarios { CommandResult, check_all_or_nothing, read_file, run_command }
+
+const small = """
+  league: Tiny League
+  rounds: 2
+  finals: 1
+  win: 4
+  draw: 2
+  club: Avoca
+  club: Boort
+  club: Colac
+  club: Donald
+  round 1
+  Avoca 10.0 v Boort 5.0
+  Colac 3.2 v Donald 1.4
+  round 2
+  Avoca 2.0 v Donald 1.0
+  Boort 1.0 v Colac 1.1
+  """
+
+fn with_tool(scene: fn()) {
+  files: [(Str, [u8])] = [("in", small), ("old", "old\n"), ("latin", [0xe9])]
+  scenarios.run(main, autostart: false, files: files, scene)
+}
+
+test "the ladder is printed as it stood after a round" with scenarios {
+  with_tool(() => {
+    expect run_command("in --round 1") == CommandResult {
+      stdout: """
+        Tiny League
+        The ladder after round 1 of 2
+
+            Club    P  W  L  D  For  Agst       %  Pts  Finals
+        =1  Avoca   1  1  0  0   60    30  200.00    4
+        =1  Colac   1  1  0  0   20    10  200.00    4
+        =3  Boort   1  0  1  0   30    60   50.00    0
+        =3  Donald  1  0  1  0   10    20   50.00    0
+
+        """,
+    }
+  })
+}
+
+// The last column of each row.
+fn finals_notes(file: Str) -> List<Text> {
+  lines = run_command("-", input: file).stdout.lines().map(line => "{line}")
+  start = lines[3].size - "Finals".size
+  lines[4..].map(line => "{line[min(start, line.size)..]}")
+}
+
+test "the last column says how a club got into the finals" with scenarios {
+  with_tool(() => {
+    expect finals_notes(small) == ["On percentage", "", "", ""]
+    expect finals_notes(small.replace("finals: 1", "finals: 2"))
+      == ["Safe from R2", "Safe from R2", "", ""]
+    expect finals_notes(small.replace("Colac 1.1", "Colac 2.0")) == ["Tied", "Tied", "", ""]
+    expect finals_notes(small.replace("Boort 1.0 v Colac 1.1", "Boort v Colac, postponed"))
+      == ["", "", "", ""]
+  })
+}
+
+test "a round that's partly played is left out, with a warning" with scenarios {
+  with_tool(() => {
+    expect run_command("-", input: small.replace("Boort 1.0 v Colac 1.1", "Boort v Colac"))
+      == CommandResult {
+        stdout: run_command("in --round 1").stdout,
+        stderr: "ladder: round 2 is left out, as it has a game with no result yet\n",
+      }
+  })
+}
+
+fn refusal(message: Str) -> CommandResult {
+  CommandResult { exit_code: 1, stderr: "ladder: {message}\n" }
+}
+
+test "a refusal says why, and leaves the files alone" with scenarios {
+  with_tool(() => {
+    expect run_command("- -o old", input: small.replace("Colac 1.1", "Colak 1.1"))
+      == refusal(`-: line 15: no club is called "Colak"`)
+    expect run_command(
+      "-",
+      input: small
+        .replace("Avoca 10.0 v Boort 5.0", "Avoca v Boort")
+        .replace("Avoca 2.0 v Donald 1.0\nBoort 1.0 v Colac 1.1", "Avoca v Donald\nBoort v Colac"),
+    ) == refusal("-: round 1 has a game with no result yet")
+    expect run_command("in --round 3") == refusal("in: there's no round 3")
+    expect run_command("latin") == refusal("latin: save this file as UTF-8 text")
+    expect run_command("in -o ./in") == refusal("in: --out would overwrite the season file")
+    expect run_command("missing").exit_code == 2
+    expect run_command("in --round 0").exit_code == 2
+    expect read_file("old") == "old\n" and read_file("in") == small
+  })
+}
+
+test "--out saves what would have been printed" with scenarios {
+  with_tool(() => {
+    expect run_command("in --out old") == CommandResult {}
+    expect read_file("old") == run_command("in").stdout
+  })
+}
+
+test "whatever fails, the saved file is the old one or the new one" with scenarios {
+  with_tool(() => check_all_or_nothing("in --out old"))
+}
