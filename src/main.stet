@@ -3,14 +3,16 @@ import io
 import ./figures
 import ./history { History }
 import ./lines { Mistake }
+import ./poster
 import ./season { Round, Season }
 import ./season_file { read_season }
 
-// Prints a football league's ladder.
+// Draws a football league's ladder, round by round, as an SVG poster.
 data Options {
   season: cli.FileOrDash,
   out: cli.File?,  // save to FILE, and print nothing
   round: Round?,   // show the season as it stood after round N
+  text: Bool,      // write the latest ladder as plain text instead
 }
 
 Options is cli.Cli { season as "SEASON", out as "-o --out FILE" }
@@ -51,7 +53,8 @@ fn run(options: Options) {
   round = last_round(season, options.round)
   if options.round is none { warn_of_unfinished_round(season) }
 
-  output = figures.as_text(History(season, round))
+  history = History(season, round)
+  output = if options.text { figures.as_text(history) } else { poster.as_svg(history) }
   io.save_or_print(out, add => add(output))
 }
 

@@ -26,7 +26,7 @@ fn with_tool(scene: fn()) {
 
 test "the ladder is printed as it stood after a round" with scenarios {
   with_tool(() => {
-    expect run_command("in --round 1") == CommandResult {
+    expect run_command("in --round 1 --text") == CommandResult {
       stdout: """
         Tiny League
         The ladder after round 1 of 2
@@ -44,7 +44,7 @@ test "the ladder is printed as it stood after a round" with scenarios {
 
 // The last column of each row.
 fn finals_notes(file: Str) -> List<Text> {
-  lines = run_command("-", input: file).stdout.lines().map(line => "{line}")
+  lines = run_command("- --text", input: file).stdout.lines().map(line => "{line}")
   start = lines[3].size - "Finals".size
   lines[4..].map(line => "{line[min(start, line.size)..]}")
 }
