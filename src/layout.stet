@@ -19,7 +19,7 @@ pub fn Layout.new(history: History) -> Layout {
   Layout {
     names_width: name_font.widest(season.clubs.map(club => club.name)),
     round_width: max(narrowest, min(1260 / rounds, 220)),
-    row_height: (900 / season.clubs.size).clamp(78, 110),
+    row_height: (900 / season.clubs.size).clamp(84, 110),
     rounds,
     rows: season.clubs.size,
   }

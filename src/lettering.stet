@@ -29,6 +29,12 @@ pub fn Font.width(self, text: Str) -> Int {
 
 pub fn Font.widest(self, texts: [Text]) -> Int { texts.map(text => @width(text)).max() else 0 }
 
+// Shrinks the font if the text would be wider than `room`.
+pub fn Font.fitted(self, text: Str, room: Size) -> Font {
+  needed = @width(text)
+  if needed > room { Font { ..self, size: @size * room / needed } } else { self }
+}
+
 // `y` is the middle of the capitals, and not the baseline.
 pub fn Font.draw(self, text: Str, x: Int, y: Int, anchor: Anchor = :start) -> Html {
   """

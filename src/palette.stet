@@ -11,6 +11,8 @@ pub const white = colors.rgb(0xff, 0xff, 0xff)
 pub const banner = colors.rgb(0x14, 0x3a, 0x2f)
 pub const finals_shade = colors.rgb(0xdd, 0xeb, 0xd0)
 pub const green = colors.rgb(0x1c, 0x6e, 0x42)
+pub const orange = colors.rgb(0xd2, 0x4b, 0x10)
+pub const blue = colors.rgb(0x2a, 0x66, 0xb0)
 pub const gold = colors.rgb(0xf0, 0xb9, 0x2d)
 
 // A club's line is its `body` color, with any `stripe` down the middle.

@@ -4,17 +4,14 @@ import ./chart
 import ./history { History }
 import ./layout { Layout, banner_height, margin }
 import ./lettering { Font }
+import ./marks
 import ./palette
 
 const title_font = Font { size: 64, weight: :bold, color: palette.paper }
 const subtitle_font = Font { size: 28, color: palette.gold }
 
 fn draw_banner(history: History, width: Int) -> Html {
-  // A long title shrinks to fit.
-  room = width - 2 * margin
-  needed = title_font.width(history.title())
-  size = if needed > room { title_font.size * room / needed } else { title_font.size }
-  title = Font { ..title_font, size }.draw(history.title(), margin, 76)
+  title = title_font.fitted(history.title(), width - 2 * margin).draw(history.title(), margin, 76)
   subtitle = subtitle_font.draw(history.subtitle(), margin, 140)
   """
     <rect width="{width}" height="{banner_height}" fill="{palette.banner}"/>
@@ -33,7 +30,9 @@ pub fn as_svg(history: History) -> Text {
     draw_banner(history, width),
     chart.draw_finals_band(history, layout, right),
     chart.draw_axes(history, layout),
+    marks.draw_ties(history, layout),
     chart.draw_lines(history, layout),
+    marks.draw_marks(history, layout),
   ]
   svg: Html = """
     <svg xmlns="http://www.w3.org/2000/svg" width="{width}" height="{height}" viewBox="0 0 {width} {height}" font-family="Helvetica, Arial, sans-serif" role="img">

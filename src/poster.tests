@@ -1,6 +1,6 @@
 // These tests read the finished SVG, as a viewer would.
 import ./helpers { played, season_of }
-import ./season { Season }
+import ./season { Bye, Game, Season }
 
 // A leads after round 1 and B after rounds 2 and 3. B is safe after round 2.
 fn sample() -> Season {
@@ -54,4 +54,72 @@ test "names can't break the markup" {
   expect svg.contains("&lt;b&gt; &amp; Co")
     and not svg.contains("<b>")
     and not svg.contains("<script")
+}
+
+// The round and the club nearest to each mark of one kind, as in "1A 2B".
+fn marked(history: History, kind: Str) -> Text {
+  layout = Layout(history)
+  var found = List<Text>()
+  for position in between(as_svg(history), `<g class="` + kind + `" transform="translate(`, ")") {
+    [x, y] =
+      position.words().filter_map(word => word.to_int()) else panic("a mark has an x and a y")
+    if y >= layout.chart_bottom() { continue }
+    ladder = history.ladders.min_by(each_one => (layout.round_x(each_one.round) - x).abs())
+      else panic("there's a round")
+    club = ladder.rows[(y - layout.row_top(0)) / layout.row_height].club
+    found.push("{ladder.round}{history.season.clubs[club].name}")
+  }
+
+  found.sorted().join(" ")
+}
+
+test "leaders are crowned, and a safe club has a shield from the round that it became safe" {
+  history = History(sample(), 3)
+  expect marked(history, "leader") == "1A 2B 3B"
+  expect marked(history, "became-safe") == "2B 3C"
+  expect marked(history, "safe") == "2B 3B 3C"
+  expect marked(history, "disc") == "1A 1B 1C 1D 2A 2C 2D 3A 3D"
+  expect marked(history, "tied") == ""
+}
+
+test "fully tied clubs each have their own disc, and share the lead" {
+  history = History(season_of(4, 2, [played(1, 0, 9, 1, 9), played(1, 2, 5, 3, 5)]), 1)
+  expect marked(history, "tied") == "1A"
+  expect between(as_svg(history), `class="tied"`, "</g>")[0].count(">=<") == 3
+  expect marked(history, "disc") == "1A 1B 1C 1D"
+  expect marked(history, "leader") == "1A 1B 1C 1D"
+}
+
+fn disrupted() -> Season {
+  var season = season_of(5, 2, [
+    Game { ..played(1, 0, 9, 1, 5), timing: :postponed_to(3) },
+    Game { round: 1, home: 2, away: 3, outcome: :forfeited(:away) },
+    Game { round: 2, home: 0, away: 2, timing: :postponed },
+    Game { round: 2, home: 1, away: 4, outcome: :cancelled },
+    Game { round: 3, home: 2, away: 4, outcome: :forfeited(:home) },
+    played(3, 1, 9, 3, 5),
+  ])
+  season.byes = [Bye { round: 1, club: 4 }, Bye { round: 2, club: 3 }, Bye { round: 3, club: 0 }]
+  season
+}
+
+test "postponed games, byes, forfeits and cancellations are marked where they happened" {
+  history = History(disrupted(), 3)
+  expect marked(history, "postponed") == "1A 1B 2A 2C"
+  expect marked(history, "made_up") == "3A 3B"
+  expect marked(history, "bye") == "1E 2D 3A"
+  expect marked(history, "forfeit") == "1D 3C"
+  expect marked(history, "cancelled") == "2B 2E"
+}
+
+test "a club can have a mark at every corner" {
+  var season = season_of(2, 1, [
+    Game { ..played(1, 0, 9, 1, 5), timing: :postponed_to(4) },
+    Game { round: 2, home: 0, away: 1, timing: :postponed_to(4), outcome: :forfeited(:home) },
+    Game { round: 3, home: 0, away: 1, timing: :postponed_to(4), outcome: :cancelled },
+    Game { round: 4, home: 0, away: 1, timing: :postponed },
+  ])
+  season.round_dates.push("")
+  expect marked(History(season, 4), each("made_up", "forfeit", "cancelled", "postponed"))
+    .contains("4A")
 }

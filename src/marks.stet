@@ -1,0 +1,89 @@
+// Marks each club's place in each round: its points, and any lead, tie, safety or unusual game.
+import markup
+import ./chart { guernsey_of }
+import ./history { History }
+import ./ladder { Ladder }
+import ./layout { Layout, Point }
+import ./season { ClubId, Game, Season }
+import ./symbols { Event, place }
+
+// What a game meant for one of its clubs in a round.
+fn game_event(game: Game, club: ClubId, round: Int) -> Event? {
+  side = try game.side_of(club)
+  is_postponed = game.timing is not :on_time
+  if is_postponed and game.round == round { return :postponed }
+  if game.due_round() != round { return none }
+
+  match try game.outcome {
+    :played(_, _) => if is_postponed { :made_up } else { none }
+    :forfeited(by) => if by == side { :forfeit } else { none }
+    :cancelled => :cancelled
+  }
+}
+
+pub fn events_of(season: Season, club: ClubId, round: Int) -> List<Event> {
+  var events = List<Event>()
+  if season.byes.any(bye => bye.club == club and bye.round == round) { events.push(:bye) }
+  for game in season.games {
+    if game_event(game, club, round) is some(event) { events.push_unique(event) }
+  }
+
+  events
+}
+
+// A club has one fixture in a round, and games that were postponed to it can be made up, forfeited
+// or cancelled. So it has at most four events, one for each corner.
+const corners = [(19, -15), (19, 15), (-19, -15), (-19, 15)]
+
+fn draw_marks_of_row(history: History, layout: Layout, ladder: Ladder, row: Size) -> Html {
+  standing = ladder.rows[row]
+  at = layout.point(ladder.round, row)
+  guernsey = guernsey_of(history, standing.club)
+  points = "{standing.tally.points}"
+  var marks = List<Html>()
+  if standing.is_safe {
+    marks.push(place(symbols.shield(points, guernsey), "safe", at))
+    if history.safe_since(standing.club) == ladder.round {
+      marks.push(place(symbols.safe_tag(), "became-safe", at))
+    }
+  } else {
+    marks.push(place(symbols.disc(points, guernsey), "disc", at))
+  }
+
+  if ladder.position(standing) == 1 { marks.push(place(symbols.crown(), "leader", at)) }
+  for corner, event in events_of(history.season, standing.club, ladder.round) {
+    (across, down) = corners[corner]
+    marks.push(place(symbols.badge(event), event.name, Point { x: at.x + across, y: at.y + down }))
+  }
+
+  name = history.season.clubs[standing.club].name
+  """
+    <g><title>{name}, round {ladder.round}: position {ladder.position(standing)}, {points} points, {standing.ratio().percentage()}%</title>
+    {marks}</g>
+
+    """
+}
+
+pub fn draw_marks(history: History, layout: Layout) -> Html {
+  var marks = List<Html>()
+  for ladder in history.ladders {
+    for row in 0..ladder.rows.size { marks.push(draw_marks_of_row(history, layout, ladder, row)) }
+  }
+
+  Html.join(marks)
+}
+
+pub fn draw_ties(history: History, layout: Layout) -> Html {
+  var loops = List<Html>()
+  for ladder in history.ladders {
+    for row, standing in ladder.rows {
+      clubs = ladder.last_position(standing) - row
+      if ladder.position(standing) == row + 1 and clubs > 1 {
+        shape = symbols.tie_loop(clubs, layout.row_height)
+        loops.push(place(shape, "tied", layout.point(ladder.round, row)))
+      }
+    }
+  }
+
+  Html.join(loops)
+}
