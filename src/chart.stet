@@ -41,7 +41,7 @@ pub fn draw_axes(history: History, layout: Layout) -> Html {
       """)
     parts.push(round_font.draw("{ladder.round}", x, top - 46, :middle))
     date = history.season.round_dates[ladder.round - 1]
-    if not date.is_empty() { parts.push(date_font.draw(date, x, top - 20, :middle)) }
+    parts.push(date_font.draw(date, x, top - 20, :middle))
   }
 
   row_font = Font { size: 26, color: palette.faint_ink }

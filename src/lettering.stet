@@ -37,6 +37,8 @@ pub fn Font.fitted(self, text: Str, room: Size) -> Font {
 
 // `y` is the middle of the capitals, and not the baseline.
 pub fn Font.draw(self, text: Str, x: Int, y: Int, anchor: Anchor = :start) -> Html {
+  if text.is_empty() { return "" }
+
   """
     <text x="{x}" y="{y + @size * 36 / 100}" font-size="{@size}" font-weight="{@weight}" fill="{@color}" text-anchor="{anchor}">{text}</text>
 

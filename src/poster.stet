@@ -6,6 +6,7 @@ import ./layout { Layout, banner_height, margin }
 import ./lettering { Font }
 import ./marks
 import ./palette
+import ./results_table { ResultsTable }
 
 const title_font = Font { size: 64, weight: :bold, color: palette.paper }
 const subtitle_font = Font { size: 28, color: palette.gold }
@@ -23,7 +24,8 @@ fn draw_banner(history: History, width: Int) -> Html {
 
 pub fn as_svg(history: History) -> Text {
   layout = Layout(history)
-  right = layout.chart_right()
+  results = ResultsTable(history)
+  right = layout.chart_right() + results.width()
   width = right + margin
   height = layout.chart_bottom() + margin
   layers: List<Html> = [
@@ -33,6 +35,7 @@ pub fn as_svg(history: History) -> Text {
     marks.draw_ties(history, layout),
     chart.draw_lines(history, layout),
     marks.draw_marks(history, layout),
+    results.draw(layout),
   ]
   svg: Html = """
     <svg xmlns="http://www.w3.org/2000/svg" width="{width}" height="{height}" viewBox="0 0 {width} {height}" font-family="Helvetica, Arial, sans-serif" role="img">

@@ -123,3 +123,22 @@ test "a club can have a mark at every corner" {
   expect marked(History(season, 4), each("made_up", "forfeit", "cancelled", "postponed"))
     .contains("4A")
 }
+
+test "the table has the latest figures, in the order that the lines end" {
+  figures = between(as_svg(History(sample(), 3)), `class="table"`, "</g>")[0]
+  cells = between(figures, "<text", "</text>").map(cell => "{cell.cut('>').1 else ""}")
+  expect cells.join(" ")
+    == [
+      "1 2 3 4",
+      "Club B C A D",
+      "P 3 3 3 3",
+      "W 3 1 1 0",
+      "L 0 1 2 2",
+      "D 0 1 0 1",
+      "For 60 40 50 30",
+      "Agst 30 40 50 60",
+      "% 200.00 100.00 100.00 50.00",
+      "Pts 12 6 4 2",
+      "Finals Safe from R2 Safe from R3",
+    ].join(" ")
+}
