@@ -6,7 +6,6 @@ import ./season { Club, ClubId }
 pub const paper = colors.rgb(0xfb, 0xf7, 0xec)
 pub const ink = colors.rgb(0x1d, 0x26, 0x2b)
 pub const faint_ink = colors.rgb(0x66, 0x6b, 0x68)
-pub const rule = colors.rgb(0xd9, 0xd3, 0xc1)
 pub const white = colors.rgb(0xff, 0xff, 0xff)
 pub const banner = colors.rgb(0x14, 0x3a, 0x2f)
 pub const finals_shade = colors.rgb(0xdd, 0xeb, 0xd0)

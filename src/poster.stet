@@ -1,6 +1,7 @@
 // Puts the poster together, as an SVG file.
 import markup
 import ./chart
+import ./footer { Footer }
 import ./history { History }
 import ./layout { Layout, banner_height, margin }
 import ./lettering { Font }
@@ -27,7 +28,8 @@ pub fn as_svg(history: History) -> Text {
   results = ResultsTable(history)
   right = layout.chart_right() + results.width()
   width = right + margin
-  height = layout.chart_bottom() + margin
+  footer = Footer(history, layout.chart_bottom() + 24, right - margin)
+  height = footer.bottom + margin
   layers: List<Html> = [
     draw_banner(history, width),
     chart.draw_finals_band(history, layout, right),
@@ -36,6 +38,7 @@ pub fn as_svg(history: History) -> Text {
     chart.draw_lines(history, layout),
     marks.draw_marks(history, layout),
     results.draw(layout),
+    footer.draw(),
   ]
   svg: Html = """
     <svg xmlns="http://www.w3.org/2000/svg" width="{width}" height="{height}" viewBox="0 0 {width} {height}" font-family="Helvetica, Arial, sans-serif" role="img">

@@ -1,0 +1,122 @@
+// The key to the marks, the league's rules, and a note on each game that didn't go to plan.
+import markup
+import unicode/wrapping
+import ./history { History }
+import ./layout { Point, margin }
+import ./lettering { Font }
+import ./palette { Guernsey }
+import ./season { Game, Season }
+import ./symbols { Event, place }
+
+const font = Font { size: 17 }
+const title_font = Font { size: 15, weight: :bold, color: palette.green }
+const line_height = 26
+const key_line_height = 46
+const narrowest_column = 620
+
+table caption(event: Event) -> Str {
+  :postponed => "Game postponed"
+  :made_up   => "Postponed game played"
+  :bye       => "Bye"
+  :forfeit   => "Forfeited"
+  :cancelled => "Game cancelled"
+}
+
+fn key_entries() -> List<(Html, Text)> {
+  plain = Guernsey { body: palette.white, stripe: none }
+  var entries: List<(Html, Text)> = [
+    (symbols.disc("12", plain), "Premiership points"),
+    (place(symbols.crown(), "key", Point { x: 0, y: 27 }), "Ladder leader"),
+    (symbols.shield("", plain), "Safe in the finals"),
+    (Font { size: 22, weight: :bold }.draw("=", 0, 0, :middle), "Level on points and percentage"),
+  ]
+  for event in Event.all { entries.push((symbols.badge(event), "{caption(event)}")) }
+  entries
+}
+
+fn rules_notes(season: Season) -> List<Text> {
+  rules = season.rules
+  [
+    "Clubs are ranked by points, then by percentage: scores for divided by scores against.",
+    "Points: win {rules.win}, draw {rules.draw}, loss {rules.loss}, bye {rules.bye}, cancelled game {rules.cancelled}.",
+    "A forfeit is scored {rules.forfeit_winner_score}–{rules.forfeit_loser_score}. Points: winner {rules.forfeit_win}, forfeiting club {rules.forfeit_loss}.",
+    "A club is safe once too few rivals can reach its points to push it out of the top {season.finals_places}.",
+  ]
+}
+
+// Says only what was known after `round`.
+fn game_note(season: Season, game: Game, round: Int) -> Text? {
+  if game.round > round { return none }
+  home = season.clubs[game.home].name
+  away = season.clubs[game.away].name
+  var events = List<Text>()
+  match game.timing {
+    :on_time => {}
+    :postponed => events.push("postponed, with no new date")
+    :postponed_to(later) => events.push("postponed to round {later}")
+  }
+
+  match game.outcome_after(round) {
+    some(:forfeited(by)) => events.push("forfeited by {if by is :home { home } else { away }}")
+    some(:cancelled) => events.push("cancelled")
+    some(:played(_, _)) | none => {}
+  }
+
+  if events.is_empty() { return none }
+  "Round {game.round}: {home} v {away} was {events.join(", and ")}."
+}
+
+// It's drawn downward, and `bottom` is where the next part goes.
+pub type Footer { parts: List<Html> = [], pub readonly bottom: Int, width: Int }
+
+fn Footer.add_key(edit self) {
+  var x = 0
+  for (shape, text) in key_entries() {
+    needed = 50 + font.width(text)
+    if x + needed > @width {
+      x = 0
+      @bottom += key_line_height
+    }
+
+    y = @bottom + key_line_height / 2
+    @parts.push(place(shape, "key", Point { x: margin + x + 22, y }))
+    @parts.push(font.draw(text, margin + x + 50, y))
+    x += needed + 24
+  }
+
+  @bottom += key_line_height
+}
+
+// The notes run down one column and then the next.
+fn Footer.add_notes(edit self, title: Str, notes: [Text]) {
+  if notes.is_empty() { return }
+
+  @parts.push(title_font.draw(title, margin, @bottom + 34))
+  top = @bottom + 62
+  columns = max(@width / narrowest_column, 1)
+  column_width = @width / columns
+  per_column = notes.size.ceil_div(columns)
+  var y = top
+  for at, note in notes {
+    if at % per_column == 0 { y = top }
+    for line in wrapping.at_spaces(note, F64(column_width), text => F64(font.width(text))) {
+      @parts.push(font.draw(line, margin + at / per_column * column_width, y))
+      @bottom = max(@bottom, y + line_height / 2)
+      y += line_height
+    }
+  }
+}
+
+pub fn Footer.new(history: History, top: Int, width: Int) -> Footer {
+  season = history.season
+  var footer = Footer { bottom: top, width }
+  footer.add_key()
+  footer.add_notes("THE RULES", rules_notes(season))
+  footer.add_notes(
+    "INTERRUPTIONS",
+    season.games.filter_map(game => game_note(season, game, history.latest().round)),
+  )
+  footer
+}
+
+pub fn Footer.draw(self) -> Html { Html.join(@parts) }
