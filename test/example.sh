@@ -1,0 +1,33 @@
+#!/bin/sh
+# Runs the built program on the example season.
+set -eu
+example=$(dirname "$0")/../examples/mallee-plains.txt
+
+expect_count() {
+  found=$(grep -c -- "$2" poster.svg || true)
+  [ "$found" = "$1" ] || { echo "expected $1 of $2, but found $found"; exit 1; }
+}
+
+"$PROGRAM" "$example" --out poster.svg
+"$PROGRAM" - < "$example" | cmp - poster.svg
+expect_count 153 'class="ribbon"'
+expect_count 18 'class="leader"'
+expect_count 4 'class="became-safe"'
+expect_count 4 'class="postponed"'
+expect_count 2 'class="tied"'
+
+"$PROGRAM" "$example" --round 14 > poster.svg
+expect_count 0 'class="safe"'
+
+"$PROGRAM" "$example" --text | head -n 9 > ladder.txt
+diff - ladder.txt <<'END'
+Mallee Plains Football League 2026
+The final ladder, after 18 rounds
+
+   Club             P   W   L  D  C  B   For  Agst       %  Pts  Finals
+1  Lake Tyrone     16  13   2  1  0  2  1403  1133  123.83   54  Safe from R15
+2  Yallock Flat    16  12   4  0  0  2  1335  1198  111.44   48  Safe from R15
+3  Mount Arkle     16  11   5  0  0  2  1287   975  132.00   44  Safe from R17
+4  Burrabri        16  11   5  0  0  2  1364  1132  120.49   44  Safe from R16
+5  Wattle Creek    15   7   7  1  1  2  1272  1233  103.16   32
+END
