@@ -18,3 +18,21 @@
 4. Every club has a row to itself in every round. Fully tied clubs share a position, not a row.
 5. A round's ladder and marks use only what had been played by then.
 6. A season file with a mistake or a missing fixture is refused, and never drawn wrongly.
+
+## Other rules
+- The chart ends at the last round up to which every game has a result or is postponed. A partly
+  played round is left out with a warning, and a season with no finished round is refused.
+- A game with no result is refused if a later round has scores, unless it's marked postponed.
+- A postponed game counts from the round that it's made up in, and earlier ladders don't change. One
+  that's made up after the last round goes in the last round.
+- Until a postponed game has a result, both clubs could still win it, and the ladder isn't final.
+- Where a forfeit costs points, a club is safe only if it could forfeit all of its remaining games.
+- A club that has scored, with nothing scored against it, has a percentage of ∞. All such clubs on
+  the same points are tied.
+- Fully tied clubs keep their order from the round before, or in round 1 the order of the file. If
+  they're first, each is a leader. If they span the last finals place on the final ladder, each is
+  labelled "Tied", and the league has to decide.
+- A forfeit counts as a win and a loss. Cancelled games and byes don't count as games played.
+- Club names match in any case. They can't contain a comma, a colon, the word "v", a word that starts
+  with #, or one that looks like a score.
+- No number in the file can be beyond a million, which keeps the totals from overflowing.
