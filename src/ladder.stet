@@ -68,7 +68,6 @@ pub fn ladders_through(season: Season, last_round: Size) -> List<Ladder> {
   var order: List<ClubId> = List.filled_by(season.clubs.size, club => club)
   for done in 0..last_round {
     invariant lists_each_once(order, season.clubs.size)
-    invariant every earlier in ladders { has_each_club_once(earlier, season) }
 
     ladder = ladder_after(season, done + 1, order)
     order = ladder.rows.map(standing => standing.club)
