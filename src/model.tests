@@ -1,0 +1,218 @@
+// A plain model of a season, for tests to generate. It writes its own file and works out its own
+// ladders, and it must call none of the program. Scores are so small that ties are common.
+
+pub const round_count = 5
+
+pub type RoundNumber = Int where 1 <= it <= round_count
+type ClubCount = Int where 2 <= it <= 6
+type Places = Int where 1 <= it <= 6
+type Small = Int where 0 <= it <= 2
+type Points = Int where 0 <= it <= 4
+type Penalty = Int where -2 <= it <= 1
+type Delay = Int where 1 <= it < round_count
+
+pub type Ending = kicked(Small, Small, Small, Small) | home_forfeit | away_forfeit | washout
+pub type Fate = on_time(Ending) | delayed(Delay, Ending) | never_played
+
+pub data League {
+  club_count: ClubCount,
+  places: Places,
+  win: Points,
+  draw: Points,
+  loss: Points,
+  bye: Points,
+  washout: Points,
+  forfeit_win: Points,
+  forfeit_loss: Penalty,
+  fates: [[Fate; 3]; round_count],  // of each game in each round
+}
+
+pub const names: List<Text> = ["Nhill", "Sea Lake", "Avoca", "Wyche", "Boort", "Donald"]
+
+pub fn body_color(club: Int) -> Text { "#{club + 1}00000" }
+
+pub fn stripe_color(club: Int) -> Text? {
+  if club % 2 == 1 { "#0000{club}0" } else { none }
+}
+
+pub fn date(round: Int) -> Text? {
+  if round == 3 { none } else { "{round + 10} May" }
+}
+
+pub fn League.finals(self) -> Int { min(@places, @club_count) }
+
+pub fn League.clubs(self) -> List<Int> { List.filled_by(@club_count, club => club) }
+
+// `counted` is the round in which the game counts, and how it ended.
+pub data Fixture { round: Int, home: Int, away: Int, counted: (Int, Ending)? }
+
+// The clubs move around a circle. The one that's left over has the bye, or if there's an even
+// number, plays the last club.
+pub fn League.fixtures(self) -> List<Fixture> {
+  circle = @club_count - 1 + @club_count % 2
+  var fixtures = List<Fixture>()
+  for at in 0..round_count {
+    for gap in @club_count % 2..=circle / 2 {
+      counted: (Int, Ending)? = match @fates[at][gap] {
+        :on_time(ending) => (at + 1, ending)
+        :delayed(delay, ending) => (min(at + 1 + delay, round_count), ending)
+        :never_played => none
+      }
+
+      away = if gap == 0 { circle } else { (at + circle - gap) % circle }
+      fixtures.push(Fixture { round: at + 1, home: (at + gap) % circle, away, counted })
+    }
+  }
+
+  fixtures
+}
+
+pub fn League.has_bye(self, club: Int, round: Int) -> Bool {
+  @club_count % 2 == 1 and (round - 1) % @club_count == club
+}
+
+pub fn Fixture.ending_by(self, round: Int) -> Ending? {
+  (due, ending) = try @counted
+  if due <= round { ending } else { none }
+}
+
+fn Fixture.line(self, played: Int) -> Text {
+  (home, away) = (names[@home], names[@away])
+  (due, _) = @counted else return "{home} v {away}, postponed"
+  note = if due > @round { ", postponed to round {due}" } else { "" }
+  match @ending_by(played) {
+    some(:kicked(a, b, c, d)) => "{home} {a}.{b} v {away} {c}.{d}{note}"
+    some(:home_forfeit) => "{home} v {away}{note}, {home} forfeited"
+    some(:away_forfeit) => "{home} v {away}{note}, {away} forfeited"
+    some(:washout) => "{home} v {away}{note}, cancelled"
+    none => "{home} v {away}{note}"
+  }
+}
+
+// The file as the secretary had it after `played` rounds.
+pub fn League.file(self, played: Int = round_count) -> Text {
+  var text = "league: Wimmera\nseason: 1999\nrounds: {round_count}\nfinals: {@finals()}\n"
+  text += "win: {@win}\ndraw: {@draw}\nloss: {@loss}\nbye: {@bye}\ncancelled: {@washout}\n"
+  text += "forfeit win: {@forfeit_win}\nforfeit loss: {@forfeit_loss}\nforfeit score: 6-1\n"
+  for club in @clubs() {
+    stripe = stripe_color(club).map(color => ", {color}") else ""
+    text += "club: {names[club]}, {body_color(club)}{stripe}\n"
+  }
+
+  for round in 1..=round_count {
+    text += "round {round}{date(round).map(day => ": {day}") else ""}\n"
+    for game in @fixtures() {
+      if game.round == round { text += "{game.line(played)}\n" }
+    }
+
+    for club in @clubs() {
+      if @has_bye(club, round) { text += "bye: {names[club]}\n" }
+    }
+  }
+
+  text
+}
+
+pub data Record {
+  won: Int = 0,
+  drawn: Int = 0,
+  lost: Int = 0,
+  washouts: Int = 0,
+  byes: Int = 0,
+  points: Int = 0,
+  scored: Int = 0,
+  conceded: Int = 0,
+  to_play: Int = 0,
+  byes_to_come: Int = 0,
+}
+
+// The points and the score of the home club, and then of the away club.
+fn League.rewards(self, ending: Ending) -> (Int, Int, Int, Int) {
+  match ending {
+    :kicked(a, b, c, d) => {
+      (home, away) = (6 * a + b, 6 * c + d)
+      if home == away { return (@draw, home, @draw, away) }
+      if home > away { (@win, home, @loss, away) } else { (@loss, home, @win, away) }
+    }
+    :home_forfeit => (@forfeit_loss, 1, @forfeit_win, 6)
+    :away_forfeit => (@forfeit_win, 6, @forfeit_loss, 1)
+    :washout => (@washout, 0, @washout, 0)
+  }
+}
+
+fn League.record(self, club: Int, round: Int) -> Record {
+  var record = Record {}
+  for bye_round in 1..=round_count {
+    if not @has_bye(club, bye_round) { continue }
+    if bye_round <= round { record.byes += 1 } else { record.byes_to_come += 1 }
+  }
+
+  record.points = record.byes * @bye
+  for game in @fixtures() {
+    if club != game.home and club != game.away { continue }
+    ending = game.ending_by(round) else {
+      record.to_play += 1
+      continue
+    }
+
+    (home_points, home_score, away_points, away_score) = @rewards(ending)
+    (own, other) = if club == game.home {
+      (home_score, away_score)
+    } else {
+      (away_score, home_score)
+    }
+
+    record.points += if club == game.home { home_points } else { away_points }
+    record.scored += own
+    record.conceded += other
+    record.won += Int(own > other)
+    record.lost += Int(own < other)
+    if ending is :washout { record.washouts += 1 } else if own == other { record.drawn += 1 }
+  }
+
+  record
+}
+
+// Floats order these small ratios exactly.
+fn Record.rank_key(self) -> (Int, F64) {
+  (@points, if @scored + @conceded == 0 { 1.0 } else { F64(@scored) / F64(@conceded) })
+}
+
+fn Record.beats(self, other: Record) -> Bool {
+  (mine, theirs) = (@rank_key(), other.rank_key())
+  mine.0 > theirs.0 or (mine.0 == theirs.0 and mine.1 > theirs.1)
+}
+
+fn League.is_safe(self, club: Int, records: [Record]) -> Bool {
+  results: List<Int> = [@win, @draw, @loss, @washout, @forfeit_win, @forfeit_loss]
+  least = records[club].points + records[club].to_play * min(@forfeit_loss, 0)
+  @clubs().count(rival => {
+    record = records[rival]
+    with_byes = record.points + record.byes_to_come * @bye
+    rival != club and results.any(points => with_byes + record.to_play * points >= least)
+  }) < @finals()
+}
+
+// A club and any that it's fully tied with cover the positions from `first` to `last`.
+pub data Row { club: Int, record: Record, first: Int, last: Int, is_safe: Bool }
+
+// The rows after each round from 1 to `last_round`, from the top down.
+pub fn League.ladders(self, last_round: Int) -> List<List<Row>> {
+  var ladders = List<List<Row>>(), order = @clubs()
+  for round in 1..=last_round {
+    records = @clubs().map(club => @record(club, round))
+    rows = order
+      .map(club => Row {
+        club,
+        record: records[club],
+        first: 1 + records.count(rival => rival.beats(records[club])),
+        last: @club_count - records.count(rival => records[club].beats(rival)),
+        is_safe: @is_safe(club, records),
+      })
+      .sorted_by(row => row.first)
+    order = rows.map(row => row.club)
+    ladders.push(rows)
+  }
+
+  ladders
+}
