@@ -1,0 +1,100 @@
+// Reads a finished poster as a viewer would. It finds the rounds and the rows from the numbers that
+// are printed along the chart's edges, and knows nothing of the program's layout.
+import ./history { History }
+import ./poster { as_svg }
+import ./season_file { read_season }
+
+pub data Element { tag: Text, attributes: Map<Text, Text>, text: Text, children: List<Element> }
+
+pub fn Element.get(self, name: Str) -> Text { @attributes.get(name) else "" }
+
+const separators = ascii_set_where(c => not c.is_digit() and c != '-')
+
+// All of the whole numbers in an attribute, such as a path's.
+pub fn Element.numbers(self, name: Str) -> List<Int> {
+  @get(name).split_in(separators).filter_map(word => word.to_int())
+}
+
+pub fn Element.number(self, name: Str) -> Int { @numbers(name)[0] }
+
+// Where a group was moved to, or a text's anchor at the middle of its capitals.
+pub fn Element.point(self) -> (Int, Int) {
+  if @numbers("transform") is [x, y] { return (x, y) }
+  (@number("x"), @number("y") - @number("font-size") * 36 / 100)
+}
+
+pub fn Element.with_tag(self, tag: Str) -> List<Element> {
+  @children.filter(child => child.tag == tag)
+}
+
+pub fn Element.with_class(self, class: Str) -> List<Element> {
+  @children.filter(child => child.get("class") == class)
+}
+
+// This panics unless every tag is closed in order.
+fn parse(svg: Str) -> Element {
+  var open: List<Element> = [Element { tag: "", attributes: Map(), text: "", children: [] }]
+  for piece in svg.split('<').list()[1..] {
+    (tag, some(text)) = piece.cut('>') else panic("a tag has no end")
+    if not tag.starts_with("/") {
+      var attributes = Map<Text, Text>()
+      parts = tag.split('"').list()
+      for at in 1..parts.size by 2 {
+        attributes[(parts[at - 1].cut_last(' ').1 else "").trim_suffix("=")] = parts[at]
+      }
+
+      open.push(Element { tag: tag.cut(' ').0, attributes, text: text.trim(), children: [] })
+    }
+
+    if tag.starts_with("/") or tag.ends_with("/") {
+      closed = open.pop() else panic("there's nothing to close")
+      if tag.starts_with("/") and tag[1..] != closed.tag { panic("the wrong tag is closed") }
+      open[open.size - 1].children.push(closed)
+    }
+  }
+
+  if open.size != 1 or open[0].children.size != 1 { panic("this isn't one whole element") }
+  open[0].children[0]
+}
+
+// A line of text outside any group.
+pub data Label { text: Text, x: Int, y: Int }
+
+pub data Poster { svg: Element, labels: List<Label>, round_xs: List<Int>, row_ys: List<Int> }
+
+// The labels 1, 2, 3 and so on.
+fn numbering(labels: [Label]) -> List<Label> {
+  numbers = labels.filter(label => label.text.to_int() is not none)
+  for at, label in numbers {
+    if label.text != "{at + 1}" { panic("the numbers along an edge don't count up from 1") }
+  }
+
+  numbers
+}
+
+// The poster of a season file after a round.
+pub fn Poster.new(file: Str, round: Int) -> Poster {
+  svg = parse(as_svg(History(read_season(file), round)))
+  labels = svg.with_tag("text").map(text => {
+    (x, y) = text.point()
+    Label { text: text.text, x, y }
+  })
+
+  corner = labels.first_where(label => label.text == "ROUND") else panic("the rounds have no title")
+  across = labels.filter(label => label.y == corner.y).sorted_by(label => label.x)
+  down =
+    labels.filter(label => label.x < corner.x and label.y > corner.y).sorted_by(label => label.y)
+  Poster {
+    round_xs: numbering(across).map(label => label.x),
+    row_ys: numbering(down).map(label => label.y),
+    svg,
+    labels,
+  }
+}
+
+// The round and the row, from 1, that a point is exactly on.
+pub fn Poster.place(self, point: (Int, Int)) -> (Int, Int) {
+  column = @round_xs.find(point.0) else panic("this isn't under a round's number")
+  row = @row_ys.find(point.1) else panic("this isn't beside a row's number")
+  (column + 1, row + 1)
+}
