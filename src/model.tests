@@ -216,3 +216,18 @@ pub fn League.ladders(self, last_round: Int) -> List<List<Row>> {
 
   ladders
 }
+
+// By long division, with a half rounded up.
+pub fn Record.percentage(self) -> Text {
+  if @conceded == 0 {
+    return if @scored == 0 { "100.00" } else { "∞" }
+  }
+
+  hundredths = @scored * 10_000 / @conceded + Int(@scored * 10_000 % @conceded * 2 >= @conceded)
+  "{hundredths / 100}.{hundredths / 10 % 10}{hundredths % 10}"
+}
+
+// The first round on these ladders in which a club is safe.
+pub fn first_safe_round(ladders: [List<Row>], club: Int) -> Int? {
+  ladders.find_where(rows => rows.any(row => row.club == club and row.is_safe)).map(at => at + 1)
+}

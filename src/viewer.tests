@@ -98,3 +98,13 @@ pub fn Poster.place(self, point: (Int, Int)) -> (Int, Int) {
   row = @row_ys.find(point.1) else panic("this isn't beside a row's number")
   (column + 1, row + 1)
 }
+
+// Each shape in the key, with the words to the right of it.
+pub fn Poster.key(self) -> List<(List<Element>, Text)> {
+  @svg.with_class("key").map(entry => {
+    (x, y) = entry.point()
+    caption = @labels.filter(label => label.y == y and label.x > x).min_by(label => label.x)
+      else panic("a shape in the key has no caption")
+    (entry.with_tag("g").first()?.children else entry.children, caption.text)
+  })
+}

@@ -1,0 +1,130 @@
+// Compares the marks with the model, on generated seasons. A mark means what the poster's own key
+// says that its shape means.
+import ./model { League, RoundNumber, body_color, first_safe_round, names }
+import ./viewer { Element, Poster }
+
+fn outline(shape: [Element]) -> Text { "{shape[0].tag} {shape[0].get("r")} {shape[0].get("d")}" }
+
+// A shape that's painted differently from the key's is described with its color and its text.
+fn meaning(mark: Element, key: [(List<Element>, Text)]) -> Text {
+  if key.first_where(entry => entry.0 == mark.children) is some((_, caption)) { return caption }
+
+  text = mark.with_tag("text").map(label => label.text).join(" ")
+  (_, caption) =
+    key.first_where(entry => outline(entry.0) == outline(mark.children)) else return text
+  fill = mark.children.first_where(part => part.get("fill") != "")?.get("fill") else "none"
+  "{caption}: {fill} {text}"
+}
+
+// All that's drawn for a club in a round. `title` is what a browser shows under the pointer.
+data Spot { place: (Int, Int), title: Text, marks: List<Text> }
+
+fn spot_groups(poster: Poster) -> List<Element> {
+  poster.svg.with_tag("g").filter(group => not group.with_tag("title").is_empty())
+}
+
+fn drawn_spots(poster: Poster) -> List<Spot> {
+  key = poster.key()
+  spot_groups(poster).map(group => {
+    marks = group.with_tag("g")
+    Spot {
+      place: poster.place(marks[0].point()),
+      title: group.with_tag("title")[0].text,
+      marks: marks.map(mark => meaning(mark, key)).sorted(),
+    }
+  })
+}
+
+fn expected_events(league: League, club: Int, round: Int) -> Set<Text> {
+  var events = Set<Text>()
+  if league.has_bye(club, round) { events.add("Bye") }
+  for game in league.fixtures() {
+    if club != game.home and club != game.away { continue }
+    due = game.counted.map(counted => counted.0)
+    if game.round == round and due != round { events.add("Game postponed") }
+    if due != round { continue }
+
+    match game.ending_by(round) {
+      some(:kicked(_, _, _, _)) if game.round < round => events.add("Postponed game played")
+      some(:home_forfeit) if club == game.home => events.add("Forfeited")
+      some(:away_forfeit) if club == game.away => events.add("Forfeited")
+      some(:washout) => events.add("Game cancelled")
+      else => {}
+    }
+  }
+
+  events
+}
+
+fn expected_spots(league: League, last: Int) -> List<Spot> {
+  var spots = List<Spot>()
+  ladders = league.ladders(last)
+  for round in 1..=last {
+    for at, row in ladders[round - 1] {
+      var marks = expected_events(league, row.club, round).keys()
+      shape = if row.is_safe { "Safe in the finals" } else { "Premiership points" }
+      marks.push("{shape}: {body_color(row.club)} {row.record.points}")
+      if first_safe_round(ladders, row.club) == round { marks.push("SAFE") }
+      if row.first == 1 { marks.push("Ladder leader") }
+
+      figures = "position {row.first}, {row.record.points} points, {row.record.percentage()}%"
+      title = "{names[row.club]}, round {round}: {figures}"
+      spots.push(Spot { place: (round, at + 1), title, marks: marks.sorted() })
+    }
+  }
+
+  spots
+}
+
+test "each club has its own colour, points and marks in each round" (
+  league: League,
+  last: RoundNumber,
+) {
+  drawn = drawn_spots(Poster(league.file(), last)).sorted_by(spot => spot.place)
+  expected = expected_spots(league, last)
+  expect drawn.size == expected.size
+  for at, spot in drawn { expect spot == expected[at] }
+}
+
+test "every mark is on its club's disc, and no badge hides another" (
+  league: League,
+  last: RoundNumber,
+) {
+  for group in spot_groups(Poster(league.file(), last)) {
+    marks = group.with_tag("g")
+    (x, y) = marks[0].point()
+    expect marks.all(mark => (mark.point().0 - x).abs() < 20 and (mark.point().1 - y).abs() < 20)
+
+    badges = marks[1..].filter(mark => mark.children[0].tag == "circle").map(mark => mark.point())
+    expect Set.of(badges).size == badges.size and not badges.has((x, y))
+  }
+}
+
+test "a loop goes around each set of fully tied clubs, and no others" (
+  league: League,
+  last: RoundNumber,
+) {
+  poster = Poster(league.file(), last)
+  var drawn = List<((Int, Int), (Int, Int))>()
+  for tie in poster.svg.with_class("tied") {
+    (x, y) = tie.point()
+    ring = tie.with_tag("rect")[0]
+    (top, bottom) = (y + ring.number("y"), y + ring.number("y") + ring.number("height"))
+    inside = poster.row_ys.filter(row_y => top < row_y < bottom)
+    drawn.push((poster.place((x, inside[0])), poster.place((x, inside[inside.size - 1]))))
+
+    signs = tie.with_tag("text").filter(sign => sign.text == "=").map(sign => y + sign.point().1)
+    expect signs == List.filled_by(inside.size - 1, at => (inside[at] + inside[at + 1]) / 2)
+  }
+
+  var expected = List<((Int, Int), (Int, Int))>()
+  for at, rows in league.ladders(last) {
+    for row in rows {
+      if row.first < row.last {
+        expected.push_unique(((at + 1, row.first), (at + 1, row.last)))
+      }
+    }
+  }
+
+  expect drawn.sorted() == expected
+}
