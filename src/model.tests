@@ -231,3 +231,57 @@ pub fn Record.percentage(self) -> Text {
 pub fn first_safe_round(ladders: [List<Row>], club: Int) -> Int? {
   ladders.find_where(rows => rows.any(row => row.club == club and row.is_safe)).map(at => at + 1)
 }
+
+pub fn League.is_over(self, round: Int) -> Bool {
+  round == round_count and @fixtures().all(game => game.counted is not none)
+}
+
+pub fn League.subtitle(self, round: Int) -> Text {
+  if @is_over(round) { return "The final ladder, after {round_count} rounds" }
+  "The ladder after round {round} of {round_count}"
+}
+
+// The same season, with each game that was never played called off, so that it comes to an end.
+pub fn League.finished(self) -> League {
+  var league = copy self
+  for edit round in league.fates {
+    for edit fate in round {
+      if fate is :never_played { fate = :on_time(:washout) }
+    }
+  }
+
+  league
+}
+
+pub data TableColumn { title: Text, cells: List<Text> }
+
+// The table of figures after a round. Its last column is for the finals.
+pub fn League.table(self, round: Int) -> List<TableColumn> {
+  ladders = @ladders(round)
+  rows = ladders[round - 1]
+  records = rows.map(row => row.record)
+  notes: List<Text> = rows.map(row => {
+    if first_safe_round(ladders, row.club) is some(since) { return "Safe from R{since}" }
+    if @is_over(round) and row.last <= @finals() { return "On percentage" }
+    if @is_over(round) and row.first <= @finals() { "Tied" } else { "" }
+  })
+
+  columns: List<(Text, List<Text>)> = [
+    ("", rows.map(row => "{if row.first < row.last { "=" } else { "" }}{row.first}")),
+    ("Club", rows.map(row => names[row.club])),
+    ("P", records.map(record => "{record.won + record.lost + record.drawn}")),
+    ("W", records.map(record => "{record.won}")),
+    ("L", records.map(record => "{record.lost}")),
+    ("D", records.map(record => "{record.drawn}")),
+    ("C", records.map(record => "{record.washouts}")),
+    ("B", records.map(record => "{record.byes}")),
+    ("For", records.map(record => "{record.scored}")),
+    ("Agst", records.map(record => "{record.conceded}")),
+    ("%", records.map(record => record.percentage())),
+    ("Pts", records.map(record => "{record.points}")),
+    ("Finals", notes),
+  ]
+  columns
+    .filter(((title, cells)) => not (title is "C" | "B" and cells.all(cell => cell == "0")))
+    .map(((title, cells)) => TableColumn { title, cells })
+}

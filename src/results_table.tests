@@ -1,0 +1,39 @@
+// Compares the poster's table with the model, on generated seasons.
+import ./model { League, RoundNumber, TableColumn, round_count }
+import ./viewer { Poster }
+
+// The columns from left to right, with each cell taken from the level of a row of the chart.
+fn drawn_columns(poster: Poster) -> List<TableColumn> {
+  texts = poster.svg.with_class("table")[0].with_tag("text").sorted_by(text => text.point())
+  var columns = List<TableColumn>()
+  for column in texts.chunks_by(text => text.point().0) {
+    var title = "", cells: List<Text> = poster.row_ys.map(_ => "")
+    for text in column {
+      (x, y) = text.point()
+      if x <= poster.round_xs[poster.round_xs.size - 1] { panic("the table is on the chart") }
+      if y < poster.row_ys[0] {
+        title += text.text
+      } else {
+        cells[poster.row_ys.find(y) else panic("this cell isn't in a row")] += text.text
+      }
+    }
+
+    columns.push(TableColumn { title, cells })
+  }
+
+  columns
+}
+
+fn expected_columns(league: League, round: Int) -> List<TableColumn> {
+  league.table(round).filter(column => column.cells.any(cell => not cell.is_empty()))
+}
+
+test "each club's figures are at the end of its line" (league: League, last: RoundNumber) {
+  expect drawn_columns(Poster(league.file(), last)) == expected_columns(league, last)
+}
+
+test "the final table says how each club got into the finals" (league: League) {
+  finished = league.finished()
+  expect drawn_columns(Poster(finished.file(), round_count))
+    == expected_columns(finished, round_count)
+}
