@@ -1,4 +1,6 @@
 import ./helpers { played, season_of }
+import ./model { Fixture, League, RoundNumber, names }
+import ./viewer { Poster }
 
 fn note(game: Game, round: Int) -> Text? { game_note(season_of(2, 1, []), game, round) }
 
@@ -24,4 +26,69 @@ test "notes fill the columns, and the footer grows to hold them" {
   footer.add_notes("T", ["one", "two", "three", "four", "five"])
   expect footer.bottom == 62 + 2 * line_height + line_height / 2
   expect footer.draw().text().count(`x="` + "{margin + narrowest_column}") == 2
+}
+
+// The words from one title to the next or to the end, however they're wrapped.
+fn section(poster: Poster, title: Str) -> Text? {
+  start = try poster.labels.find_where(label => label.text == title)
+  rest = poster.labels[start + 1..]
+  lines = rest[..rest.find_where(label => label.text == "INTERRUPTIONS") else rest.size]
+  lines.sorted_by(label => (label.x, label.y)).map(label => label.text).join(" ")
+}
+
+test "the rules under the chart are the league's" (league: League, last: RoundNumber) {
+  expect section(Poster(league.file(), last), "THE RULES")
+    == [
+      "Clubs are ranked by points, then by percentage: scores for divided by scores against.",
+      "Points: win {league.win}, draw {league.draw}, loss {league.loss}, bye {league.bye},",
+      "cancelled game {league.washout}.",
+      "A forfeit is scored 6–1.",
+      "Points: winner {league.forfeit_win}, forfeiting club {league.forfeit_loss}.",
+      "A club is safe once too few rivals can reach its points",
+      "to push it out of the top {league.finals()}.",
+    ].join(" ")
+}
+
+fn expected_note(game: Fixture, last: Int) -> Text? {
+  opening = "Round {game.round}: {names[game.home]} v {names[game.away]} was"
+  (due, _) = game.counted else return "{opening} postponed, with no new date."
+  ending: Text? = match game.ending_by(last) {
+    some(:home_forfeit) => "forfeited by {names[game.home]}"
+    some(:away_forfeit) => "forfeited by {names[game.away]}"
+    some(:washout) => "cancelled"
+    some(:kicked(_, _, _, _)) | none => none
+  }
+
+  if due == game.round { return "{opening} {try ending}." }
+  "{opening} postponed to round {due}{ending.map(words => ", and {words}") else ""}."
+}
+
+test "the notes tell of each interruption up to the poster's round" (
+  league: League,
+  last: RoundNumber,
+) {
+  games = league.fixtures().filter(game => game.round <= last)
+  notes = games.filter_map(game => expected_note(game, last))
+  expected: Text? = if notes.is_empty() { none } else { notes.join(" ") }
+  expect section(Poster(league.file(), last), "INTERRUPTIONS") == expected
+}
+
+test "the key says what each shape and letter stands for" {
+  file =
+    "league: L\nrounds: 1\nfinals: 1\nwin: 4\ndraw: 2\nclub: A\nclub: B\nround 1\nA 1.0 v B 0.0"
+  key = Poster(file, 1).key().map(((shape, caption)) => {
+    "{shape.map(part => if part.tag == "text" { part.text } else { part.tag }).join(" ")}: {caption}"
+  })
+
+  expect key == [
+    "circle 12: Premiership points",
+    "path: Ladder leader",
+    "path path: Safe in the finals",
+    "=: Level on points and percentage",
+    "circle P: Game postponed",
+    "circle +: Postponed game played",
+    "circle B: Bye",
+    "circle F: Forfeited",
+    "circle C: Game cancelled",
+  ]
 }

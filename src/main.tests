@@ -1,5 +1,6 @@
 // These tests run the real main on a simulated machine.
 import server/scenarios { CommandResult, check_all_or_nothing, read_file, run_command }
+import ./model { League, RoundNumber, round_count }
 
 const small = """
   league: Tiny League
@@ -102,4 +103,32 @@ test "--out saves what would have been printed" with scenarios {
 
 test "whatever fails, the saved file is the old one or the new one" with scenarios {
   with_tool(() => check_all_or_nothing("in --out old"))
+}
+
+// A round whose games were all postponed has nothing left to wait for.
+fn last_finished(league: League, played: Int) -> Int {
+  waiting = league.fixtures().filter_map(game => game.counted.map(counted => counted.0))
+  (waiting.filter(due => due > played).min() else round_count + 1) - 1
+}
+
+fn printed_poster(file: Str, round: Round) -> CommandResult {
+  CommandResult { stdout: poster.as_svg(History(read_season(file), round)) }
+}
+
+test "the poster ends at the round asked for, or else at the last finished one" (
+  league: League,
+  played: RoundNumber,
+  wanted: RoundNumber,
+) with scenarios {
+  file = league.file(played)
+  finished = last_finished(league, played)
+  with_tool(() => {
+    expect run_command("-", input: file) == printed_poster(file, finished)
+    expect run_command("- --round {wanted}", input: file)
+      == if wanted <= finished {
+        printed_poster(file, wanted)
+      } else {
+        refusal("-: round {finished + 1} has a game with no result yet")
+      }
+  })
 }

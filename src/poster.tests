@@ -1,6 +1,9 @@
 // These tests read the finished SVG, as a viewer would.
 import ./helpers { played, season_of }
+import ./model { League, RoundNumber, round_count }
 import ./season { Bye, Game, Season }
+import ./season_file { read_season }
+import ./viewer { Poster }
 
 // A leads after round 1 and B after rounds 2 and 3. B is safe after round 2.
 fn sample() -> Season {
@@ -141,4 +144,56 @@ test "the table has the latest figures, in the order that the lines end" {
       "Pts 12 6 4 2",
       "Finals Safe from R2 Safe from R3",
     ].join(" ")
+}
+
+test "a club with no colours of its own has discs that match its line" {
+  history = History(sample(), 3)
+  discs = between(as_svg(history), "<g><title>", "</g>")
+  for id, club in history.season.clubs {
+    fill = `fill="` + "{chart.guernsey_of(history, id).body}"
+    expect discs.filter(disc => disc.contains(fill)).map(disc => "{disc.cut(',').0}")
+      == List.filled(3, club.name)
+  }
+}
+
+test "the banner names the season, and calls only a finished ladder final" (
+  league: League,
+  last: RoundNumber,
+) {
+  for season in [league, league.finished()] {
+    poster = Poster(season.file(), last)
+    expect poster.svg.with_tag("title")[0].text == "Wimmera 1999. {season.subtitle(last)}"
+    expect poster.svg.with_tag("g")[0].children[0].text == "Wimmera 1999"
+    expect poster.labels[0].text == season.subtitle(last)
+  }
+}
+
+test "all of the words start on the page, and the key is below the chart" (
+  league: League,
+  last: RoundNumber,
+) {
+  poster = Poster(league.file(), last)
+  (width, height) = (poster.svg.number("width"), poster.svg.number("height"))
+  expect poster.svg.numbers("viewBox") == [0, 0, width, height]
+
+  texts = poster.svg.with_tag("text") + poster.svg.with_class("table")[0].with_tag("text")
+  points = texts.map(text => text.point())
+  expect points.all(((x, y)) => 0 < x < width and 0 < y < height)
+  expect Set.of(points).size == points.size
+
+  half_row = (poster.row_ys[1] - poster.row_ys[0]) / 2
+  bottom = poster.row_ys[league.club_count - 1] + half_row
+  expect poster.svg.with_class("key").all(entry => entry.point().1 > bottom)
+}
+
+test "an earlier round's poster is the one that was drawn at the time" (
+  league: League,
+  other: League,
+  past: RoundNumber,
+) {
+  var changed = copy league
+  for at in past..round_count { changed.fates[at] = other.fates[at] }
+  at_the_time = as_svg(History(read_season(league.file(played: past)), past))
+  expect as_svg(History(read_season(league.file()), past)) == at_the_time
+  expect as_svg(History(read_season(changed.file()), past)) == at_the_time
 }
