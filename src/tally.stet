@@ -71,7 +71,12 @@ pub fn tally_after(season: Season, club: ClubId, round: Int) -> Tally {
   claim is_true_tally(result, season, club, round)
 
   var tally = Tally {}
-  for game in season.games {
+  for at, game in season.games {
+    invariant has_true_scores(tally, season.games[..at], season.rules, club, round)
+    invariant has_true_counts(tally, season.games[..at], club, round)
+    invariant tally.points
+      == season.games[..at].sum(done => game_points(done, season.rules, club, round))
+
     side = game.side_of(club) else continue
     if game.outcome_after(round) is some(outcome) {
       tally.add(outcome, side, season.rules)
@@ -90,10 +95,38 @@ pub fn tally_after(season: Season, club: ClubId, round: Int) -> Tally {
 
 pub spec fn is_true_tally(tally: Tally, season: Season, club: Int, round: Int) -> Bool {
   tally.points == earned_points(season, club, round)
-    and tally.score_for == season.games.sum(game => scored(game, season.rules, club, round))
-    and tally.score_against == season.games.sum(game => conceded(game, season.rules, club, round))
-    and tally.games_left == season.games.count(game => is_to_come(game, club, round))
+    and has_true_scores(tally, season.games, season.rules, club, round)
+    and has_true_counts(tally, season.games, club, round)
+    and tally.byes == season.byes.count(bye => bye.club == club and bye.round <= round)
     and tally.byes_left == season.byes.count(bye => bye.club == club and bye.round > round)
+}
+
+spec fn has_true_scores(tally: Tally, games: [Game], rules: Rules, club: Int, round: Int) -> Bool {
+  tally.score_for == games.sum(game => scored(game, rules, club, round))
+    and tally.score_against == games.sum(game => conceded(game, rules, club, round))
+}
+
+spec fn has_true_counts(tally: Tally, games: [Game], club: Int, round: Int) -> Bool {
+  tally.won == games.count(game => counted_as(game, club, round) is :won)
+    and tally.drawn == games.count(game => counted_as(game, club, round) is :drawn)
+    and tally.lost == games.count(game => counted_as(game, club, round) is :lost)
+    and tally.cancelled == games.count(game => counted_as(game, club, round) is :cancelled)
+    and tally.games_left == games.count(game => is_to_come(game, club, round))
+}
+
+type CountedAs = won | drawn | lost | cancelled | uncounted
+
+// A forfeit is a win and a loss, whatever score it's recorded as.
+spec fn counted_as(game: Game, club: Int, round: Int) -> CountedAs {
+  if not plays_in(game, club) or not is_decided(game, round) { return :uncounted }
+  match game.outcome {
+    some(:played(home, away)) => {
+      lead = (home.goals - away.goals) * 6 + home.behinds - away.behinds
+      if lead == 0 { :drawn } else if (lead > 0) == (game.home == club) { :won } else { :lost }
+    }
+    some(:forfeited(by)) => if (by is :home) == (game.home == club) { :lost } else { :won }
+    some(:cancelled) | none => :cancelled
+  }
 }
 
 pub spec fn is_decided(game: Game, round: Int) -> Bool {
