@@ -3,17 +3,23 @@ import unicode
 import ./heading { looks_like_score }
 import ./lines { Line }
 import ./season { Club, ClubId, Game, Outcome, Round, Score, Timing }
+import ./whole_fixture { is_possible }
 
 // Finds clubs by name, in any case.
-pub type ClubIndex { ids: Map<Text, ClubId> }
+pub type ClubIndex { ids: Map<Text, ClubId>, pub readonly size: Size }
+  claim every _, id in @ids { id < @size }
 
 pub fn ClubIndex.new(clubs: [Club]) -> ClubIndex {
+  claim result.size == clubs.size
+
   var ids = Map<Text, ClubId>()
   for id, club in clubs { ids[unicode.name_key(club.name)] = id }
-  ClubIndex { ids }
+  ClubIndex { ids, size: clubs.size }
 }
 
 pub fn ClubIndex.find(self, line: Line, name: Str) -> ClubId {
+  claim if succeeds { result < @size }
+
   @ids.get(unicode.name_key(name)) else fail line.mistake("no club is called \"{name}\"")
 }
 
@@ -58,6 +64,10 @@ fn read_outcome(line: Line, note: Str, game: Game, clubs: ClubIndex) -> Outcome 
 }
 
 pub fn read_game(line: Line, round: Round, round_count: Int, clubs: ClubIndex) -> Game {
+  claim if succeeds {
+    result.round == round and is_possible(result, clubs.size, round_count)
+  }
+
   parts = line.text.split(',').list()
   words = parts[0].words().list()
   versus = words.find_where(word => word.equals_no_case_ascii("v"))

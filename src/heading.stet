@@ -90,6 +90,11 @@ fn read_color(line: Line, text: Str) -> Color {
 
 // Returns a season with no fixture yet.
 pub fn read_heading(lines: [Line]) -> Season {
+  claim if succeeds { result.games.is_empty() and result.byes.is_empty() }
+  claim if succeeds {
+    result.clubs.size >= 2 and 1 <= result.finals_places <= result.clubs.size
+  }
+
   var settings = Settings {}, clubs = List<Club>(), name_keys = Set<Text>()
   for line in lines {
     (key, some(value)) = line.key_and_value()

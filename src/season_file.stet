@@ -4,6 +4,7 @@ import ./game_line { ClubIndex, read_game }
 import ./heading { read_heading }
 import ./lines { Line, Mistake, meaningful_lines }
 import ./season { Bye, ClubId, Round, Season }
+import ./whole_fixture { fits, has_whole_fixture, is_listed_through, listings }
 
 // The number on a line such as "round 3" or "round 3: 18 Apr".
 fn round_number(line: Line) -> Int? { line.key_and_value().0.strip_prefix("round ")?.to_int() }
@@ -16,12 +17,34 @@ fn read_round(
   body: [Line],
   clubs: ClubIndex,
 ) -> List<Line> {
+  proved require is_listed_through(season, round - 1) and clubs.size == season.clubs.size
+  claim if succeeds { is_listed_through(season, round) }
+  claim season.clubs.size == old season.clubs.size
+    and season.finals_places == old season.finals_places
+  claim season.round_dates.size == old season.round_dates.size
+
   var listed = Set<ClubId>(), game_lines = List<Line>()
   for line in body {
+    invariant fits(season, round)
+    invariant every earlier in 1..round {
+      every club in 0..season.clubs.size { listings(season.games, season.byes, club, earlier) == 1 }
+    }
+
+    invariant every club: ClubId {
+      listings(season.games, season.byes, club, round) == Int(listed.has(club))
+    }
+
     var named = List<ClubId>()
     if line.key_and_value() is ("bye", some(names)) {
       named = names.split(',').map(name => clubs.find(line, name.trim()))
-      for club in named { season.byes.push(Bye { round, club }) }
+      for at, club in named {
+        invariant every other: ClubId {
+          listings(season.games, season.byes, other, round)
+            == Int(listed.has(other)) + named[..at].count_of(other)
+        }
+
+        season.byes.push(Bye { round, club })
+      }
     } else {
       game = read_game(line, round, season.round_count(), clubs)
       named = [game.home, game.away]
@@ -29,7 +52,17 @@ fn read_round(
       game_lines.push(line)
     }
 
-    for club in named {
+    prove every club: ClubId {
+      listings(season.games, season.byes, club, round)
+        == Int(listed.has(club)) + named.count_of(club)
+    }
+
+    for at, club in named {
+      invariant every other: ClubId {
+        listings(season.games, season.byes, other, round)
+          == Int(listed.has(other)) + named[at..].count_of(other)
+      }
+
       if listed.has(club) {
         fail line.mistake("{season.clubs[club].name} is in round {round} twice")
       }
@@ -66,6 +99,11 @@ fn check_no_result_is_missing(season: Season, game_lines: [Line]) {
 }
 
 pub fn read_season(file: Str) -> Season {
+  claim if succeeds { has_whole_fixture(result) }
+  claim if succeeds {
+    result.clubs.size >= 2 and 1 <= result.finals_places <= result.clubs.size
+  }
+
   lines = meaningful_lines(file)
   var starts = List<Size>()
   for at, line in lines {
@@ -77,6 +115,8 @@ pub fn read_season(file: Str) -> Season {
   round_count = season.round_count()
   var game_lines = List<Line>()
   for done, start in starts {
+    invariant is_listed_through(season, done) and done <= round_count
+
     title = lines[start]
     if done == round_count {
       fail title.mistake("the season has only {round_count.with_noun("round", "rounds")}")

@@ -1,0 +1,38 @@
+// What it means for a season's fixture to be whole. Safety is worked out from the games to come, so
+// it's only right if none is missing.
+import ./season { Bye, Game, Season }
+
+pub spec fn has_whole_fixture(season: Season) -> Bool {
+  is_listed_through(season, season.round_dates.size)
+}
+
+// Each club is once in each round up to `last`, and there are no other games or byes.
+pub spec fn is_listed_through(season: Season, last: Int) -> Bool {
+  fits(season, last) and every round in 1..last + 1 {
+    every club in 0..season.clubs.size { listings(season.games, season.byes, club, round) == 1 }
+  }
+}
+
+pub spec fn listings(games: [Game], byes: [Bye], club: Int, round: Int) -> Int {
+  games.count(game => game.round == round and (game.home == club or game.away == club))
+    + byes.count(bye => bye.round == round and bye.club == club)
+}
+
+pub spec fn fits(season: Season, last: Int) -> Bool {
+  (every game in season.games {
+    game.round <= last and is_possible(game, season.clubs.size, season.round_dates.size)
+  }) and every bye in season.byes { bye.round <= last and bye.club < season.clubs.size }
+}
+
+// It's between two different clubs of the league, and any result counts in one of the season's
+// rounds, though never before its own.
+pub spec fn is_possible(game: Game, club_count: Int, round_count: Int) -> Bool {
+  game.home < club_count
+    and game.away < club_count
+    and game.home != game.away
+    and match game.timing {
+      :on_time => true
+      :postponed => game.outcome is none
+      :postponed_to(later) => game.round < later <= round_count
+    }
+}
