@@ -1,3 +1,6 @@
+import ./history { History }
+import ./model { League, RoundNumber, names }
+import ./poster
 import ./season { Game }
 
 const file = """
@@ -66,7 +69,69 @@ test "losing any one line is noticed" {
   expect complaint((lines[..lost].join("\n")) + "\n" + lines[lost + 1..].join("\n")) != "accepted"
 }
 
-test "a damaged file is read or refused, and never panics" (at: u8, length: u8, inserted: Text) {
+// A file that's accepted has each club once in each round, and its finished rounds can be drawn.
+fn check_refused_or_whole(text: Str) {
+  season = read_season(text) catch _ { return }
+  for round in 1..=season.round_count() {
+    var listed: List<Int> = season.byes.filter(bye => bye.round == round).map(bye => bye.club)
+    for game in season.games {
+      if game.round == round { listed.extend([game.home, game.away]) }
+    }
+
+    expect listed.sorted() == List.filled_by(season.clubs.size, club => club)
+  }
+
+  if season.finished_rounds() > 0 {
+    svg = poster.as_svg(History(season, season.finished_rounds()))
+    expect svg.count("<g><title>") == season.finished_rounds() * season.clubs.size
+  }
+}
+
+test "a damaged file is refused or whole, and never panics" (at: u8, length: u8, inserted: Text) {
   start = Int(at) % file.size
-  _ = complaint("{file[..start]}{inserted}{file[min(start + length % 8, file.size)..]}")
+  check_refused_or_whole("{file[..start]}{inserted}{file[min(start + length % 8, file.size)..]}")
+}
+
+// Random text seldom makes a line that can be read, and these often do.
+test "a file with any one character mistyped is refused or whole" {
+  for at in 0..file.size {
+    for typed in ["", "A", "B", "v", "0", "1", "2", "3", " ", "\n", "#", ",", ":", "."] {
+      check_refused_or_whole("{file[..at]}{typed}{file[at + 1..]}")
+      check_refused_or_whole("{file[..at]}{typed}{file[at..]}")
+    }
+  }
+}
+
+type Slip = lost | repeated | moved_to_another_round | other_club(u8)
+
+test "a slip in any line of the fixture is refused" (
+  league: League,
+  played: RoundNumber,
+  slip: Slip,
+  choice: u8,
+) {
+  var lines: List<Text> = league.file(played).lines().map(line => "{line}")
+  expect complaint(lines.join("\n")) == "accepted"
+
+  first = lines.find_where(line => line.starts_with("round 1")) else panic("there's a round 1")
+  at = first + Int(choice) % (lines.size - first)
+  line = lines.remove(at)
+  match slip {
+    :lost => {}
+    :repeated => {
+      lines.insert(at, line)
+      lines.insert(at, line)
+    }
+    :moved_to_another_round => {
+      is_in_last_round = not lines[at..].any(later => later.starts_with("round "))
+      lines.insert(if is_in_last_round { first + 1 } else { lines.size }, line)
+    }
+    :other_club(step) => {
+      club = names.find_where(name => line.contains(name)) else return
+      other = (club + 1 + Int(step) % (league.club_count - 1)) % league.club_count
+      lines.insert(at, line.replace(names[club], names[other]))
+    }
+  }
+
+  expect complaint(lines.join("\n")) != "accepted"
 }
