@@ -30,15 +30,29 @@ pub spec fn outranks(a: Tally, b: Tally) -> Bool {
 
 // Fully tied clubs share the best of the positions that they cover.
 pub fn Ladder.position(self, standing: Standing) -> Int {
+  claim result == best_place(self, standing.tally)
+
   1 + @rows.count(rival => rival.is_ahead_of(standing))
 }
 
 // The worst of the positions that a club covers, along with any that it's fully tied with.
 pub fn Ladder.last_position(self, standing: Standing) -> Int {
+  claim result == worst_place(self, standing.tally)
+
   @rows.count(rival => not standing.is_ahead_of(rival))
 }
 
+pub spec fn best_place(ladder: Ladder, tally: Tally) -> Int {
+  1 + ladder.rows.count(rival => outranks(rival.tally, tally))
+}
+
+pub spec fn worst_place(ladder: Ladder, tally: Tally) -> Int {
+  ladder.rows.size - ladder.rows.count(rival => outranks(tally, rival.tally))
+}
+
 pub fn Ladder.row_of(self, club: ClubId) -> Size {
+  claim result < @rows.size and @rows[result].club == club
+
   @rows.find_where(standing => standing.club == club) else panic("every club is on the ladder")
 }
 
@@ -92,10 +106,59 @@ pub spec fn is_ranked(ladder: Ladder, season: Season) -> Bool {
   (every standing in ladder.rows {
     is_true_tally(standing.tally, season, standing.club, ladder.round)
       and standing.is_safe == safety.is_out_of_reach(season, standing.club, ladder.round)
-  })
-    and every lower in 0..ladder.rows.size {
-      every upper in 0..lower {
-        not outranks(ladder.rows[lower].tally, ladder.rows[upper].tally)
-      }
-    }
+  }) and is_in_order(ladder)
 }
+
+pub spec fn is_in_order(ladder: Ladder) -> Bool {
+  every lower in 0..ladder.rows.size {
+    every upper in 0..lower {
+      not outranks(ladder.rows[lower].tally, ladder.rows[upper].tally)
+    }
+  }
+}
+
+// The positions that a club covers are just the rows of the clubs that it's fully tied with, its
+// own among them. So its position never disagrees with where it's drawn.
+pub proof fn positions_match_rows(ladder: Ladder, row: Size, other: Size) {
+  require is_in_order(ladder), row < ladder.rows.size, other < ladder.rows.size
+
+  spec own = ladder.rows[row].tally
+  spec theirs = ladder.rows[other].tally
+  claim (other + 1 < best_place(ladder, own)) == outranks(theirs, own)
+  claim (other + 1 > worst_place(ladder, own)) == outranks(own, theirs)
+
+  rows_above_come_first(ladder, own, other)
+  rows_below_come_last(ladder, own, other)
+}
+
+proof fn rows_above_come_first(ladder: Ladder, own: Tally, at: Size) {
+  require is_in_order(ladder), at < ladder.rows.size
+  claim (at + 1 < best_place(ladder, own)) == outranks(ladder.rows[at].tally, own)
+
+  prove every rival in ladder.rows { is_ordered(ladder.rows[at].tally, rival.tally, own) } by {
+    ranks_are_ordered(ladder.rows[at].tally, rival.tally, own)
+  }
+
+  prove every rival in ladder.rows { is_ordered(rival.tally, ladder.rows[at].tally, own) } by {
+    ranks_are_ordered(rival.tally, ladder.rows[at].tally, own)
+  }
+}
+
+proof fn rows_below_come_last(ladder: Ladder, own: Tally, at: Size) {
+  require is_in_order(ladder), at < ladder.rows.size
+  claim (at + 1 > worst_place(ladder, own)) == outranks(own, ladder.rows[at].tally)
+
+  prove every rival in ladder.rows { is_ordered(own, rival.tally, ladder.rows[at].tally) } by {
+    ranks_are_ordered(own, rival.tally, ladder.rows[at].tally)
+  }
+
+  prove every rival in ladder.rows { is_ordered(own, ladder.rows[at].tally, rival.tally) } by {
+    ranks_are_ordered(own, ladder.rows[at].tally, rival.tally)
+  }
+}
+
+spec fn is_ordered(a: Tally, b: Tally, c: Tally) -> Bool {
+  if outranks(a, c) { outranks(a, b) or outranks(b, c) } else { true }
+}
+
+proof fn ranks_are_ordered(a: Tally, b: Tally, c: Tally) { claim is_ordered(a, b, c) }
