@@ -6,6 +6,10 @@ import ./lines { Mistake }
 import ./poster
 import ./season { Round, Season }
 import ./season_file { read_season }
+import ./whole_fixture { has_whole_fixture }
+
+// Safety is only worked out for a season that has all of its games to come.
+claim before History.new(season, _) { has_whole_fixture(season) }
 
 // Draws a football league's ladder, round by round, as an SVG poster.
 data Options {
@@ -18,6 +22,12 @@ data Options {
 Options is cli.Cli { season as "SEASON", out as "-o --out FILE" }
 
 fn last_round(season: Season, wanted: Round?) -> Round {
+  claim if succeeds { result == (wanted else season.finished_rounds()) }
+  claim succeeds
+    == (1
+      <= (wanted else season.finished_rounds())
+      <= min(season.finished_rounds(), season.round_count()))
+
   finished = season.finished_rounds()
   round = wanted else max(finished, 1)
   if round > season.round_count() {

@@ -81,7 +81,22 @@ pub fn Season.round_count(self) -> Size { @round_dates.size }
 
 // The number of rounds, from the first, in which every game has a result or was postponed.
 pub fn Season.finished_rounds(self) -> Size {
+  claim every game in @games {
+    every round in 1..result + 1 { not is_awaited_in(game, round) }
+  }
+
+  claim result == @round_dates.size or any game in @games { is_awaited_in(game, result + 1) }
+
   open_rounds =
     @games.filter_map(game => if game.outcome is none { game.due_round() } else { none })
   if open_rounds.min() is some(first) { first - 1 } else { @round_count() }
+}
+
+// The game should be played in this round, and has no result yet.
+pub spec fn is_awaited_in(game: Game, round: Int) -> Bool {
+  game.outcome is none and match game.timing {
+    :on_time => game.round == round
+    :postponed => false
+    :postponed_to(later) => later == round
+  }
 }
