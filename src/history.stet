@@ -1,5 +1,8 @@
 // A season and its ladders up to some round, which is all that's printed or drawn.
-import ./ladder { Ladder, Standing, has_each_club_once, is_ranked, ladders_through }
+import ./ladder {
+  Ladder, Standing, best_place, has_each_club_once, is_ranked, ladders_through, worst_place,
+}
+import ./safety { is_out_of_reach, safety_lasts }
 import ./season { ClubId, Round, Season, is_awaited_in }
 import ./tally { is_decided, is_to_come }
 import ./whole_fixture { has_whole_fixture }
@@ -55,14 +58,67 @@ proof fn games_left_show_all_games(season: Season, ladder: Ladder) {
 
 // The round after which a club's place in the finals became certain.
 pub fn History.safe_since(self, club: ClubId) -> Int? {
-  @ladders.first_where(ladder => ladder.rows[ladder.row_of(club)].is_safe)?.round
+  claim if result is some(since) { 1 <= since <= @ladders.size }
+
+  // It's neither early nor late, and the club has been safe in every round since.
+  claim every round in 1..@ladders.size + 1 {
+    is_out_of_reach(@season, club, round) == (result is some(since) and since <= round)
+  }
+
+  first = @ladders.first_where(ladder => ladder.rows[ladder.row_of(club)].is_safe)?.round
+  prove every round in 1..@ladders.size + 1 {
+    if first is some(since) and since <= round { is_out_of_reach(@season, club, round) }
+  } by {
+    if first is some(since) { safety_lasts(@season, club, since, round) }
+  }
+
+  prove every round in 1..@ladders.size + 1 {
+    if is_out_of_reach(@season, club, round) { first is some(since) and since <= round }
+  } by {
+    prove @ladders[round - 1].round == round
+  }
+
+  first
 }
 
+// A club that's `tied` shares the last place in the finals with one too many.
+type Qualification = safe_from(Int) | on_percentage | tied
+
 // What the latest ladder says about a club's place in the finals.
+fn History.qualification(self, standing: Standing) -> Qualification? {
+  proved require @latest().rows.has(standing)
+
+  spec ladder = @ladders[@ladders.size - 1]
+  spec places = @season.finals_places
+  spec is_safe = is_out_of_reach(@season, standing.club, @ladders.size)
+  spec is_settled_by_ratio = has_ended(@season, @ladders.size) and not is_safe
+  claim (result is some(:safe_from(_))) == is_safe
+  claim if result is some(:safe_from(round)) { @safe_since(standing.club) == round }
+  claim if has_whole_fixture(@season) {
+    (result is some(:on_percentage))
+      == (is_settled_by_ratio and worst_place(ladder, standing.tally) <= places)
+  }
+
+  claim if has_whole_fixture(@season) {
+    (result is some(:tied))
+      == (is_settled_by_ratio
+        and best_place(ladder, standing.tally) <= places < worst_place(ladder, standing.tally))
+  }
+
+  if @safe_since(standing.club) is some(round) { return :safe_from(round) }
+  if not @is_season_over() or @latest().position(standing) > @season.finals_places { return none }
+  if @latest().last_position(standing) <= @season.finals_places { :on_percentage } else { :tied }
+}
+
 pub fn History.finals_note(self, standing: Standing) -> Text {
-  if @safe_since(standing.club) is some(round) { return "Safe from R{round}" }
-  if not @is_season_over() or @latest().position(standing) > @season.finals_places { return "" }
-  if @latest().last_position(standing) <= @season.finals_places { "On percentage" } else { "Tied" }
+  proved require @latest().rows.has(standing)
+
+  match @qualification(standing) {
+    some(:safe_from(round)) => "Safe from R{round}"
+    some(:on_percentage) => "On percentage"
+    some(:tied) => "Tied"
+    none => ""
+  }
 }
 
 pub fn History.title(self) -> Text { "{@season.league} {@season.year}".trim() }

@@ -4,6 +4,17 @@ import ./tally { Tally, earned_points, game_points, is_decided, is_to_come, is_t
 
 // A league's rules needn't make a win the most valuable result.
 fn best_result(rules: Rules) -> Int {
+  // The claims below call this too, so it needs its own.
+  spec results = [
+    rules.win,
+    rules.draw,
+    rules.loss,
+    rules.cancelled,
+    rules.forfeit_win,
+    rules.forfeit_loss,
+  ]
+  claim results.has(result) and every points in results { points <= result }
+
   max(
     max(max(rules.win, rules.draw), max(rules.loss, rules.cancelled)),
     max(rules.forfeit_win, rules.forfeit_loss),
@@ -104,6 +115,46 @@ pub proof fn safe_clubs_make_the_finals(
     earned_points(future, rival, later) <= ceiling(season, rival, round)
   } by {
     points_stay_in_bounds(season, rival, round, future, later)
+  }
+}
+
+// A club that's been found safe is found safe in every later round too.
+pub proof fn safety_lasts(season: Season, club: Int, round: Int, later: Int) {
+  require later >= round
+  claim if is_out_of_reach(season, club, round) { is_out_of_reach(season, club, later) }
+
+  bounds_only_narrow(season, club, round, later)
+  prove every rival in 0..season.clubs.size {
+    ceiling(season, rival, later) <= ceiling(season, rival, round)
+  } by {
+    bounds_only_narrow(season, rival, round, later)
+  }
+}
+
+proof fn bounds_only_narrow(season: Season, club: Int, round: Int, later: Int) {
+  require later >= round
+  claim floor(season, club, round) <= floor(season, club, later)
+  claim ceiling(season, club, later) <= ceiling(season, club, round)
+
+  games_narrow_the_bounds(season.games, season.rules, club, round, later)
+  spec taken = season.byes.count(bye => bye.club == club and bye.round <= round)
+  spec left = season.byes.count(bye => bye.club == club and bye.round > round)
+  spec taken_later = season.byes.count(bye => bye.club == club and bye.round <= later)
+  spec left_later = season.byes.count(bye => bye.club == club and bye.round > later)
+  prove taken <= taken_later and taken + left == taken_later + left_later
+}
+
+proof fn games_narrow_the_bounds(games: [Game], rules: Rules, club: Int, round: Int, later: Int) {
+  require later >= round
+
+  spec played = games.count(game => is_to_come(game, club, round))
+    - games.count(game => is_to_come(game, club, later))
+  spec gain = games.sum(game => game_points(game, rules, club, later))
+    - games.sum(game => game_points(game, rules, club, round))
+  claim played * min(rules.forfeit_loss, 0) <= gain <= played * best_result(rules)
+
+  if games.size > 0 {
+    games_narrow_the_bounds(games[..games.size - 1], rules, club, round, later)
   }
 }
 
