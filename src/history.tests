@@ -51,3 +51,21 @@ test "later results don't change an earlier ladder" (
   expect History(read_season(league.file()), round_count).ladders[..past]
     == History(read_season(changed.file()), round_count).ladders[..past]
 }
+
+test "on the final ladder, a label explains each place in the finals" (league: League) {
+  history = History(read_season(league.finished().file()), round_count)
+  rows = history.latest().rows
+  left_out = rows[league.finals()..]
+  for row, standing in rows {
+    note = history.finals_note(standing)
+    level = left_out.filter(rival => rival.tally.points == standing.tally.points)
+    if row >= league.finals() {
+      is_tied = not rows[league.finals() - 1].is_ahead_of(standing)
+      expect note == if is_tied { "Tied" } else { "" }
+    } else if level.is_empty() {
+      expect note.starts_with("Safe from R")
+    } else {
+      expect note == if standing.is_ahead_of(level[0]) { "On percentage" } else { "Tied" }
+    }
+  }
+}

@@ -82,8 +82,19 @@ pub fn ladders_through(season: Season, last_round: Size) -> List<Ladder> {
   var order: List<ClubId> = List.filled_by(season.clubs.size, club => club)
   for done in 0..last_round {
     invariant lists_each_once(order, season.clubs.size)
+    invariant ladders.size == done
+    invariant every at, ladder in ladders {
+      ladder.round == at + 1 and is_ranked(ladder, season) and has_each_club_once(ladder, season)
+    }
 
     ladder = ladder_after(season, done + 1, order)
+
+    // Without this step, the proof needs a long search.
+    proof reordering_keeps_each(
+      ladder.rows.map(standing => standing.club),
+      order,
+      season.clubs.size,
+    )
     order = ladder.rows.map(standing => standing.club)
     ladders.push(ladder)
   }
@@ -96,9 +107,17 @@ pub spec fn has_each_club_once(ladder: Ladder, season: Season) -> Bool {
 }
 
 spec fn lists_each_once(clubs: [ClubId], club_count: Int) -> Bool {
-  clubs.size == club_count
+  is_permutation(clubs.map(club => Int(club)), range_list(0, club_count))
+    and clubs.size == club_count
     and (every club in clubs { club < club_count })
     and every club in 0..club_count { clubs.has(club) }
+}
+
+proof fn reordering_keeps_each(after: [ClubId], before: [ClubId], club_count: Int) {
+  require is_permutation(after, before), lists_each_once(before, club_count)
+  claim lists_each_once(after, club_count)
+
+  permutation_map(after, before, club => Int(club))
 }
 
 // Each row has its club's true figures and safety, and none outranks a row above it.

@@ -81,7 +81,7 @@ spec fn floor(season: Season, club: Int, round: Int) -> Int {
 
 // `future` is any way that the season could go on. Each game that was still to come after `round`
 // may have any outcome or none, at any time.
-spec fn is_continuation(future: Season, season: Season, round: Int) -> Bool {
+pub spec fn is_continuation(future: Season, season: Season, round: Int) -> Bool {
   future.rules == season.rules
     and future.byes == season.byes
     and games_continue(future.games, season.games, round)

@@ -1,0 +1,78 @@
+// What must never happen to someone who trusts the poster, said of the ladders that it draws.
+import ./history { History }
+import ./ladder { Ladder, has_each_club_once, is_ranked, positions_match_rows, worst_place }
+import ./safety { is_continuation, is_out_of_reach, safe_clubs_make_the_finals }
+import ./season { Season }
+import ./tally { earned_points }
+
+// A club has the safe mark on one poster. However the season goes on, no later poster has it below
+// the finals line, or sharing a position with a club that is.
+pub proof fn marked_clubs_stay_in_the_finals(
+  now: History,
+  round: Size,
+  row: Size,
+  then: History,
+  later: Size,
+  later_row: Size,
+) {
+  require 1 <= round <= now.ladders.size, round <= later <= then.ladders.size
+  require row < now.ladders[round - 1].rows.size, later_row < then.ladders[later - 1].rows.size
+  require is_continuation(then.season, now.season, round)
+  require then.season.clubs.size == now.season.clubs.size
+
+  spec marked = now.ladders[round - 1].rows[row]
+  spec ladder = then.ladders[later - 1]
+  spec standing = ladder.rows[later_row]
+  claim if marked.is_safe and standing.club == marked.club {
+    later_row < worst_place(ladder, standing.tally) <= now.season.finals_places
+  }
+
+  if marked.is_safe and standing.club == marked.club {
+    safe_clubs_make_the_finals(now.season, marked.club, round, then.season, later)
+    positions_match_rows(ladder, later_row, later_row)
+    place_is_limited_by_points(then.season, ladder, later_row)
+  }
+}
+
+// A club can only be level with or below those that have at least its points.
+proof fn place_is_limited_by_points(season: Season, ladder: Ladder, row: Size) {
+  require is_ranked(ladder, season), has_each_club_once(ladder, season), row < ladder.rows.size
+
+  spec club = ladder.rows[row].club
+  spec own = ladder.rows[row].tally
+  spec round = ladder.round
+  spec ids = range_list(0, season.clubs.size)
+  claim worst_place(ladder, own)
+    <= 1 + ids.count(rival => {
+      rival != club and earned_points(season, rival, round) >= earned_points(season, club, round)
+    })
+
+  spec clubs = ladder.rows.map(standing => standing.club).map(id => Int(id))
+  prove own.points == earned_points(season, club, round)
+  prove worst_place(ladder, own) <= ladder.rows.count(rival => rival.tally.points >= own.points)
+  prove ladder.rows.count(rival => rival.tally.points >= own.points)
+    == with_at_least(own.points, clubs, season, round)
+  order_is_ignored(own.points, clubs, ids, season, round)
+  one_is_the_club(club, season.clubs.size, season, round)
+}
+
+spec fn with_at_least(points: Int, clubs: [Int], season: Season, round: Int) -> Int {
+  clubs.count(club => earned_points(season, club, round) >= points)
+}
+
+proof fn order_is_ignored(points: Int, a: [Int], b: [Int], season: Season, round: Int) {
+  require is_permutation(a, b)
+  claim with_at_least(points, a, season, round) == with_at_least(points, b, season, round)
+}
+
+proof fn one_is_the_club(club: Int, count: Int, season: Season, round: Int) {
+  require count >= 0
+
+  spec ids = range_list(0, count)
+  claim with_at_least(earned_points(season, club, round), ids, season, round)
+    == Int(0 <= club < count) + ids.count(rival => {
+      rival != club and earned_points(season, rival, round) >= earned_points(season, club, round)
+    })
+
+  if count > 0 { one_is_the_club(club, count - 1, season, round) }
+}
