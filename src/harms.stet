@@ -3,7 +3,7 @@ import ./history { History }
 import ./ladder { Ladder, has_each_club_once, is_ranked, positions_match_rows, worst_place }
 import ./safety { is_continuation, is_out_of_reach, safe_clubs_make_the_finals }
 import ./season { Season }
-import ./tally { earned_points }
+import ./tally { Tally, earned_points, is_to_come, is_true_tally }
 
 // A club has the safe mark on one poster. However the season goes on, no later poster has it below
 // the finals line, or sharing a position with a club that is.
@@ -75,4 +75,32 @@ proof fn one_is_the_club(club: Int, count: Int, season: Season, round: Int) {
     })
 
   if count > 0 { one_is_the_club(club, count - 1, season, round) }
+}
+
+// Two seasons differ only in what was still to come after a round. Then a club's figures and its
+// safety after that round are the same in both, so a ladder can't give away a later result.
+pub proof fn later_results_are_hidden(a: Season, b: Season, round: Int, club: Int, tally: Tally) {
+  require is_continuation(a, b, round), is_continuation(b, a, round)
+  require a.clubs.size == b.clubs.size, a.finals_places == b.finals_places
+  claim is_true_tally(tally, a, club, round) == is_true_tally(tally, b, club, round)
+  claim is_out_of_reach(a, club, round) == is_out_of_reach(b, club, round)
+
+  tally_is_the_same(a, b, round, club, tally)
+  prove every rival in 0..a.clubs.size {
+    earned_points(a, rival, round) == earned_points(b, rival, round)
+      and games_to_come(a, rival, round) == games_to_come(b, rival, round)
+  } by {
+    tally_is_the_same(a, b, round, rival, tally)
+  }
+}
+
+spec fn games_to_come(season: Season, club: Int, round: Int) -> Int {
+  season.games.count(game => is_to_come(game, club, round))
+}
+
+proof fn tally_is_the_same(a: Season, b: Season, round: Int, club: Int, tally: Tally) {
+  require is_continuation(a, b, round), is_continuation(b, a, round)
+  claim earned_points(a, club, round) == earned_points(b, club, round)
+  claim games_to_come(a, club, round) == games_to_come(b, club, round)
+  claim is_true_tally(tally, a, club, round) == is_true_tally(tally, b, club, round)
 }
