@@ -197,3 +197,51 @@ test "an earlier round's poster is the one that was drawn at the time" (
   expect as_svg(History(read_season(league.file()), past)) == at_the_time
   expect as_svg(History(read_season(changed.file()), past)) == at_the_time
 }
+
+// What's later in an SVG is painted over what's earlier.
+test "the shade, the ties and the lines are painted in turn, under the discs" {
+  season = season_of(4, 2, [played(1, 0, 9, 1, 9), played(1, 2, 5, 3, 5), played(2, 0, 9, 2, 5)])
+  svg = as_svg(History(season, 2))
+  layers = [`class="finals"`, `class="tied"`, `class="ribbon"`, "<g><title>", `class="table"`]
+  for at in 1..layers.size {
+    above = svg.cut_text(layers[at]).1 else panic("each layer is there")
+    expect svg.contains(layers[at - 1]) and not above.contains(layers[at - 1])
+  }
+
+  expect not svg.cut_text(`class="finals"`).0.contains(">ROUND<")
+}
+
+// Every club has a bye in every round, so they're all fully tied throughout.
+fn idle_season(league: Str, clubs: [Text], rounds: Int, date: Str) -> Text {
+  var file = "league: {league}\nrounds: {rounds}\nfinals: 1\nwin: 4\ndraw: 2\n"
+  for club in clubs { file += "club: {club}\n" }
+  byes = clubs.map(club => club.cut(',').0).join(", ")
+  for round in 1..=rounds { file += "round {round}: {date}\nbye: {byes}\n" }
+  file
+}
+
+test "a crowded poster grows, so that tied clubs and their marks stay apart" {
+  date = each("", "Saturday 11 April and Sunday 12 April")
+  poster = Poster(idle_season("L", List.filled_by(24, id => "Club {id}"), 30, date), 30)
+  spots = poster.svg.with_tag("g").flat_map(group => group.with_class("disc"))
+  expect Set.of(spots.map(disc => poster.place(disc.point()))).size == 24 * 30
+
+  // A crown reaches 37 up, a safe tag 43 down, and a badge 29 to either side.
+  expect poster.row_ys[1] - poster.row_ys[0] > 37 + 43
+  expect poster.round_xs[1] - poster.round_xs[0] > max(2 * 29, layout.date_font.width(date))
+}
+
+test "a long title shrinks to fit the page" {
+  league = "The Greater Northern Mallee and Wimmera Districts Football and Netball League"
+  poster = Poster(idle_season(league, ["A", "B"], 1, ""), 1)
+  title = poster.svg.with_tag("g")[0].children[0]
+  end = title.number("x") + Font { size: title.number("font-size") }.width(league)
+  expect title.text == league and poster.svg.number("width") / 2 < end < poster.svg.number("width")
+}
+
+test "points are dark on a pale disc, and white on a dark one" {
+  poster = Poster(idle_season("L", ["A, white", "B, black"], 1, ""), 1)
+  discs = poster.svg.with_tag("g").flat_map(group => group.with_class("disc"))
+  expect discs.map(disc => disc.children.map(part => part.get("fill")).join(" "))
+    == ["#ffffff #1d262b", "#000000 #ffffff"]
+}
