@@ -3,7 +3,8 @@
 import ./game_line { ClubIndex, read_game }
 import ./heading { read_heading }
 import ./lines { Line, Mistake, meaningful_lines }
-import ./season { Bye, ClubId, Round, Season }
+import ./season { Bye, ClubId, Round, Season, is_awaited_in }
+import ./tally { is_decided }
 import ./whole_fixture { fits, has_whole_fixture, is_listed_through, listings }
 
 // The number on a line such as "round 3" or "round 3: 18 Apr".
@@ -84,6 +85,8 @@ fn read_round(
 // A game with no result, when later rounds have been played, has been overlooked. Forfeits and
 // cancellations don't show that, since they can be known weeks ahead.
 fn check_no_result_is_missing(season: Season, game_lines: [Line]) {
+  claim if succeeds and has_whole_fixture(season) { not has_overlooked_result(season) }
+
   open_round = season.finished_rounds() + 1
   is_overtaken = season.games.any(game => {
     game.outcome is some(:played(_, _)) and game.outcome_after(open_round) is none
@@ -98,8 +101,20 @@ fn check_no_result_is_missing(season: Season, game_lines: [Line]) {
   )
 }
 
+// One game is waiting for its result, and another has a score that counts in a later round.
+pub spec fn has_overlooked_result(season: Season) -> Bool {
+  any round in 1..season.round_dates.size + 1 {
+    (any game in season.games { is_awaited_in(game, round) }) and any game in season.games {
+      game.outcome is some(:played(_, _)) and not is_decided(game, round)
+    }
+  }
+}
+
 pub fn read_season(file: Str) -> Season {
-  claim if succeeds { has_whole_fixture(result) }
+  claim if succeeds {
+    has_whole_fixture(result) and not has_overlooked_result(result)
+  }
+
   claim if succeeds {
     result.clubs.size >= 2 and 1 <= result.finals_places <= result.clubs.size
   }
