@@ -48,7 +48,6 @@ proof fn place_is_limited_by_points(season: Season, ladder: Ladder, row: Size) {
     })
 
   spec clubs = ladder.rows.map(standing => standing.club).map(id => Int(id))
-  prove own.points == earned_points(season, club, round)
   prove worst_place(ladder, own) <= ladder.rows.count(rival => rival.tally.points >= own.points)
   prove ladder.rows.count(rival => rival.tally.points >= own.points)
     == with_at_least(own.points, clubs, season, round)

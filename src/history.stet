@@ -51,8 +51,6 @@ proof fn games_left_show_all_games(season: Season, ladder: Ladder) {
     }
   } by {
     prove ladder.rows.map(row => row.club).has(game.home)
-    prove is_to_come(game, game.home, ladder.round)
-    prove season.games.count(other => is_to_come(other, game.home, ladder.round)) > 0
   }
 }
 

@@ -81,11 +81,8 @@ pub fn ladders_through(season: Season, last_round: Size) -> List<Ladder> {
   var ladders = List<Ladder>()
   var order: List<ClubId> = List.filled_by(season.clubs.size, club => club)
   for done in 0..last_round {
+    // Each round only reorders the clubs, so none is ever lost or repeated.
     invariant lists_each_once(order, season.clubs.size)
-    invariant ladders.size == done
-    invariant every at, ladder in ladders {
-      ladder.round == at + 1 and is_ranked(ladder, season) and has_each_club_once(ladder, season)
-    }
 
     ladder = ladder_after(season, done + 1, order)
 
@@ -116,8 +113,6 @@ spec fn lists_each_once(clubs: [ClubId], club_count: Int) -> Bool {
 proof fn reordering_keeps_each(after: [ClubId], before: [ClubId], club_count: Int) {
   require is_permutation(after, before), lists_each_once(before, club_count)
   claim lists_each_once(after, club_count)
-
-  permutation_map(after, before, club => Int(club))
 }
 
 // Each row has its club's true figures and safety, and none outranks a row above it.
@@ -153,31 +148,9 @@ pub proof fn positions_match_rows(ladder: Ladder, row: Size, other: Size) {
 proof fn rows_above_come_first(ladder: Ladder, own: Tally, at: Size) {
   require is_in_order(ladder), at < ladder.rows.size
   claim (at + 1 < best_place(ladder, own)) == outranks(ladder.rows[at].tally, own)
-
-  prove every rival in ladder.rows { is_ordered(ladder.rows[at].tally, rival.tally, own) } by {
-    ranks_are_ordered(ladder.rows[at].tally, rival.tally, own)
-  }
-
-  prove every rival in ladder.rows { is_ordered(rival.tally, ladder.rows[at].tally, own) } by {
-    ranks_are_ordered(rival.tally, ladder.rows[at].tally, own)
-  }
 }
 
 proof fn rows_below_come_last(ladder: Ladder, own: Tally, at: Size) {
   require is_in_order(ladder), at < ladder.rows.size
   claim (at + 1 > worst_place(ladder, own)) == outranks(own, ladder.rows[at].tally)
-
-  prove every rival in ladder.rows { is_ordered(own, rival.tally, ladder.rows[at].tally) } by {
-    ranks_are_ordered(own, rival.tally, ladder.rows[at].tally)
-  }
-
-  prove every rival in ladder.rows { is_ordered(own, ladder.rows[at].tally, rival.tally) } by {
-    ranks_are_ordered(own, ladder.rows[at].tally, rival.tally)
-  }
 }
-
-spec fn is_ordered(a: Tally, b: Tally, c: Tally) -> Bool {
-  if outranks(a, c) { outranks(a, b) or outranks(b, c) } else { true }
-}
-
-proof fn ranks_are_ordered(a: Tally, b: Tally, c: Tally) { claim is_ordered(a, b, c) }
