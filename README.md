@@ -61,18 +61,46 @@ These settings are optional, and go above round 1.
 
 ## What's proved
 
-These hold for any season, once its file has been read.
-- Each club's points and scores for and against follow the league's rules, at six for a goal and one
-  for a behind, and include only the games and byes up to that round.
-- Each round's ladder has every club once, in order of points and then of exact ratio.
-- If a club is found safe, then however the remaining games go, too few rivals can end up level with
-  it or above it on points to fill the finals places.
+The proofs start at the season that has been read from the file, and stop at the ladders and labels
+that are handed to the drawing code.
+
+- A season that's accepted has each club in exactly one game or bye in each round, and no game that
+  is still waiting for its result while a later round has scores, unless it's postponed past them or
+  has no new date. The command ranks no season whose fixture isn't whole.
+- Each club's points, its scores for and against, and its numbers of wins, draws, losses, cancelled
+  games and byes follow the league's rules, at six for a goal and one for a behind.
+- Those figures and a club's safety after a round are the same whatever happens in later rounds.
+- There's a ladder for each round up to the last one shown, and none for a round that's still waiting
+  for a result. The season counts as over just when its last round is shown and every game has one.
+- Each ladder has every club once, in order of points and then of exact ratio. A club shares its
+  position with just the clubs that it's fully tied with, and its row is among those positions.
+- A club is found safe just when too few rivals could still reach its points to push it out. The round
+  given for it is the first such round, and it's found safe in every round after that.
+- However the remaining games go, a club that's found safe is inside the finals places on every later
+  ladder, and is never tied with a club that's outside them. This takes the fixture and the league's
+  rules as they stand in the file.
+- A club that isn't safe gets in "On percentage" just when the season is over and all of the positions
+  that it covers are finals places. It's "Tied" just when the season is over and only some are.
 
 ## What's only tested
 
-- Reading the file, refusing mistakes, and finding the last finished round.
-- The numbers of wins, losses and draws, shared positions, the order of tied clubs, the printed
-  percentages, and that the safe mark comes as early as its rule allows.
-- All of the drawing, including that the marks land on the right clubs, and saving the file.
+Generated seasons of two to six clubs over five rounds are compared with a plain model
+(src/model.tests), which calls none of the program. The poster is read back from its SVG, by its own
+numbering and key (src/viewer.tests).
 
-Overflow and indexes are checked at run time wherever the compiler can't rule out a fault.
+- Against the model: that a good file is accepted and read as it was written, the order of tied clubs,
+  the printed ladder, and that `--round` reaches the poster.
+- Against the model, on the poster: each line, disc, shield, crown, badge and tie, with its colour and
+  place; the names, dates, shading and finals line; the table, with its games played, rounded
+  percentages and the wording of its labels; and the banner, rules and notes.
+- On generated seasons: that a lost, repeated, misplaced or misnamed line of the fixture is refused,
+  and that an earlier round's poster is the one that would have been drawn at the time.
+- On chosen examples: other mistakes in the file and their messages, the key, default colours, the
+  order of painting, spacing on a crowded poster, a very large season, and saving the file.
+
+Nothing checks the widths of text in a real typeface, since the viewer picks the font.
+
+## What's checked at run time
+
+Overflow and indexes are checked wherever the compiler can't rule out a fault. One such index is that a
+club's badges in a round fit its four corners.

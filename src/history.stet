@@ -79,7 +79,7 @@ pub fn History.safe_since(self, club: ClubId) -> Int? {
   first
 }
 
-// A club that's `tied` shares the last place in the finals with one too many.
+// A club is `tied` if it's fully tied across the finals line, so that the league has to decide.
 type Qualification = safe_from(Int) | on_percentage | tied
 
 // What the latest ladder says about a club's place in the finals.
