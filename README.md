@@ -70,17 +70,20 @@ that are handed to the drawing code.
 - Each club's points, its scores for and against, and its numbers of wins, draws, losses, cancelled
   games and byes follow the league's rules, at six for a goal and one for a behind.
 - Those figures and a club's safety after a round are the same whatever happens in later rounds.
-- There's a ladder for each round up to the last one shown, and none for a round that's still waiting
-  for a result. The season counts as over just when its last round is shown and every game has one.
+- There's a ladder for each round up to the last one shown, and none for a round that's still
+  waiting for a result. The season counts as over just when its last round is shown and every game
+  has a result.
 - Each ladder has every club once, in order of points and then of exact ratio. A club shares its
   position with just the clubs that it's fully tied with, and its row is among those positions.
-- A club is found safe just when too few rivals could still reach its points to push it out. The round
-  given for it is the first such round, and it's found safe in every round after that.
-- However the remaining games go, a club that's found safe is inside the finals places on every later
-  ladder, and is never tied with a club that's outside them. This takes the fixture and the league's
-  rules as they stand in the file.
-- A club that isn't safe gets in "On percentage" just when the season is over and all of the positions
-  that it covers are finals places. It's "Tied" just when the season is over and only some are.
+- A club is found safe just when too few rivals could still reach its points, less any penalty for
+  forfeiting its remaining games, to push it out. The round given for it is the first such round,
+  and it's found safe in every round after that.
+- However the remaining games go, a club that's found safe is inside the finals places on every
+  later ladder, and is never tied with a club that's outside them. This takes the fixture and the
+  league's rules as they stand in the file.
+- A club that isn't safe gets in "On percentage" just when the season is over and all of the
+  positions that it covers are finals places. It's "Tied" just when the season is over and only some
+  are.
 
 ## What's only tested
 
@@ -88,10 +91,10 @@ Generated seasons of two to six clubs over five rounds are compared with a plain
 (src/model.tests), which calls none of the program. The poster is read back from its SVG, by its own
 numbering and key (src/viewer.tests).
 
-- Against the model: that a good file is accepted and read as it was written, the order of tied clubs,
-  the printed ladder, and that `--round` reaches the poster.
-- Against the model, on the poster: each line, disc, shield, crown, badge and tie, with its colour and
-  place; the names, dates, shading and finals line; the table, with its games played, rounded
+- Against the model: that a good file is accepted and read as it was written, the order of tied
+  clubs, the printed ladder, and that `--round` reaches the poster.
+- Against the model, on the poster: each line, disc, shield, crown, badge and tie, with its colour
+  and place; the names, dates, shading and finals line; the table, with its games played, rounded
   percentages and the wording of its labels; and the banner, rules and notes.
 - On generated seasons: that a lost, repeated, misplaced or misnamed line of the fixture is refused,
   and that an earlier round's poster is the one that would have been drawn at the time.
@@ -102,5 +105,5 @@ Nothing checks the widths of text in a real typeface, since the viewer picks the
 
 ## What's checked at run time
 
-Overflow and indexes are checked wherever the compiler can't rule out a fault. One such index is that a
-club's badges in a round fit its four corners.
+Overflow and indexes are checked wherever the compiler can't rule out a fault. One such index is
+that a club's badges in a round fit its four corners.
