@@ -94,6 +94,14 @@ test "a refusal says why, and leaves the files alone" with scenarios {
   })
 }
 
+test "a season that comes from standard input isn't overwritten by its poster" with scenarios {
+  with_tool(() => {
+    outcome = run_command("- --out in", input: small)
+    expect read_file("in") == small
+    expect outcome.exit_code != 0
+  })
+}
+
 test "--out saves what would have been printed" with scenarios {
   with_tool(() => {
     expect run_command("in --out old") == CommandResult {}
