@@ -1,5 +1,5 @@
 // These tests run the real main on a simulated machine.
-import server/scenarios { CommandResult, check_all_or_nothing, read_file, run_command }
+import server/scenarios { CommandResult, check_all_or_nothing, read_file, run_command, write_file }
 import ./model { League, RoundNumber, round_count }
 
 const small = """
@@ -138,5 +138,41 @@ test "the poster ends at the round asked for, or else at the last finished one" 
       } else {
         refusal("-: round {finished + 1} has a game with no result yet")
       }
+  })
+}
+
+type Source = same_file | other_file | standard_input
+
+// A file with a mistake counts too, since it may be piped through something that mends it.
+test "a season file is never overwritten, wherever the season that's drawn came from" (
+  league: League,
+  source: Source,
+  has_mistake: Bool,
+  is_text: Bool,
+) with scenarios {
+  file = league.file()
+  kept = if has_mistake { file.replace("rounds:", "ronds:") } else { file }
+  operand = match source {
+    :same_file => "./kept"
+    :other_file => "in"
+    :standard_input => "-"
+  }
+
+  with_tool(() => {
+    write_file("kept", kept)
+    outcome = run_command("{operand} --out kept{if is_text { " --text" } else { "" }}", input: file)
+    expect read_file("kept") == kept
+    expect outcome.exit_code != 0 and not outcome.stderr.is_empty()
+  })
+}
+
+test "what was saved last week can be replaced, even if its title looks like a setting"
+    with scenarios {
+  file = small.replace("Tiny League", each("Tiny League", "League: Division 2", "Club: Seniors"))
+  (before, after) = (each("", " --text"), each("", " --text"))
+  with_tool(() => {
+    expect run_command("- --round 1 --out saved{before}", input: file) == CommandResult {}
+    expect run_command("- --out saved{after}", input: file) == CommandResult {}
+    expect read_file("saved") == run_command("-{after}", input: file).stdout
   })
 }
