@@ -18,6 +18,7 @@
 4. Every club has a row to itself in every round. Fully tied clubs share a position, not a row.
 5. A round's ladder and marks use only what had been played by then.
 6. A season file with a mistake or a missing fixture is refused, and never drawn wrongly.
+7. A season file is never overwritten.
 
 ## Other rules
 - The chart ends at the last round up to which every game has a result or is postponed. A partly
@@ -36,3 +37,5 @@
 - Club names match in any case. They can't contain a comma, a colon, the word "v", a word that starts
   with #, or one that looks like a score.
 - No number in the file can be beyond a million, which keeps the totals from overflowing.
+- `--out` refuses a file that has a `league:` line and a `club:` line, whichever season is being
+  drawn, and a file that it can't read to find out.

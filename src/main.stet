@@ -5,7 +5,7 @@ import ./history { History }
 import ./lines { Mistake }
 import ./poster
 import ./season { Round, Season }
-import ./season_file { read_season }
+import ./season_file { looks_like_season, read_season }
 import ./whole_fixture { has_whole_fixture }
 
 // Safety is only worked out for a season that has all of its games to come.
@@ -49,14 +49,18 @@ fn warn_of_unfinished_round(season: Season) {
   }
 }
 
+// This goes by what's in the file, since a season that's piped in has no path to compare.
+fn holds_a_season(path: Path) -> Bool {
+  io.stat(path)?.kind == :file and looks_like_season(io.read(path).utf8_lossy())
+}
+
 fn run(options: Options) {
-  source = options.season.path()
   out = options.out?.path()
-  if source is some(from) and out is some(to) and io.is_same_file(from, to) {
-    fail Mistake { line: none, message: "--out would overwrite the season file" }
+  if out is some(path) and holds_a_season(path) {
+    fail Mistake { line: none, message: "--out would overwrite a season file" }
   }
 
-  var input = io.reader_or_stdin(source)
+  var input = io.reader_or_stdin(options.season.path())
   bytes = input.read_all()
   text = bytes.utf8() else fail Mistake { line: none, message: "save this file as UTF-8 text" }
   season = read_season(text)

@@ -87,7 +87,7 @@ test "a refusal says why, and leaves the files alone" with scenarios {
     ) == refusal("-: round 1 has a game with no result yet")
     expect run_command("in --round 3") == refusal("in: there's no round 3")
     expect run_command("latin") == refusal("latin: save this file as UTF-8 text")
-    expect run_command("in -o ./in") == refusal("in: --out would overwrite the season file")
+    expect run_command("in -o ./in") == refusal("in: --out would overwrite a season file")
     expect run_command("missing").exit_code == 2
     expect run_command("in --round 0").exit_code == 2
     expect read_file("old") == "old\n" and read_file("in") == small

@@ -152,3 +152,10 @@ pub fn read_season(file: Str) -> Season {
   check_no_result_is_missing(season, game_lines)
   season
 }
+
+// True of every season that can be read, and of most that have a mistake. It takes two lines, since
+// a printed ladder's title could look like either one.
+pub fn looks_like_season(file: Str) -> Bool {
+  lines = meaningful_lines(file) catch _ { return false }
+  ["league", "club"].all(key => lines.any(line => line.key_and_value().0 == key))
+}

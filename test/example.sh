@@ -16,6 +16,14 @@ expect_count 4 'class="became-safe"'
 expect_count 4 'class="postponed"'
 expect_count 2 'class="tied"'
 
+# To see that --out isn't a season, the program mustn't wait on a pipe or trip over a stream.
+"$PROGRAM" "$example" --out /dev/stdout | cmp - poster.svg
+"$PROGRAM" "$example" --out /dev/stdout > redirected.svg
+cmp redirected.svg poster.svg
+cp "$example" season.txt
+if "$PROGRAM" - --out season.txt < season.txt 2> /dev/null; then exit 1; fi
+cmp season.txt "$example"
+
 "$PROGRAM" "$example" --round 14 > poster.svg
 expect_count 0 'class="safe"'
 
