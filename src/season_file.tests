@@ -37,6 +37,10 @@ test "the fixture is read round by round" {
   expect season.finished_rounds() == 1
 }
 
+test "a setting on the line after a comment is read, though the break isn't a line feed" {
+  expect read_season(file.replace("draw: 2", "draw: 2\n# For a bye\u{2028}bye: 4")).rules.bye == 4
+}
+
 test "a postponed game holds up only the round that it's moved to" {
   later = file.replace("B v Round Hill", "B 1.1 v Round Hill 1.1")
   expect read_season(later.replace("Hill v A", "Hill v A, postponed")).finished_rounds() == 3
