@@ -139,3 +139,26 @@ test "a slip in any line of the fixture is refused" (
 
   expect complaint(lines.join("\n")) != "accepted"
 }
+
+// These are all of the breaks that Unicode says have to start a new line.
+table Break | text: Str {
+  lf        | "\n"
+  cr_lf     | "\r\n"
+  cr        | "\r"
+  vertical  | "\u{b}"
+  form_feed | "\u{c}"
+  next_line | "\u{85}"
+  line      | "\u{2028}"
+  paragraph | "\u{2029}"
+}
+
+test "a file reads the same, and a mistake has the same line, however its lines are broken" (
+  league: League,
+  breaks: [Break; 7],
+) {
+  plain = league.file().replace("\n", "\n# A comment\n")
+  var mixed = ""
+  for at, line in plain.lines() { mixed += "{line}{breaks[at % breaks.size].text}" }
+  expect read_season(mixed) == read_season(plain)
+  expect complaint(mixed + "oops") == complaint(plain + "oops")
+}
