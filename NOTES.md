@@ -34,6 +34,7 @@
   they're first, each is a leader. If they span the last finals place on the final ladder, each is
   labelled "Tied", and the league has to decide.
 - A forfeit counts as a win and a loss. Cancelled games and byes don't count as games played.
+- A line ends at any of Unicode's line breaks, such as a lone CR or U+2028.
 - Club names match in any case. They can't contain a comma, a colon, the word "v", a word that starts
   with #, or one that looks like a score.
 - No number in the file can be beyond a million, which keeps the totals from overflowing.

@@ -9,10 +9,19 @@ pub data Mistake { line: Int?, message: Text }
 
 pub fn Line.mistake(self, message: Str) -> Mistake { Mistake { line: @number, message } }
 
+// An editor may show any of these as the end of a line. CR LF is first, so that it counts once.
+const line_breaks: List<Text> = ["\r\n", "\r", "\u{b}", "\u{c}", "\u{85}", "\u{2028}", "\u{2029}"]
+
+fn with_line_feeds(file: Str) -> Text {
+  var text: Text = file
+  for line_break in line_breaks { text = text.replace(line_break, "\n") }
+  text
+}
+
 // Leaves out blank lines and comments.
 pub fn meaningful_lines(file: Str) -> List<Line> {
   var lines = List<Line>()
-  for at, raw in file.trim_prefix("\u{feff}").lines() {
+  for at, raw in with_line_feeds(file.trim_prefix("\u{feff}")).lines() {
     line = Line { number: at + 1, text: unicode.words(raw).join(" ") }
     if line.text.is_empty() or line.text.starts_with("#") { continue }
     if line.text.char_list().any(c => c.is_unsafe_to_print()) {
