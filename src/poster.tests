@@ -231,6 +231,16 @@ test "a crowded poster grows, so that tied clubs and their marks stay apart" {
   expect poster.round_xs[1] - poster.round_xs[0] > max(2 * 29, layout.date_font.width(date))
 }
 
+test "a long date stays clear of the table, and leaves the rounds' title on the page" {
+  date = "Good Friday 3 April, Saturday 4 April and Easter Monday 6 April"
+  expect Poster(idle_season("L", ["Yea", "Moe"], 2, date), 2).misprints() == []
+}
+
+test "a safe tag doesn't cover the sign between tied clubs" {
+  file = idle_season("L", List.filled_by(12, id => "Club {id}"), 1, "")
+  expect Poster(file.replace("finals: 1", "finals: 12"), 1).misprints() == []
+}
+
 test "a long title shrinks to fit the page" {
   league = "The Greater Northern Mallee and Wimmera Districts Football and Netball League"
   poster = Poster(idle_season(league, ["A", "B"], 1, ""), 1)

@@ -1,6 +1,7 @@
 // Reads a finished poster as a viewer would. It finds the rounds and the rows from the numbers that
 // are printed along the chart's edges, and knows nothing of the program's layout.
 import ./history { History }
+import ./lettering { Font }
 import ./poster { as_svg }
 import ./season_file { read_season }
 
@@ -107,4 +108,46 @@ pub fn Poster.key(self) -> List<(List<Element>, Text)> {
       else panic("a shape in the key has no caption")
     (entry.with_tag("g").first()?.children else entry.children, caption.text)
   })
+}
+
+// The box around a text's capitals. With no typeface at hand, its width is the program's estimate.
+data Lettering { text: Text, left: Int, right: Int, top: Int, bottom: Int }
+
+fn Element.lettering(self, origin: (Int, Int)) -> List<Lettering> {
+  if @tag != "text" {
+    (across, down) = if @get("transform").is_empty() { (0, 0) } else { @point() }
+    return @children.flat_map(child => child.lettering((origin.0 + across, origin.1 + down)))
+  }
+
+  size = @number("font-size")
+  width = Font { size }.width(@text)
+  left = origin.0 + @number("x") - match @get("text-anchor") {
+    "middle" => width / 2
+    "end" => width
+    else => 0
+  }
+
+  bottom = origin.1 + @number("y")
+  [Lettering { text: @text, left, right: left + width, top: bottom - size * 72 / 100, bottom }]
+}
+
+// Each text that runs off the page or into another.
+pub fn Poster.misprints(self) -> List<Text> {
+  boxes = @svg.lettering((0, 0)).sorted_by(box => box.top)
+  (width, height) = (@svg.number("width"), @svg.number("height"))
+  var found = List<Text>()
+  for at, box in boxes {
+    if box.left < 0 or box.right > width or box.top < 0 or box.bottom > height {
+      found.push("{box.text} is off the page")
+    }
+
+    for other in boxes[at + 1..] {
+      if other.top >= box.bottom { break }
+      if other.left < box.right and box.left < other.right {
+        found.push("{box.text} runs into {other.text}")
+      }
+    }
+  }
+
+  found
 }
