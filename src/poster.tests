@@ -255,3 +255,30 @@ test "points are dark on a pale disc, and white on a dark one" {
   expect discs.map(disc => disc.children.map(part => part.get("fill")).join(" "))
     == ["#ffffff #1d262b", "#000000 #ffffff"]
 }
+
+type Letters = Int where 1 <= it <= 60
+type ClubCount = Int where 2 <= it <= 16
+type Rounds = Int where 1 <= it <= 24
+
+test "no words run into each other or off the page, whatever the marks and dates" (
+  league: League,
+  last: RoundNumber,
+  date_sizes: [Letters; round_count],
+) {
+  var file = league.file()
+  for at, size in date_sizes { file = file.replace("{at + 11} May", "a".repeat(size)) }
+  expect Poster(file, last).misprints() == []
+}
+
+test "no words run into each other or off the page, whatever the size of the league" (
+  club_count: ClubCount,
+  rounds: Rounds,
+  name_size: Letters,
+  date_size: Letters,
+  are_all_safe: Bool,
+) {
+  clubs = List.filled_by(club_count, id => "{Char(u8(65 + id))}".repeat(name_size))
+  file = idle_season("N".repeat(name_size), clubs, rounds, "a".repeat(date_size))
+  finals = if are_all_safe { club_count } else { 1 }
+  expect Poster(file.replace("finals: 1", "finals: {finals}"), rounds).misprints() == []
+}
