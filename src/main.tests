@@ -71,8 +71,8 @@ test "a round that's partly played is left out, with a warning" with scenarios {
   })
 }
 
-fn refusal(message: Str) -> CommandResult {
-  CommandResult { exit_code: 1, stderr: "ladder: {message}\n" }
+fn refusal(message: Str, exit_code: u8 = 1) -> CommandResult {
+  CommandResult { exit_code, stderr: "ladder: {message}\n" }
 }
 
 test "a refusal says why, and leaves the files alone" with scenarios {
@@ -85,9 +85,10 @@ test "a refusal says why, and leaves the files alone" with scenarios {
         .replace("Avoca 10.0 v Boort 5.0", "Avoca v Boort")
         .replace("Avoca 2.0 v Donald 1.0\nBoort 1.0 v Colac 1.1", "Avoca v Donald\nBoort v Colac"),
     ) == refusal("-: round 1 has a game with no result yet")
-    expect run_command("in --round 3") == refusal("in: there's no round 3")
+    expect run_command("in --round 3") == refusal("in: there's no round 3", exit_code: 2)
     expect run_command("latin") == refusal("latin: save this file as UTF-8 text")
-    expect run_command("in -o ./in") == refusal("in: --out would overwrite a season file")
+    expect run_command("in -o ./in")
+      == refusal("in: --out would overwrite a season file", exit_code: 2)
     expect run_command("missing").exit_code == 2
     expect run_command("in --round 0").exit_code == 2
     expect read_file("old") == "old\n" and read_file("in") == small
