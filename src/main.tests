@@ -99,7 +99,7 @@ test "a season that comes from standard input isn't overwritten by its poster" w
   with_tool(() => {
     outcome = run_command("- --out in", input: small)
     expect read_file("in") == small
-    expect outcome.exit_code != 0
+    expect outcome.exit_code == 2
   })
 }
 
@@ -163,7 +163,7 @@ test "a season file is never overwritten, wherever the season that's drawn came 
     write_file("kept", kept)
     outcome = run_command("{operand} --out kept{if is_text { " --text" } else { "" }}", input: file)
     expect read_file("kept") == kept
-    expect outcome.exit_code != 0 and not outcome.stderr.is_empty()
+    expect outcome.exit_code == 2 and not outcome.stderr.is_empty()
   })
 }
 
@@ -175,5 +175,27 @@ test "what was saved last week can be replaced, even if its title looks like a s
     expect run_command("- --round 1 --out saved{before}", input: file) == CommandResult {}
     expect run_command("- --out saved{after}", input: file) == CommandResult {}
     expect read_file("saved") == run_command("-{after}", input: file).stdout
+  })
+}
+
+type Target = printed | new_file | old_file | season_file | missing_folder
+
+test "a finished season with no mistake is never blamed for a bad option" (
+  league: League,
+  round: i8,
+  target: Target,
+) with scenarios {
+  out = match target {
+    :printed => ""
+    :new_file => "--out new"
+    :old_file => "--out old"
+    :season_file => "--out in"
+    :missing_folder => "--out nowhere/new"
+  }
+
+  is_usable = 1 <= round <= round_count and target is not (:season_file | :missing_folder)
+  with_tool(() => {
+    expect run_command("- --round={round} {out}", input: league.file()).exit_code
+      == if is_usable { 0 } else { 2 }
   })
 }
