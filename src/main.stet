@@ -21,6 +21,9 @@ data Options {
 
 Options is cli.Cli { season as "SEASON", out as "-o --out FILE" }
 
+// An option that can't be used, though there may be nothing wrong with the season.
+type BadOption { message: Text }
+
 fn last_round(season: Season, wanted: Round?) -> Round {
   claim if succeeds { result == (wanted else season.finished_rounds()) }
   claim succeeds
@@ -30,9 +33,7 @@ fn last_round(season: Season, wanted: Round?) -> Round {
 
   finished = season.finished_rounds()
   round = wanted else max(finished, 1)
-  if round > season.round_count() {
-    fail Mistake { line: none, message: "there's no round {round}" }
-  }
+  if round > season.round_count() { fail BadOption { message: "there's no round {round}" } }
 
   if round > finished {
     fail Mistake { line: none, message: "round {finished + 1} has a game with no result yet" }
@@ -57,7 +58,7 @@ fn holds_a_season(path: Path) -> Bool {
 fn run(options: Options) {
   out = options.out?.path()
   if out is some(path) and holds_a_season(path) {
-    fail Mistake { line: none, message: "--out would overwrite a season file" }
+    fail BadOption { message: "--out would overwrite a season file" }
   }
 
   var input = io.reader_or_stdin(options.season.path())
@@ -80,6 +81,10 @@ fn main() -> u8 {
         place = if mistake.line is some(number) { "line {number}: " } else { "" }
         io.print_error("ladder: {options.season.text()}: {place}{mistake.message}")
         return 1
+      }
+      BadOption(option) => {
+        io.print_error("ladder: {options.season.text()}: {option.message}")
+        return 2
       }
       io.Error(cause) => return io.report(2, "ladder: {cause}")
     }
