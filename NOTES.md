@@ -6,9 +6,15 @@
   marked safe, even after the last game. The finished ladder says "On percentage" beside it.
 - **Do a club's own byes to come count towards its safety?** The spec says "its points", so they
   don't until their round is reached, while a rival's byes to come do count against it. Where byes
-  earn points, the mark can be later than a sharper sum would put it, but never earlier.
+  earn points, the mark can be later than a sharper sum would put it, but never earlier. With
+  `bye: 4`, the example's Yallock Flat is certain after round 15, and marked after round 16.
 - **Where does a club with no score for or against stand?** 0/0 isn't a ratio. It's ranked as 100%,
-  between the winners and the losers on the same points.
+  between the winners and the losers on the same points. So with the default forfeit score of 0-0, a
+  club that forfeits round 1 is above every club that played and lost. It could be ranked as 0%.
+- **Should a last-round game that was postponed keep its mark once it's played?** It has no later
+  round to go to, so its result has to be given as if on time, and the final poster doesn't mark it.
+- **Are games played early, or forfeited by both clubs, needed?** The file has no way to say either.
+  An early score is refused until the rounds before it are finished.
 
 ## Rules that must always hold
 1. A club that's marked safe makes the finals, however the remaining games go, postponed ones too.

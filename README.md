@@ -10,9 +10,12 @@ shield marks a club that's safe in the finals. Postponed games, byes, forfeits a
 
 It prints the poster unless there's an `--out`, and `-` reads the season from standard input.
 `--round N` shows the season as it stood after round N, and `--text` gives the ladder as plain text.
-It exits with 1 for a mistake in the season, and with 2 for a bad option or a file that it can't use.
+`--out` never replaces a season file. It exits with 1 for a mistake or a missing result in the season,
+and with 2 for a bad option or a file that it can't read or write.
 
 ## The season file
+
+It's plain text, saved as UTF-8.
 
     # A line that starts with # is a comment.
     league: Avon Valley Football League
@@ -61,29 +64,34 @@ These settings are optional, and go above round 1.
 
 ## What's proved
 
-The proofs start at the season that has been read from the file, and stop at the ladders and labels
-that are handed to the drawing code.
+The proofs start at the season that has been read from the file, and stop at the ladders and
+decisions that are handed on to be worded and drawn. Reading, wording and drawing are only tested.
 
-- A season that's accepted has each club in exactly one game or bye in each round, and no game that
-  is still waiting for its result while a later round has scores, unless it's postponed past them or
-  has no new date. The command ranks no season whose fixture isn't whole.
+- A season is accepted only if each club has exactly one game or bye in each round, and no game is
+  overdue. A game is overdue if it has no result, though a round after the one that it's due in has
+  scores. The command ranks no season whose fixture isn't whole.
 - Each club's points, its scores for and against, and its numbers of wins, draws, losses, cancelled
   games and byes follow the league's rules, at six for a goal and one for a behind.
 - Those figures and a club's safety after a round are the same whatever happens in later rounds.
 - There's a ladder for each round up to the last one shown, and none for a round that's still
   waiting for a result. The season counts as over just when its last round is shown and every game
   has a result.
-- Each ladder has every club once, in order of points and then of exact ratio. A club shares its
-  position with just the clubs that it's fully tied with, and its row is among those positions.
+- Each ladder has every club once, in order of points and then of exact ratio, with no score either
+  way counted as 100%. A club shares its position with just the clubs that it's fully tied with, and
+  its row is among those positions.
 - A club is found safe just when too few rivals could still reach its points, less any penalty for
   forfeiting its remaining games, to push it out. The round given for it is the first such round,
   and it's found safe in every round after that.
 - However the remaining games go, a club that's found safe is inside the finals places on every
   later ladder, and is never tied with a club that's outside them. This takes the fixture and the
   league's rules as they stand in the file.
-- A club that isn't safe gets in "On percentage" just when the season is over and all of the
-  positions that it covers are finals places. It's "Tied" just when the season is over and only some
+- A club that isn't safe gets in on percentage just when the season is over and all of the positions
+  that it covers are finals places. It's tied for a place just when the season is over and only some
   are.
+
+So a club is never found safe too early, but its place can be certain before it's found safe. Each
+rival is taken to win all of its games, even against other rivals, and a club's own byes to come
+aren't counted.
 
 ## What's only tested
 
@@ -96,12 +104,15 @@ numbering and key (src/viewer.tests).
 - Against the model, on the poster: each line, disc, shield, crown, badge and tie, with its colour
   and place; the names, dates, shading and finals line; the table, with its games played, rounded
   percentages and the wording of its labels; and the banner, rules and notes.
-- On generated seasons: that a lost, repeated, misplaced or misnamed line of the fixture is refused,
-  and that an earlier round's poster is the one that would have been drawn at the time.
+- On generated seasons: that a lost, repeated, misplaced or misnamed line of the fixture is refused;
+  that any kind of line break is read; that an earlier round's poster gives away no later result;
+  that no words on the poster overlap or run off the page; the exit codes; and that no season file is
+  overwritten.
 - On chosen examples: other mistakes in the file and their messages, the key, default colours, the
   order of painting, spacing on a crowded poster, a very large season, and saving the file.
 
-Nothing checks the widths of text in a real typeface, since the viewer picks the font.
+The widths of text are estimates for Helvetica and Arial, and no test uses a real typeface. In a
+wider one, such as DejaVu, a long name can touch the table's figures and the title can be cut off.
 
 ## What's checked at run time
 
