@@ -1,5 +1,7 @@
 // These tests run the real main on a simulated machine.
-import server/scenarios { CommandResult, check_all_or_nothing, read_file, run_command, write_file }
+import server/scenarios {
+  CommandResult, check_all_or_nothing, read_file, read_file_bytes, run_command, write_file,
+}
 import ./model { League, RoundNumber, round_count }
 
 const small = """
@@ -101,6 +103,24 @@ test "a season that comes from standard input isn't overwritten by its poster" w
     expect read_file("in") == small
     expect outcome.exit_code == 2
   })
+}
+
+// The file is left as it was, and the message blames the option.
+fn check_kept(contents: [u8]) {
+  write_file("kept", contents)
+  outcome = run_command("in --out kept")
+  expect outcome.exit_code == 2 and outcome.stdout == "" and outcome.stderr.contains("--out")
+  expect read_file_bytes("kept") == contents
+}
+
+test "a season that ends with a Ctrl-Z isn't overwritten" with scenarios {
+  with_tool(() => check_kept("{small}\n\u{1a}"))
+}
+
+test "a season that was saved as UTF-16 isn't overwritten" with scenarios {
+  var utf16: List<u8> = [0xff, 0xfe]
+  for byte in small.bytes { utf16.put_le16(byte) }
+  with_tool(() => check_kept(utf16))
 }
 
 test "--out saves what would have been printed" with scenarios {
