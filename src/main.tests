@@ -187,6 +187,79 @@ test "a season file is never overwritten, wherever the season that's drawn came 
   })
 }
 
+type Encoding = utf8 | latin1 | utf16_le | utf16_be | utf32_le
+
+fn encoded(text: Str, encoding: Encoding) -> List<u8> {
+  var bytes = List<u8>()
+  for c in text.chars {
+    match encoding {
+      :utf8 => bytes.extend("{c}")
+      :latin1 => bytes.push(u8.of(Int(c)) else '?')
+      :utf16_le => bytes.put_le16(u16(Int(c)))
+      :utf16_be => bytes.put_be16(u16(Int(c)))
+      :utf32_le => bytes.put_le32(u32(Int(c)))
+    }
+  }
+
+  bytes
+}
+
+// Control characters and marks that change the direction of text, none of which an editor shows.
+const strays: List<Text> = [
+  "\u{0}",
+  "\u{8}",
+  "\u{1a}",
+  "\u{1b}",
+  "\u{1f}",
+  "\u{7f}",
+  "\u{80}",
+  "\u{9f}",
+  "\u{200e}",
+  "\u{202e}",
+  "\u{2066}",
+]
+
+test "a season file is never overwritten, however it was saved and whatever strayed into it" (
+  league: League,
+  encoding: Encoding,
+  has_byte_order_mark: Bool,
+  stray: u8,
+  place: u16,
+) with scenarios {
+  file = league.file()
+  start = if has_byte_order_mark and encoding is not :latin1 { "\u{feff}" } else { "" }
+  at = Int(place) % (file.size + 1)
+  with_tool(() => {
+    check_kept(encoded("{start}{file}# Café\n", encoding))
+    check_kept(
+      encoded("{start}{file[..at]}{strays[Int(stray) % strays.size]}{file[at..]}", encoding)
+    )
+  })
+}
+
+fn check_replaced(contents: [u8]) {
+  write_file("replaced", contents)
+  expect run_command("in --text --out replaced") == CommandResult {}
+  expect read_file("replaced") == run_command("in --text").stdout
+}
+
+test "any other file is replaced just if it's UTF-8 with no controls but tabs and line breaks"
+    with scenarios {
+  start = each("", "# ")
+  with_tool(() => {
+    for byte in u8(0)..=255 {
+      is_plain = byte is 9..=13 | 32..=126 | 0x85 | 160..=255
+      text = "{start}a{Char(byte)}b"
+      if is_plain { check_replaced(text) } else { check_kept(text) }
+      if byte >= 128 { check_kept(encoded(text, :latin1)) }
+    }
+
+    for stray in strays { check_kept("{start}{stray}") }
+    check_replaced("\u{feff}{start}∞\r\n\u{2028}\u{2029}")
+    check_replaced("")
+  })
+}
+
 test "what was saved last week can be replaced, even if its title looks like a setting"
     with scenarios {
   file = small.replace("Tiny League", each("Tiny League", "League: Division 2", "Club: Seniors"))
