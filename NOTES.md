@@ -46,5 +46,7 @@ None.
 - Club names match in any case. They can't contain a comma, a colon, the word "v", a word that starts
   with #, or one that looks like a score.
 - No number in the file can be beyond a million, which keeps the totals from overflowing.
-- `--out` refuses a file that has a `league:` line and a `club:` line, whichever season is being
-  drawn, and a file that it can't read to find out.
+- `--out` goes by what's in the file, whichever season is being drawn, and refuses a file that it
+  can't read to find out.
+- An invisible mark that changes the direction of text counts as a control character, both in the
+  season and for `--out`.

@@ -10,8 +10,12 @@ shield marks a club that's safe in the finals. Postponed games, byes, forfeits a
 
 It prints the poster unless there's an `--out`, and `-` reads the season from standard input.
 `--round N` shows the season as it stood after round N, and `--text` gives the ladder as plain text.
-`--out` never replaces a season file. It exits with 1 for a mistake or a missing result in the season,
-and with 2 for a bad option or a file that it can't read or write.
+It exits with 1 for a mistake or a missing result in the season, and with 2 for a bad option or a
+file that it can't read or write.
+
+`--out` never replaces a season file. It exits with 2, and leaves the file alone, if that has a
+`league:` line and a `club:` line, isn't UTF-8 text, or has a control character other than a tab or
+a line break.
 
 ## The season file
 

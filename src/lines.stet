@@ -18,6 +18,16 @@ fn with_line_feeds(file: Str) -> Text {
   text
 }
 
+// It's UTF-8, and has no control character but tabs and line breaks, even in a comment.
+pub fn is_plain_text(file: [u8]) -> Bool {
+  text = file.utf8() else return false
+  for c in with_line_feeds(text).chars {
+    if c.is_unsafe_to_print() and c is not ('\t' | '\n') { return false }
+  }
+
+  true
+}
+
 // Leaves out blank lines and comments.
 pub fn meaningful_lines(file: Str) -> List<Line> {
   var lines = List<Line>()

@@ -2,7 +2,7 @@ import cli
 import io
 import ./figures
 import ./history { History }
-import ./lines { Mistake }
+import ./lines { Mistake, is_plain_text }
 import ./poster
 import ./season { Round, Season }
 import ./season_file { looks_like_season, read_season }
@@ -50,16 +50,24 @@ fn warn_of_unfinished_round(season: Season) {
   }
 }
 
-// This goes by what's in the file, since a season that's piped in has no path to compare.
-fn holds_a_season(path: Path) -> Bool {
-  io.stat(path)?.kind == :file and looks_like_season(io.read(path).utf8_lossy())
+// This goes by what's in the file, since a season that's piped in has no path to compare. Only
+// plain text can be seen not to be a season.
+fn check_holds_no_season(path: Path) {
+  if io.stat(path)?.kind != :file { return }
+
+  file = io.read(path)
+  if looks_like_season(file.utf8_lossy()) {
+    fail BadOption { message: "--out would overwrite a season file" }
+  }
+
+  if not is_plain_text(file) {
+    fail BadOption { message: "--out would overwrite a file that isn't plain UTF-8 text" }
+  }
 }
 
 fn run(options: Options) {
   out = options.out?.path()
-  if out is some(path) and holds_a_season(path) {
-    fail BadOption { message: "--out would overwrite a season file" }
-  }
+  if out is some(path) { check_holds_no_season(path) }
 
   var input = io.reader_or_stdin(options.season.path())
   bytes = input.read_all()
