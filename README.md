@@ -55,6 +55,9 @@ A total that's given is checked.
 | forfeited | `Boort v Sea Lake, Boort forfeited` |
 | called off for good | `Boort v Sea Lake, cancelled` |
 
+A game that's played early is refused while an earlier round is waiting for a result, so hold an
+early score until its round. A game that both clubs forfeit is refused too.
+
 These settings are optional, and go above round 1.
 
 | Setting | Meaning | Default |
@@ -112,6 +115,8 @@ numbering and key (src/viewer.tests).
   that any kind of line break is read; that an earlier round's poster gives away no later result;
   that no words on the poster overlap or run off the page; the exit codes; and that no season file is
   overwritten.
+- On a game's line: that a total is accepted only if it's right, and that each mix of good and bad
+  scores with up to three notes is read as it was written, or refused.
 - On chosen examples: other mistakes in the file and their messages, the key, default colours, the
   order of painting, spacing on a crowded poster, a very large season, and saving the file.
 
