@@ -52,8 +52,12 @@ A total that's given is checked.
 |-|-|
 | postponed | `Boort v Sea Lake, postponed` |
 | made up later | `Boort 8.9 v Sea Lake 7.7, postponed to round 3`, still in its first round |
+| made up after being postponed in the last round | `Boort 8.9 v Sea Lake 7.7, postponed` |
 | forfeited | `Boort v Sea Lake, Boort forfeited` |
 | called off for good | `Boort v Sea Lake, cancelled` |
+
+In the last round only, plain `postponed` can go with a score, a forfeit or `cancelled`, and the
+result counts in that round.
 
 A game that's played early is refused while an earlier round is waiting for a result, so hold an
 early score until its round. A game that both clubs forfeit is refused too.

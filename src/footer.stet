@@ -52,13 +52,15 @@ fn game_note(season: Season, game: Game, round: Int) -> Text? {
   var events = List<Text>()
   match game.timing {
     :on_time => {}
-    :postponed => events.push("postponed, with no new date")
+    :postponed if game.outcome is none => events.push("postponed, with no new date")
+    :postponed => events.push("postponed")
     :postponed_to(later) => events.push("postponed to round {later}")
   }
 
   match game.outcome_after(round) {
     some(:forfeited(by)) => events.push("forfeited by {if by is :home { home } else { away }}")
     some(:cancelled) => events.push("cancelled")
+    some(:played(_, _)) if game.timing is :postponed => events.push("played later")
     some(:played(_, _)) | none => {}
   }
 

@@ -14,6 +14,16 @@ test "a game that didn't go to plan gets a note" {
     == "Round 2: A v B was postponed, with no new date."
 }
 
+test "the note on a postponed last-round game says how it ended" {
+  game = Game { ..played(3, 0, 9, 1, 5), timing: :postponed }
+  expect note(game, 2) is none
+  expect note(game, 3) == "Round 3: A v B was postponed, and played later."
+  expect note(Game { ..game, outcome: :forfeited(:away) }, 3)
+    == "Round 3: A v B was postponed, and forfeited by B."
+  expect note(Game { ..game, outcome: :cancelled }, 3)
+    == "Round 3: A v B was postponed, and cancelled."
+}
+
 test "a note doesn't tell of results in later rounds" {
   game = Game { round: 2, home: 0, away: 1, timing: :postponed_to(3), outcome: :forfeited(:away) }
   expect note(game, 1) is none
@@ -59,7 +69,11 @@ fn expected_note(game: Fixture, last: Int) -> Text? {
     some(:kicked(_, _, _, _)) | none => none
   }
 
-  if due == game.round { return "{opening} {try ending}." }
+  if not game.is_postponed { return "{opening} {try ending}." }
+  if due == game.round {
+    return "{opening} postponed, and {ending else "played later"}."
+  }
+
   "{opening} postponed to round {due}{ending.map(words => ", and {words}") else ""}."
 }
 

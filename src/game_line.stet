@@ -47,7 +47,7 @@ fn read_timing(line: Line, note: Str, round: Round, round_count: Int) -> Timing?
   if note == "postponed" { return :postponed }
   later = try note.strip_prefix("postponed to round ")
   if round == round_count {
-    fail line.mistake("there's no later round, so give the result as if it was played on time")
+    fail line.mistake("there's no later round, so write just \"postponed\", with any result")
   }
 
   :postponed_to(line.whole_number(later, round + 1, round_count))
@@ -95,7 +95,7 @@ pub fn read_game(line: Line, round: Round, round_count: Int, clubs: ClubIndex) -
     }
   }
 
-  if game.timing is :postponed and game.outcome is not none {
+  if game.timing is :postponed and game.outcome is not none and round != round_count {
     fail line.mistake("say when this result counts, with \"postponed to round N\"")
   }
 

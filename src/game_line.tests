@@ -52,7 +52,8 @@ test "a game that makes no sense is refused" {
   expect complaint("Boort v Sea Lake, postponed, postponed") == "the game is postponed twice"
   expect complaint("Boort v Sea Lake, postponed to round {each(2, 10)}")
     .starts_with("expected a number from 3 to 9")
-  expect complaint("Boort v Sea Lake, postponed to round 9", 9).starts_with("there's no later")
+  expect complaint("Boort v Sea Lake, postponed to round 9", 9)
+    == `there's no later round, so write just "postponed", with any result`
 }
 
 test "a total is accepted just when it's right, on either side" (score: Score, slip: i8) {
@@ -108,7 +109,7 @@ fn meaning(round: Round, home: Scoring, away: Scoring, notes: [Note]) -> Game? {
 
   if outcomes.size > 1 or timings.size > 1 { return none }
   if round == 9 and notes.has(:moved) { return none }
-  if notes.has(:postponed) and outcomes.size == 1 { return none }
+  if notes.has(:postponed) and outcomes.size == 1 and round != 9 { return none }
   Game { ..fixture, round, timing: timings.first() else :on_time, outcome: outcomes.first() }
 }
 

@@ -73,6 +73,46 @@ test "a round that's partly played is left out, with a warning" with scenarios {
   })
 }
 
+const two_rounds = """
+  league: Test League
+  rounds: 2
+  finals: 2
+  win: 4
+  draw: 2
+  club: Avoca
+  club: Boort
+  club: Colac
+  club: Donald
+  round 1
+  Avoca 10.0 v Boort 5.0 (30)
+  Colac 6.6 v Donald 4.4 (28)
+  round 2
+  Avoca 8.8 v Colac 7.7 (49)
+  Boort 9.9 v Donald 3.3 (21)
+  """
+
+test "plain postponed goes with a result in the last round only" with scenarios {
+  with_tool(() => {
+    expect run_command("- --text", input: two_rounds.replace("(49)", "(49), postponed"))
+      == CommandResult {
+        stdout: """
+          Test League
+          The final ladder, after 2 rounds
+
+             Club    P  W  L  D  For  Agst       %  Pts  Finals
+          1  Avoca   2  2  0  0  116    79  146.84    8  Safe from R2
+          2  Boort   2  1  1  0   93    81  114.81    4  On percentage
+          3  Colac   2  1  1  0   91    84  108.33    4
+          4  Donald  2  0  2  0   49   105   46.67    0
+
+          """,
+      }
+
+    expect run_command("- --text", input: two_rounds.replace("(30)", "(30), postponed"))
+      == refusal(`-: line 11: say when this result counts, with "postponed to round N"`)
+  })
+}
+
 fn refusal(message: Str, exit_code: u8 = 1) -> CommandResult {
   CommandResult { exit_code, stderr: "ladder: {message}\n" }
 }

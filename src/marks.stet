@@ -4,18 +4,13 @@ import ./chart { guernsey_of }
 import ./history { History }
 import ./ladder { Ladder }
 import ./layout { Layout, Point }
-import ./season { ClubId, Game, Season }
+import ./season { ClubId, Game, Season, Side }
 import ./symbols { Event, place }
 
-// What a game meant for one of its clubs in a round.
-fn game_event(game: Game, club: ClubId, round: Int) -> Event? {
-  side = try game.side_of(club)
-  is_postponed = game.timing is not :on_time
-  if is_postponed and game.round == round { return :postponed }
-  if game.due_round() != round { return none }
-
+// What a game's outcome meant for one of its clubs.
+fn outcome_event(game: Game, side: Side) -> Event? {
   match try game.outcome {
-    :played(_, _) => if is_postponed { :made_up } else { none }
+    :played(_, _) => if game.timing is :on_time { none } else { :made_up }
     :forfeited(by) => if by == side { :forfeit } else { none }
     :cancelled => :cancelled
   }
@@ -25,14 +20,18 @@ pub fn events_of(season: Season, club: ClubId, round: Int) -> List<Event> {
   var events = List<Event>()
   if season.byes.any(bye => bye.club == club and bye.round == round) { events.push(:bye) }
   for game in season.games {
-    if game_event(game, club, round) is some(event) { events.push_unique(event) }
+    side = game.side_of(club) else continue
+    if game.round == round and game.timing is not :on_time { events.push_unique(:postponed) }
+    if game.due_round() == round and outcome_event(game, side) is some(event) {
+      events.push_unique(event)
+    }
   }
 
   events
 }
 
-// A club has one fixture in a round, and games that were postponed to it can be made up, forfeited
-// or cancelled. So it has at most four events, one for each corner.
+// A club can't have both a bye and a postponement in a round, and the games that count in it can be
+// made up, forfeited or cancelled. So it has at most four events, one for each corner.
 const corners = [(19, -15), (19, 15), (-19, -15), (-19, 15)]
 
 fn draw_marks_of_row(history: History, layout: Layout, ladder: Ladder, row: Size) -> Html {

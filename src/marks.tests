@@ -41,11 +41,11 @@ fn expected_events(league: League, club: Int, round: Int) -> Set<Text> {
   for game in league.fixtures() {
     if club != game.home and club != game.away { continue }
     due = game.counted.map(counted => counted.0)
-    if game.round == round and due != round { events.add("Game postponed") }
+    if game.round == round and game.is_postponed { events.add("Game postponed") }
     if due != round { continue }
 
     match game.ending_by(round) {
-      some(:kicked(_, _, _, _)) if game.round < round => events.add("Postponed game played")
+      some(:kicked(_, _, _, _)) if game.is_postponed => events.add("Postponed game played")
       some(:home_forfeit) if club == game.home => events.add("Forfeited")
       some(:away_forfeit) if club == game.away => events.add("Forfeited")
       some(:washout) => events.add("Game cancelled")

@@ -44,7 +44,7 @@ pub fn League.finals(self) -> Int { min(@places, @club_count) }
 pub fn League.clubs(self) -> List<Int> { List.filled_by(@club_count, club => club) }
 
 // `counted` is the round in which the game counts, and how it ended.
-pub data Fixture { round: Int, home: Int, away: Int, counted: (Int, Ending)? }
+pub data Fixture { round: Int, home: Int, away: Int, is_postponed: Bool, counted: (Int, Ending)? }
 
 // The clubs move around a circle. The one that's left over has the bye, or if there's an even
 // number, plays the last club.
@@ -60,7 +60,14 @@ pub fn League.fixtures(self) -> List<Fixture> {
       }
 
       away = if gap == 0 { circle } else { (at + circle - gap) % circle }
-      fixtures.push(Fixture { round: at + 1, home: (at + gap) % circle, away, counted })
+      is_postponed = @fates[at][gap] is not :on_time(_)
+      fixtures.push(Fixture {
+        round: at + 1,
+        home: (at + gap) % circle,
+        away,
+        is_postponed,
+        counted,
+      })
     }
   }
 
@@ -79,7 +86,14 @@ pub fn Fixture.ending_by(self, round: Int) -> Ending? {
 fn Fixture.line(self, played: Int) -> Text {
   (home, away) = (names[@home], names[@away])
   (due, _) = @counted else return "{home} v {away}, postponed"
-  note = if due > @round { ", postponed to round {due}" } else { "" }
+  note = if due > @round {
+    ", postponed to round {due}"
+  } else if @is_postponed and due <= played {
+    ", postponed"
+  } else {
+    ""
+  }
+
   match @ending_by(played) {
     some(:kicked(a, b, c, d)) => "{home} {a}.{b} v {away} {c}.{d}{note}"
     some(:home_forfeit) => "{home} v {away}{note}, {home} forfeited"

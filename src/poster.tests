@@ -115,6 +115,21 @@ test "postponed games, byes, forfeits and cancellations are marked where they ha
   expect marked(history, "cancelled") == "2B 2E"
 }
 
+test "a postponed last-round game keeps its mark, beside the one for its result" {
+  history = History(
+    season_of(6, 2, [
+      Game { ..played(3, 0, 9, 1, 5), timing: :postponed },
+      Game { round: 3, home: 2, away: 3, timing: :postponed, outcome: :forfeited(:away) },
+      Game { round: 3, home: 4, away: 5, timing: :postponed, outcome: :cancelled },
+    ]),
+    3,
+  )
+  expect marked(history, "postponed") == "3A 3B 3C 3D 3E 3F"
+  expect marked(history, "made_up") == "3A 3B"
+  expect marked(history, "forfeit") == "3D"
+  expect marked(history, "cancelled") == "3E 3F"
+}
+
 test "a club can have a mark at every corner" {
   var season = season_of(2, 1, [
     Game { ..played(1, 0, 9, 1, 5), timing: :postponed_to(4) },
@@ -122,6 +137,7 @@ test "a club can have a mark at every corner" {
     Game { round: 3, home: 0, away: 1, timing: :postponed_to(4), outcome: :cancelled },
     Game { round: 4, home: 0, away: 1, timing: :postponed },
   ])
+  season.games[3].outcome = season.games[each(0..=3)].outcome
   season.round_dates.push("")
   expect marked(History(season, 4), each("made_up", "forfeit", "cancelled", "postponed"))
     .contains("4A")

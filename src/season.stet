@@ -35,7 +35,8 @@ pub fn Score.total(self) -> Int { 6 * @goals + @behinds }
 pub type Side = home | away
 pub type Outcome = played(home: Score, away: Score) | forfeited(by: Side) | cancelled
 
-// A game that's `postponed` has no new date yet.
+// A game that's `postponed` has no new date yet, unless it has an outcome. Only a last-round game
+// can have both, since it has no later round to go to, and it counts in its own.
 pub type Timing = on_time | postponed | postponed_to(Round)
 
 pub data Game {
@@ -67,7 +68,7 @@ pub fn Game.side_of(self, club: ClubId) -> Side? {
 pub fn Game.due_round(self) -> Round? {
   match @timing {
     :on_time => @round
-    :postponed => none
+    :postponed => if @outcome is none { none } else { @round }
     :postponed_to(round) => round
   }
 }

@@ -131,8 +131,7 @@ spec fn counted_as(game: Game, club: Int, round: Int) -> CountedAs {
 
 pub spec fn is_decided(game: Game, round: Int) -> Bool {
   game.outcome is not none and match game.timing {
-    :on_time => game.round <= round
-    :postponed => false
+    :on_time | :postponed => game.round <= round
     :postponed_to(later) => later <= round
   }
 }

@@ -32,7 +32,7 @@ pub spec fn is_possible(game: Game, club_count: Int, round_count: Int) -> Bool {
     and game.home != game.away
     and match game.timing {
       :on_time => true
-      :postponed => game.outcome is none
+      :postponed => game.outcome is none or game.round == round_count
       :postponed_to(later) => game.round < later <= round_count
     }
 }
