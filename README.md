@@ -90,19 +90,20 @@ decisions that are handed on to be worded and drawn. Reading, wording and drawin
 - Each ladder has every club once, in order of points and then of exact ratio, with no score either
   way counted as 100%. A club shares its position with just the clubs that it's fully tied with, and
   its row is among those positions.
-- A club is found safe just when too few rivals could still reach its points, less any penalty for
-  forfeiting its remaining games, to push it out. The round given for it is the first such round,
-  and it's found safe in every round after that.
-- However the remaining games go, a club that's found safe is inside the finals places on every
-  later ladder, and is never tied with a club that's outside them. This takes the fixture and the
-  league's rules as they stand in the file.
+- A club is found safe just when too few rivals could still reach its points to push it out. Its
+  points here are those that it has, plus those for its byes to come, less any penalty for
+  forfeiting its remaining games. The round given for it is the first such round, and it's found
+  safe in every round after that.
+- However the remaining games go, a club that's found safe is inside the finals places on the final
+  ladder, and isn't tied with a club that's outside them. That's so on every ladder on the way too,
+  unless a bye earns more than any game. This takes the fixture and the league's rules as they stand
+  in the file.
 - A club that isn't safe gets in on percentage just when the season is over and all of the positions
   that it covers are finals places. It's tied for a place just when the season is over and only some
   are.
 
 So a club is never found safe too early, but its place can be certain before it's found safe. Each
-rival is taken to win all of its games, even against other rivals, and a club's own byes to come
-aren't counted.
+rival is taken to win all of its games, even against other rivals.
 
 ## What's only tested
 

@@ -36,11 +36,12 @@ fn key_entries() -> List<(Html, Text)> {
 
 fn rules_notes(season: Season) -> List<Text> {
   rules = season.rules
+  byes = if rules.bye > 0 { ", counting byes to come," } else { "" }
   [
     "Clubs are ranked by points, then by percentage: scores for divided by scores against.",
     "Points: win {rules.win}, draw {rules.draw}, loss {rules.loss}, bye {rules.bye}, cancelled game {rules.cancelled}.",
     "A forfeit is scored {rules.forfeit_winner_score}–{rules.forfeit_loser_score}. Points: winner {rules.forfeit_win}, forfeiting club {rules.forfeit_loss}.",
-    "A club is safe once too few rivals can reach its points to push it out of the top {season.finals_places}.",
+    "A club is safe once too few rivals can reach its points{byes} to push it out of the top {season.finals_places}.",
   ]
 }
 

@@ -54,7 +54,7 @@ test "the rules under the chart are the league's" (league: League, last: RoundNu
       "cancelled game {league.washout}.",
       "A forfeit is scored 6–1.",
       "Points: winner {league.forfeit_win}, forfeiting club {league.forfeit_loss}.",
-      "A club is safe once too few rivals can reach its points",
+      "A club is safe once too few rivals can reach its points{if league.bye == 0 { "" } else { ", counting byes to come," }}",
       "to push it out of the top {league.finals()}.",
     ].join(" ")
 }

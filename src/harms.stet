@@ -1,12 +1,16 @@
 // What must never happen to someone who trusts the poster, said of the ladders that it draws.
 import ./history { History }
 import ./ladder { Ladder, has_each_club_once, is_ranked, positions_match_rows, worst_place }
-import ./safety { is_continuation, is_out_of_reach, safe_clubs_make_the_finals }
+import ./safety {
+  bye_beats_every_game, is_continuation, is_out_of_reach, safe_clubs_make_the_finals,
+}
 import ./season { Season }
 import ./tally { Tally, earned_points, is_to_come, is_true_tally }
+import ./whole_fixture { has_whole_fixture }
 
-// A club has the safe mark on one poster. However the season goes on, no later poster has it below
-// the finals line, or sharing a position with a club that is.
+// A club has the safe mark on one poster. However the season goes on, the last round's ladder
+// doesn't have it below the finals line, or sharing a position with a club that is. Nor does any
+// ladder on the way, unless a bye earns more than any game.
 pub proof fn marked_clubs_stay_in_the_finals(
   now: History,
   round: Size,
@@ -18,7 +22,8 @@ pub proof fn marked_clubs_stay_in_the_finals(
   require 1 <= round <= now.ladders.size, round <= later <= then.ladders.size
   require row < now.ladders[round - 1].rows.size, later_row < then.ladders[later - 1].rows.size
   require is_continuation(then.season, now.season, round)
-  require then.season.clubs.size == now.season.clubs.size
+  require then.season.clubs.size == now.season.clubs.size, has_whole_fixture(then.season)
+  require later == then.season.round_dates.size or not bye_beats_every_game(now.season.rules)
 
   spec marked = now.ladders[round - 1].rows[row]
   spec ladder = then.ladders[later - 1]

@@ -32,11 +32,21 @@ test "every ladder agrees with the model" (league: League) {
 
 test "a club that's safe stays safe, and inside the finals places" (league: League) {
   history = History(read_season(league.file()), round_count)
+  results = [
+    league.win,
+    league.draw,
+    league.loss,
+    league.washout,
+    league.forfeit_win,
+    league.forfeit_loss,
+  ]
+  is_bye_best = results.all(points => league.bye > points)
   for club in league.clubs() {
     since = history.safe_since(club) else continue
     for ladder in history.ladders[since - 1..] {
       row = ladder.row_of(club)
-      expect ladder.rows[row].is_safe and row < league.finals()
+      may_be_below = is_bye_best and ladder.rows[row].tally.byes_left > 0
+      expect ladder.rows[row].is_safe and (row < league.finals() or may_be_below)
     }
   }
 }

@@ -113,6 +113,62 @@ test "plain postponed goes with a result in the last round only" with scenarios 
   })
 }
 
+const three_clubs = """
+  league: Test League
+  rounds: 3
+  finals: 2
+  win: 4
+  draw: 2
+  bye: 4
+  club: Avoca
+  club: Boort
+  club: Colac
+  round 1
+  Avoca 10.0 v Boort 5.0 (30)
+  bye: Colac
+  round 2
+  Avoca 8.2 v Colac 6.4 (40)
+  bye: Boort
+  round 3
+  Boort v Colac
+  bye: Avoca
+  """
+
+test "a bye to come counts towards safety, and not in the points shown" with scenarios {
+  with_tool(() => {
+    expect run_command("- --text", input: three_clubs) == CommandResult {
+      stdout: """
+        Test League
+        The ladder after round 2 of 3
+
+           Club   P  W  L  D  B  For  Agst       %  Pts  Finals
+        1  Avoca  2  2  0  0  0  110    70  157.14    8  Safe from R2
+        2  Colac  1  0  1  0  1   40    50   80.00    4
+        3  Boort  1  0  1  0  1   30    60   50.00    4
+
+        """,
+    }
+  })
+}
+
+test "a rival that could draw level with a club and its bye is still a threat" with scenarios {
+  file = three_clubs.replace("finals: 2", "finals: 1").replace("6.4 (40)", "7.8 (50)")
+  with_tool(() => {
+    expect run_command("- --text", input: file) == CommandResult {
+      stdout: """
+        Test League
+        The ladder after round 2 of 3
+
+           Club   P  W  L  D  B  For  Agst       %  Pts  Finals
+        1  Avoca  2  1  0  1  0  110    80  137.50    6
+        2  Colac  1  0  0  1  1   50    50  100.00    6
+        3  Boort  1  0  1  0  1   30    60   50.00    4
+
+        """,
+    }
+  })
+}
+
 fn refusal(message: Str, exit_code: u8 = 1) -> CommandResult {
   CommandResult { exit_code, stderr: "ladder: {message}\n" }
 }

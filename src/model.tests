@@ -199,7 +199,8 @@ fn Record.beats(self, other: Record) -> Bool {
 
 fn League.is_safe(self, club: Int, records: [Record]) -> Bool {
   results: List<Int> = [@win, @draw, @loss, @washout, @forfeit_win, @forfeit_loss]
-  least = records[club].points + records[club].to_play * min(@forfeit_loss, 0)
+  own = records[club]
+  least = own.points + own.byes_to_come * @bye + own.to_play * min(@forfeit_loss, 0)
   @clubs().count(rival => {
     record = records[rival]
     with_byes = record.points + record.byes_to_come * @bye

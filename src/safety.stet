@@ -1,6 +1,7 @@
 // Decides when a place in the finals is certain, from points alone.
 import ./season { ClubId, Game, Rules, Season }
 import ./tally { Tally, earned_points, game_points, is_decided, is_to_come, is_true_tally }
+import ./whole_fixture { each_round_left_has_a_listing, has_whole_fixture }
 
 // A league's rules needn't make a win the most valuable result.
 fn best_result(rules: Rules) -> Int {
@@ -25,9 +26,10 @@ fn points_within_reach(tally: Tally, rules: Rules) -> Int {
   tally.points + tally.games_left * best_result(rules) + tally.byes_left * rules.bye
 }
 
-// A club's points, less any penalties for forfeiting all of its remaining games.
+// A club's points and those for its byes to come, less any penalties for forfeiting all of its
+// remaining games.
 fn points_secured(tally: Tally, rules: Rules) -> Int {
-  tally.points + tally.games_left * min(rules.forfeit_loss, 0)
+  tally.points + tally.games_left * min(rules.forfeit_loss, 0) + tally.byes_left * rules.bye
 }
 
 // `tallies` has every club's, by its id. A rival that can draw level counts as a threat, since it
@@ -77,6 +79,7 @@ spec fn ceiling(season: Season, club: Int, round: Int) -> Int {
 spec fn floor(season: Season, club: Int, round: Int) -> Int {
   earned_points(season, club, round)
     + season.games.count(game => is_to_come(game, club, round)) * min(season.rules.forfeit_loss, 0)
+    + season.byes.count(bye => bye.club == club and bye.round > round) * season.rules.bye
 }
 
 // `future` is any way that the season could go on. Each game that was still to come after `round`
@@ -95,6 +98,16 @@ spec fn games_continue(future: [Game], games: [Game], round: Int) -> Bool {
   }
 }
 
+// With such rules, a club that's counting on its byes can be behind a rival that can't catch it.
+pub spec fn bye_beats_every_game(rules: Rules) -> Bool {
+  rules.bye > rules.win
+    and rules.bye > rules.draw
+    and rules.bye > rules.loss
+    and rules.bye > rules.cancelled
+    and rules.bye > rules.forfeit_win
+    and rules.bye > rules.forfeit_loss
+}
+
 // The harm that must never happen: a club is called safe, and then enough clubs to fill the finals
 // get level with it or pass it.
 pub proof fn safe_clubs_make_the_finals(
@@ -104,18 +117,42 @@ pub proof fn safe_clubs_make_the_finals(
   future: Season,
   later: Int,
 ) {
-  require is_out_of_reach(season, club, round)
-  require is_continuation(future, season, round), later >= round
+  require is_out_of_reach(season, club, round), 0 <= club < season.clubs.size
+  require is_continuation(future, season, round), later >= round >= 0
+  require has_whole_fixture(future), future.clubs.size == season.clubs.size
+  require later == future.round_dates.size or not bye_beats_every_game(future.rules)
   claim range_list(0, season.clubs.size).count(rival => {
     rival != club and earned_points(future, rival, later) >= earned_points(future, club, later)
   }) < season.finals_places
 
-  points_stay_in_bounds(season, club, round, future, later)
+  bounds_only_narrow(season, club, round, future, later)
   prove every rival in 0..season.clubs.size {
-    earned_points(future, rival, later) <= ceiling(season, rival, round)
+    if earned_points(future, rival, later) >= earned_points(future, club, later) {
+      ceiling(season, rival, round) >= floor(season, club, round)
+    }
   } by {
-    points_stay_in_bounds(season, rival, round, future, later)
+    bounds_only_narrow(season, rival, round, future, later)
+    clubs_ahead_are_threats(future, club, rival, later)
   }
+}
+
+// A rival has a game or a bye in each round that the club has a bye, so it can keep any lead.
+proof fn clubs_ahead_are_threats(season: Season, club: Int, rival: Int, round: Int) {
+  require has_whole_fixture(season), round >= 0
+  require 0 <= club < season.clubs.size, 0 <= rival < season.clubs.size
+  require round == season.round_dates.size or not bye_beats_every_game(season.rules)
+  claim ceiling(season, rival, round) - earned_points(season, rival, round)
+    >= floor(season, club, round) - earned_points(season, club, round)
+
+  each_round_left_has_a_listing(season, club, round)
+  each_round_left_has_a_listing(season, rival, round)
+  spec own_byes = season.byes.count(bye => bye.club == club and bye.round > round)
+  spec byes = season.byes.count(bye => bye.club == rival and bye.round > round)
+  spec games = season.games.count(game => is_to_come(game, rival, round))
+  prove games
+    >= season.games.count(game => game.round > round and (game.home == rival or game.away == rival))
+  prove own_byes <= games + byes
+  prove own_byes * season.rules.bye <= games * best_result(season.rules) + byes * season.rules.bye
 }
 
 // A club that's been found safe is found safe in every later round too.
@@ -123,54 +160,28 @@ pub proof fn safety_lasts(season: Season, club: Int, round: Int, later: Int) {
   require later >= round
   claim if is_out_of_reach(season, club, round) { is_out_of_reach(season, club, later) }
 
-  bounds_only_narrow(season, club, round, later)
+  bounds_only_narrow(season, club, round, season, later)
   prove every rival in 0..season.clubs.size {
     ceiling(season, rival, later) <= ceiling(season, rival, round)
   } by {
-    bounds_only_narrow(season, rival, round, later)
+    bounds_only_narrow(season, rival, round, season, later)
   }
 }
 
-proof fn bounds_only_narrow(season: Season, club: Int, round: Int, later: Int) {
-  require later >= round
-  claim floor(season, club, round) <= floor(season, club, later)
-  claim ceiling(season, club, later) <= ceiling(season, club, round)
+proof fn bounds_only_narrow(season: Season, club: Int, round: Int, future: Season, later: Int) {
+  require is_continuation(future, season, round), later >= round
+  claim floor(season, club, round) <= floor(future, club, later)
+  claim ceiling(future, club, later) <= ceiling(season, club, round)
 
-  games_narrow_the_bounds(season.games, season.rules, club, round, later)
+  games_narrow_the_bounds(season.games, season.rules, club, round, future.games, later)
   spec taken = season.byes.count(bye => bye.club == club and bye.round <= round)
   spec left = season.byes.count(bye => bye.club == club and bye.round > round)
   spec taken_later = season.byes.count(bye => bye.club == club and bye.round <= later)
   spec left_later = season.byes.count(bye => bye.club == club and bye.round > later)
-  prove taken <= taken_later and taken + left == taken_later + left_later
+  prove taken + left == taken_later + left_later
 }
 
-proof fn games_narrow_the_bounds(games: [Game], rules: Rules, club: Int, round: Int, later: Int) {
-  require later >= round
-
-  spec played = games.count(game => is_to_come(game, club, round))
-    - games.count(game => is_to_come(game, club, later))
-  spec gain = games.sum(game => game_points(game, rules, club, later))
-    - games.sum(game => game_points(game, rules, club, round))
-  claim played * min(rules.forfeit_loss, 0) <= gain <= played * best_result(rules)
-
-  if games.size > 0 {
-    games_narrow_the_bounds(games[..games.size - 1], rules, club, round, later)
-  }
-}
-
-proof fn points_stay_in_bounds(season: Season, club: Int, round: Int, future: Season, later: Int) {
-  require is_continuation(future, season, round), later >= round
-  claim floor(season, club, round) <= earned_points(future, club, later)
-  claim earned_points(future, club, later) <= ceiling(season, club, round)
-
-  games_stay_in_bounds(season.games, season.rules, club, round, future.games, later)
-  spec taken = season.byes.count(bye => bye.club == club and bye.round <= round)
-  spec left = season.byes.count(bye => bye.club == club and bye.round > round)
-  spec taken_later = season.byes.count(bye => bye.club == club and bye.round <= later)
-  prove taken <= taken_later <= taken + left
-}
-
-proof fn games_stay_in_bounds(
+proof fn games_narrow_the_bounds(
   games: [Game],
   rules: Rules,
   club: Int,
@@ -180,13 +191,14 @@ proof fn games_stay_in_bounds(
 ) {
   require games_continue(future, games, round), later >= round
 
-  spec left = games.count(game => is_to_come(game, club, round))
+  spec played = games.count(game => is_to_come(game, club, round))
+    - future.count(game => is_to_come(game, club, later))
   spec gain = future.sum(game => game_points(game, rules, club, later))
     - games.sum(game => game_points(game, rules, club, round))
-  claim left * min(rules.forfeit_loss, 0) <= gain <= left * best_result(rules)
+  claim played * min(rules.forfeit_loss, 0) <= gain <= played * best_result(rules)
 
   if games.size > 0 {
     last = games.size - 1
-    games_stay_in_bounds(games[..last], rules, club, round, future[..last], later)
+    games_narrow_the_bounds(games[..last], rules, club, round, future[..last], later)
   }
 }

@@ -30,11 +30,22 @@ test "a postponed game is still within a rival's reach" {
   expect safe_clubs(season, 2) == ""
 }
 
-test "a rival's bye to come counts against a club, and its own doesn't count for it" {
+test "a rival's bye to come counts against a club, and its own counts for it" {
   var season = two_rounds(2)
   season.rules.bye = 2
-  season.byes = [Bye { round: 3, club: 0 }, Bye { round: 3, club: 1 }]
+  season.byes = [Bye { round: 3, club: 1 }]
   expect safe_clubs(season, 2) == ""
+
+  season.byes.push(Bye { round: 3, club: 0 })
+  expect safe_clubs(season, 2) == "A"
+}
+
+test "a club can be safe from below the finals line, if its bye earns more than any game" {
+  var season = season_of(3, 1, [played(1, 0, 1, 1, 9), Game { round: 2, home: 1, away: 2 }])
+  season.rules.bye = 9
+  season.byes = [Bye { round: 2, club: 0 }]
+  expect ladders_through(season, 1)[0].rows.map(row => (row.club, row.is_safe))
+    == [(1, false), (2, false), (0, true)]
 }
 
 test "a club that could lose points by forfeiting isn't safe yet" {

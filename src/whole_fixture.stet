@@ -36,3 +36,22 @@ pub spec fn is_possible(game: Game, club_count: Int, round_count: Int) -> Bool {
       :postponed_to(later) => game.round < later <= round_count
     }
 }
+
+pub proof fn each_round_left_has_a_listing(season: Season, club: Int, round: Int) {
+  require has_whole_fixture(season), 0 <= club < season.clubs.size, round >= 0
+  decreases season.round_dates.size - round
+  claim listings_after(season.games, season.byes, club, round)
+    == max(season.round_dates.size - round, 0)
+
+  if round < season.round_dates.size {
+    each_round_left_has_a_listing(season, club, round + 1)
+    prove listings_after(season.games, season.byes, club, round)
+      == listings(season.games, season.byes, club, round + 1)
+        + listings_after(season.games, season.byes, club, round + 1)
+  }
+}
+
+pub spec fn listings_after(games: [Game], byes: [Bye], club: Int, round: Int) -> Int {
+  games.count(game => game.round > round and (game.home == club or game.away == club))
+    + byes.count(bye => bye.club == club and bye.round > round)
+}

@@ -27,6 +27,8 @@ cmp season.txt "$example"
 "$PROGRAM" "$example" --round 14 > poster.svg
 expect_count 0 'class="safe"'
 
+sed 's/^bye: 0$/bye: 4/' "$example" | "$PROGRAM" - --text | grep -q 'Yallock Flat .* Safe from R15$'
+
 "$PROGRAM" "$example" --text | head -n 9 > ladder.txt
 diff - ladder.txt <<'END'
 Mallee Plains Football League 2026
