@@ -47,6 +47,7 @@ None.
   with #, or one that looks like a score.
 - No number in the file can be beyond a million, which keeps the totals from overflowing.
 - `--out` goes by what's in the file, whichever season is being drawn, and refuses a file that it
-  can't read to find out.
+  can't read to find out. Plain text with no `league:` line, or no `club:` line, isn't taken for a
+  season, even if that's only because the word is mistyped.
 - An invisible mark that changes the direction of text counts as a control character, both in the
   season and for `--out`.

@@ -290,7 +290,7 @@ fn encoded(text: Str, encoding: Encoding) -> List<u8> {
   for c in text.chars {
     match encoding {
       :utf8 => bytes.extend("{c}")
-      :latin1 => bytes.push(u8.of(Int(c)) else '?')
+      :latin1 => bytes.push(u8(Int(c)))
       :utf16_le => bytes.put_le16(u16(Int(c)))
       :utf16_be => bytes.put_be16(u16(Int(c)))
       :utf32_le => bytes.put_le32(u32(Int(c)))
@@ -324,11 +324,12 @@ test "a season file is never overwritten, however it was saved and whatever stra
 ) with scenarios {
   file = league.file()
   start = if has_byte_order_mark and encoding is not :latin1 { "\u{feff}" } else { "" }
+  possible = strays.filter(text => encoding is not :latin1 or text <= "\u{ff}")
   at = Int(place) % (file.size + 1)
   with_tool(() => {
     check_kept(encoded("{start}{file}# Café\n", encoding))
     check_kept(
-      encoded("{start}{file[..at]}{strays[Int(stray) % strays.size]}{file[at..]}", encoding)
+      encoded("{start}{file[..at]}{possible[Int(stray) % possible.size]}{file[at..]}", encoding)
     )
   })
 }
