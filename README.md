@@ -2,7 +2,8 @@
 
 Draws an Australian rules football league's season as an SVG poster. Each club's line weaves through
 its ladder position after every round, over the shaded finals places. A crown marks the leader, and a
-shield marks a club that's safe in the finals. Postponed games, byes, forfeits and ties are marked too.
+shield marks a club that's safe in the finals. Once the season is over, a white diamond with a % marks
+a club that got in on percentage. Postponed games, byes, forfeits and ties are marked too.
 
     stet build
     tmp/main examples/mallee-plains.txt --out poster.svg
@@ -113,13 +114,13 @@ numbering and key (src/viewer.tests).
 
 - Against the model: that a good file is accepted and read as it was written, the order of tied
   clubs, the printed ladder, and that `--round` reaches the poster.
-- Against the model, on the poster: each line, disc, shield, crown, badge and tie, with its colour
-  and place; the names, dates, shading and finals line; the table, with its games played, rounded
-  percentages and the wording of its labels; and the banner, rules and notes.
+- Against the model, on the poster: each line, disc, shield, diamond, crown, badge and tie, with its
+  colour and place; the names, dates, shading and finals line; the table, with its games played,
+  rounded percentages and the wording of its labels; and the banner, rules and notes.
 - On generated seasons: that a lost, repeated, misplaced or misnamed line of the fixture is refused;
   that any kind of line break is read; that an earlier round's poster gives away no later result;
   that no words on the poster overlap or run off the page; the exit codes; and that no season file is
-  overwritten.
+  overwritten, even in another encoding or with a stray control character.
 - On a game's line: that a total is accepted only if it's right, and that each mix of good and bad
   scores with up to three notes is read as it was written, or refused.
 - On chosen examples: other mistakes in the file and their messages, the key, default colours, the

@@ -22,14 +22,21 @@ table caption(event: Event) -> Str {
   :cancelled => "Game cancelled"
 }
 
-fn key_entries() -> List<(Html, Text)> {
+fn key_entries(history: History) -> List<(Html, Text)> {
   plain = Guernsey { body: palette.white, stripe: none }
   var entries: List<(Html, Text)> = [
     (symbols.disc("12", plain), "Premiership points"),
     (place(symbols.crown(), "key", Point { x: 0, y: 27 }), "Ladder leader"),
     (symbols.shield("", plain), "Safe in the finals"),
-    (Font { size: 22, weight: :bold }.draw("=", 0, 0, :middle), "Level on points and percentage"),
   ]
+  if history.latest().rows.any(row => history.qualification(row) is some(:on_percentage)) {
+    diamond = place(symbols.percentage_diamond(), "key", Point { x: 0, y: -26 })
+    entries.push((diamond, "In the finals on percentage"))
+  }
+
+  entries.push(
+    (Font { size: 22, weight: :bold }.draw("=", 0, 0, :middle), "Level on points and percentage")
+  )
   for event in Event.all { entries.push((symbols.badge(event), "{caption(event)}")) }
   entries
 }
@@ -72,9 +79,9 @@ fn game_note(season: Season, game: Game, round: Int) -> Text? {
 // It's drawn downward, and `bottom` is where the next part goes.
 pub type Footer { parts: List<Html> = [], pub readonly bottom: Int, width: Int }
 
-fn Footer.add_key(edit self) {
+fn Footer.add_key(edit self, history: History) {
   var x = 0
-  for (shape, text) in key_entries() {
+  for (shape, text) in key_entries(history) {
     needed = 50 + font.width(text)
     if x + needed > @width {
       x = 0
@@ -113,7 +120,7 @@ fn Footer.add_notes(edit self, title: Str, notes: [Text]) {
 pub fn Footer.new(history: History, top: Int, width: Int) -> Footer {
   season = history.season
   var footer = Footer { bottom: top, width }
-  footer.add_key()
+  footer.add_key(history)
   footer.add_notes("THE RULES", rules_notes(season))
   footer.add_notes(
     "INTERRUPTIONS",

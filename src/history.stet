@@ -80,10 +80,10 @@ pub fn History.safe_since(self, club: ClubId) -> Int? {
 }
 
 // A club is `tied` if it's fully tied across the finals line, so that the league has to decide.
-type Qualification = safe_from(Int) | on_percentage | tied
+pub type Qualification = safe_from(Int) | on_percentage | tied
 
 // What the latest ladder says about a club's place in the finals.
-fn History.qualification(self, standing: Standing) -> Qualification? {
+pub fn History.qualification(self, standing: Standing) -> Qualification? {
   proved require @latest().rows.has(standing)
 
   spec ladder = @ladders[@ladders.size - 1]

@@ -23,7 +23,7 @@ pub data Layout {
 // This keeps the captions "ROUND" and "FINALS: TOP 4" out of round 1's column.
 const captions_width = 135
 
-// The sign between two tied clubs has to clear a safe tag above it and a crown below.
+// The sign between two tied clubs has to clear a safe tag or a diamond above it, and a crown below.
 const min_row_height = 100
 
 pub fn Layout.new(history: History) -> Layout {

@@ -1,4 +1,5 @@
-// Marks each club's place in each round: its points, and any lead, tie, safety or unusual game.
+// Marks each club's place in each round: its points, and any lead, tie, finals place or unusual
+// game.
 import markup
 import ./chart { guernsey_of }
 import ./history { History }
@@ -47,6 +48,12 @@ fn draw_marks_of_row(history: History, layout: Layout, ladder: Ladder, row: Size
     }
   } else {
     marks.push(place(symbols.disc(points, guernsey), "disc", at))
+  }
+
+  latest = history.latest()
+  if ladder.round == latest.round
+      and history.qualification(latest.rows[row]) is some(:on_percentage) {
+    marks.push(place(symbols.percentage_diamond(), "on-percentage", at))
   }
 
   if ladder.position(standing) == 1 { marks.push(place(symbols.crown(), "leader", at)) }

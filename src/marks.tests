@@ -1,6 +1,6 @@
 // Compares the marks with the model, on generated seasons. A mark means what the poster's own key
 // says that its shape means.
-import ./model { League, RoundNumber, body_color, first_safe_round, names }
+import ./model { League, RoundNumber, body_color, first_safe_round, names, round_count }
 import ./viewer { Element, Poster }
 
 fn outline(shape: [Element]) -> Text { "{shape[0].tag} {shape[0].get("r")} {shape[0].get("d")}" }
@@ -65,6 +65,10 @@ fn expected_spots(league: League, last: Int) -> List<Spot> {
       shape = if row.is_safe { "Safe in the finals" } else { "Premiership points" }
       marks.push("{shape}: {body_color(row.club)} {row.record.points}")
       if first_safe_round(ladders, row.club) == round { marks.push("SAFE") }
+      if league.is_over(round) and not row.is_safe and row.last <= league.finals() {
+        marks.push("In the finals on percentage")
+      }
+
       if row.first == 1 { marks.push("Ladder leader") }
 
       figures = "position {row.first}, {row.record.points} points, {row.record.percentage()}%"
@@ -84,6 +88,27 @@ test "each club has its own colour, points and marks in each round" (
   expected = expected_spots(league, last)
   expect drawn.size == expected.size
   for at, spot in drawn { expect spot == expected[at] }
+}
+
+test "once the season is over, the marks show just which clubs have a finals place of their own" (
+  league: League,
+) {
+  finished = league.finished()
+  poster = Poster(finished.file(), round_count)
+  rows = finished.ladders(round_count)[round_count - 1]
+  notes = finished.table(round_count).last()?.cells else panic("the table has columns")
+  for spot in drawn_spots(poster) {
+    (round, row) = spot.place
+    shields = spot.marks.count(mark => mark.starts_with("Safe in the finals"))
+    diamonds = spot.marks.count(mark => mark == "In the finals on percentage")
+    expect diamonds == Int(round == round_count and notes[row - 1] == "On percentage")
+    if round == round_count {
+      expect shields + diamonds == Int(rows[row - 1].last <= league.finals())
+    }
+  }
+
+  expect poster.key().any(entry => entry.1.contains("on percentage")) == notes.has("On percentage")
+  expect poster.misprints() == []
 }
 
 test "every mark is on its club's disc, and no badge hides another" (

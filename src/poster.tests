@@ -93,6 +93,27 @@ test "fully tied clubs each have their own disc, and share the lead" {
   expect marked(history, "leader") == "1A 1B 1C 1D"
 }
 
+// A, C and E win, and the first two are fully tied.
+fn three_winners(finals_places: Size) -> Season {
+  games = [played(1, 0, 9, 1, 1), played(1, 2, 9, 3, 1), played(1, 4, 5, 5, 1)]
+  Season { ..season_of(6, finals_places, games), round_dates: [""] }
+}
+
+test "a finalist on percentage has a diamond, and a club that's tied for a place has none" {
+  expect marked(History(three_winners(1), 1), "on-percentage") == ""
+  expect marked(History(three_winners(2), 1), "on-percentage") == "1A 1C"
+  expect marked(History(three_winners(2), 1), "safe") == ""
+  expect marked(History(three_winners(3), 1), "on-percentage") == ""
+  expect marked(History(three_winners(3), 1), "safe") == "1A 1C 1E"
+}
+
+test "there's no diamond, even in the key, while a game is still to be played" {
+  var season = three_winners(2)
+  season.games[2] = Game { round: 1, home: 4, away: 5, timing: :postponed }
+  svg = as_svg(History(season, 1))
+  expect not svg.contains("on-percentage") and not svg.contains("on percentage")
+}
+
 fn disrupted() -> Season {
   var season = season_of(5, 2, [
     Game { ..played(1, 0, 9, 1, 5), timing: :postponed_to(3) },

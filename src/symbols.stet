@@ -48,6 +48,14 @@ pub fn safe_tag() -> Html {
     """
 }
 
+// This hangs below a disc. It's pale and pointed, where the safe tag is dark and round.
+pub fn percentage_diamond() -> Html {
+  label = Font { size: 15, weight: :bold }.draw("%", 0, 26, :middle)
+  """
+    <path d="M0 11L19 26L0 41L-19 26Z" fill="{palette.white}" stroke="{palette.ink}" stroke-width="2.5" stroke-linejoin="round"/>{label}
+    """
+}
+
 // This sits on top of a disc or a shield.
 pub fn crown() -> Html {
   """
