@@ -102,6 +102,8 @@ decisions that are handed on to be worded and drawn. Reading, wording and drawin
 - A club that isn't safe gets in on percentage just when the season is over and all of the positions
   that it covers are finals places. It's tied for a place just when the season is over and only some
   are.
+- Once the season is over, a club is safe or in on percentage just when it has a finals place of its
+  own. Drawing the shield and the diamond for those is only tested.
 
 So a club is never found safe too early, but its place can be certain before it's found safe. Each
 rival is taken to win all of its games, even against other rivals.

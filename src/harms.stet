@@ -1,5 +1,5 @@
 // What must never happen to someone who trusts the poster, said of the ladders that it draws.
-import ./history { History }
+import ./history { History, has_ended }
 import ./ladder { Ladder, has_each_club_once, is_ranked, positions_match_rows, worst_place }
 import ./safety {
   bye_beats_every_game, is_continuation, is_out_of_reach, safe_clubs_make_the_finals,
@@ -37,6 +37,22 @@ pub proof fn marked_clubs_stay_in_the_finals(
     positions_match_rows(ladder, later_row, later_row)
     place_is_limited_by_points(then.season, ladder, later_row)
   }
+}
+
+// Once the season is over, a club has a shield or a diamond just if a finals place is its own.
+pub proof fn final_marks_show_the_finalists(history: History, row: Size) {
+  spec last = history.ladders.size
+  spec ladder = history.ladders[last - 1]
+
+  require has_whole_fixture(history.season), has_ended(history.season, last), row < ladder.rows.size
+
+  spec standing = ladder.rows[row]
+  claim if history.qualification(standing) returns label {
+    (standing.is_safe or label is some(:on_percentage))
+      == (worst_place(ladder, standing.tally) <= history.season.finals_places)
+  }
+
+  marked_clubs_stay_in_the_finals(history, last, row, history, last, row)
 }
 
 // A club can only be level with or below those that have at least its points.

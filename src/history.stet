@@ -34,7 +34,7 @@ pub fn History.is_season_over(self) -> Bool {
   @ladders.size == @season.round_count() and @latest().rows.all(row => row.tally.games_left == 0)
 }
 
-spec fn has_ended(season: Season, round: Int) -> Bool {
+pub spec fn has_ended(season: Season, round: Int) -> Bool {
   round == season.round_dates.size and every game in season.games { is_decided(game, round) }
 }
 
