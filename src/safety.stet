@@ -152,7 +152,6 @@ proof fn clubs_ahead_are_threats(season: Season, club: Int, rival: Int, round: I
   prove games
     >= season.games.count(game => game.round > round and (game.home == rival or game.away == rival))
   prove own_byes <= games + byes
-  prove own_byes * season.rules.bye <= games * best_result(season.rules) + byes * season.rules.bye
 }
 
 // A club that's been found safe is found safe in every later round too.
