@@ -16,6 +16,11 @@ None.
 7. A season file is never overwritten.
 8. Once the season is over, the chart's marks alone show just which clubs have a finals place of
    their own.
+9. A club that's marked out misses the finals, however the remaining games go. As with safety, the
+   promise is about the final ladder.
+10. A club that's told "Win 2 of 3", and wins any two of them, makes the finals, whatever else
+    happens. Likewise for any other numbers.
+11. A round's run home gives away nothing that happened later.
 
 ## Other rules
 - The chart ends at the last round up to which every game has a result or is postponed. A partly
@@ -34,6 +39,20 @@ None.
 - A club that's labelled "On percentage" isn't safe. It gets a mark of its own in the last round,
   unlike the shield and its tag even in black and white, and the key has that mark only when it's
   used. A club that's labelled "Tied" doesn't get it.
+- A club is out once enough rivals to fill the finals have each secured more than its reach, both
+  counted as for safety. A club that could draw level isn't out.
+- The wins that a club needs are the fewest that would make it safe, whichever of its games they came
+  in, with every other game unplayed. Each earns the lesser of `win` and `forfeit win`, and the beaten
+  rival gets the greater of `loss` and `forfeit loss`.
+- A club with no games left that's neither safe nor out is "In the hunt" until the season is over.
+- In the run home, a game that was postponed from a round on the chart goes in its new round, after
+  that round's own game or bye, or last as TBA. Several keep their fixture order. The new date counts
+  as known from the round that the game was postponed in, as it does in the poster's notes. A game of
+  a later round is listed plainly in its own round, whatever has since happened to it.
+- With `--run-home`, a club gets a mark of its own in the round that it's first out, unlike any other
+  even in black and white, and its line is muted from there. The key has that mark only when it's
+  used. A club that's "Missed on percentage" was never out, so it gets neither.
+- Once the season is over, the poster has no panel of games to come, as the text has no list.
 - A club with no score for or against is ranked as 100%. A league that wants a forfeit to cost
   percentage can set `forfeit score`.
 - A club that has scored, with nothing scored against it, has a percentage of ∞. All such clubs on
