@@ -79,6 +79,11 @@ pub fn History.safe_since(self, club: ClubId) -> Int? {
   first
 }
 
+// The round after which a club could no longer make the finals.
+pub fn History.out_since(self, club: ClubId) -> Int? {
+  @ladders.first_where(ladder => ladder.rows[ladder.row_of(club)].is_out)?.round
+}
+
 // A club is `tied` if it's fully tied across the finals line, so that the league has to decide.
 pub type Qualification = safe_from(Int) | on_percentage | tied
 

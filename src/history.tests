@@ -21,6 +21,7 @@ fn as_row(ladder: Ladder, standing: Standing) -> Row {
     first: ladder.position(standing),
     last: ladder.last_position(standing),
     is_safe: standing.is_safe,
+    is_out: standing.is_out,
   }
 }
 
@@ -47,6 +48,18 @@ test "a club that's safe stays safe, and inside the finals places" (league: Leag
       row = ladder.row_of(club)
       may_be_below = is_bye_best and ladder.rows[row].tally.byes_left > 0
       expect ladder.rows[row].is_safe and (row < league.finals() or may_be_below)
+    }
+  }
+}
+
+test "a club that's out stays out, and ends below the finals places" (league: League) {
+  history = History(read_season(league.finished().file()), round_count)
+  final = history.latest()
+  for standing in final.rows {
+    since = history.out_since(standing.club) else continue
+    expect final.position(standing) > league.finals()
+    for ladder in history.ladders {
+      expect ladder.rows[ladder.row_of(standing.club)].is_out == (ladder.round >= since)
     }
   }
 }

@@ -4,7 +4,7 @@ import ./safety
 import ./season { ClubId, Season }
 import ./tally { Tally, is_true_tally, tally_after }
 
-pub data Standing { club: ClubId, tally: Tally, is_safe: Bool }
+pub data Standing { club: ClubId, tally: Tally, is_safe: Bool, is_out: Bool }
 
 // Every club's standing after one round, from the top row down.
 pub data Ladder { round: Int, rows: List<Standing> }
@@ -63,7 +63,12 @@ fn ladder_after(season: Season, round: Int, clubs: [ClubId]) -> Ladder {
 
   tallies = List.filled_by(season.clubs.size, club => tally_after(season, club, round))
   var rows = clubs.map(club => {
-    Standing { club, tally: tallies[club], is_safe: safety.is_safe(season, tallies, club) }
+    Standing {
+      club,
+      tally: tallies[club],
+      is_safe: safety.is_safe(season, tallies, club),
+      is_out: safety.is_out(season, tallies, club),
+    }
   })
 
   rows.sort_with((a, b) => a.is_ahead_of(b))

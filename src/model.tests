@@ -199,8 +199,7 @@ fn Record.beats(self, other: Record) -> Bool {
 
 fn League.is_safe(self, club: Int, records: [Record]) -> Bool {
   results: List<Int> = [@win, @draw, @loss, @washout, @forfeit_win, @forfeit_loss]
-  own = records[club]
-  least = own.points + own.byes_to_come * @bye + own.to_play * min(@forfeit_loss, 0)
+  least = @secured(records[club])
   @clubs().count(rival => {
     record = records[rival]
     with_byes = record.points + record.byes_to_come * @bye
@@ -208,8 +207,22 @@ fn League.is_safe(self, club: Int, records: [Record]) -> Bool {
   }) < @finals()
 }
 
+fn League.secured(self, record: Record) -> Int {
+  record.points + record.byes_to_come * @bye + record.to_play * min(@forfeit_loss, 0)
+}
+
+fn League.is_out(self, club: Int, records: [Record]) -> Bool {
+  results: List<Int> = [@win, @draw, @loss, @washout, @forfeit_win, @forfeit_loss]
+  own = records[club]
+  with_byes = own.points + own.byes_to_come * @bye
+  @clubs().count(rival => {
+    rival != club
+      and results.all(points => @secured(records[rival]) > with_byes + own.to_play * points)
+  }) >= @finals()
+}
+
 // A club and any that it's fully tied with cover the positions from `first` to `last`.
-pub data Row { club: Int, record: Record, first: Int, last: Int, is_safe: Bool }
+pub data Row { club: Int, record: Record, first: Int, last: Int, is_safe: Bool, is_out: Bool }
 
 // The rows after each round from 1 to `last_round`, from the top down.
 pub fn League.ladders(self, last_round: Int) -> List<List<Row>> {
@@ -223,6 +236,7 @@ pub fn League.ladders(self, last_round: Int) -> List<List<Row>> {
         first: 1 + records.count(rival => rival.beats(records[club])),
         last: @club_count - records.count(rival => records[club].beats(rival)),
         is_safe: @is_safe(club, records),
+        is_out: @is_out(club, records),
       })
       .sorted_by(row => row.first)
     order = rows.map(row => row.club)

@@ -1,4 +1,4 @@
-// Decides when a place in the finals is certain, from points alone.
+// Decides when a place in the finals is certain, or is lost, from points alone.
 import ./season { ClubId, Game, Rules, Season }
 import ./tally { Tally, earned_points, game_points, is_decided, is_to_come, is_true_tally }
 import ./whole_fixture { each_round_left_has_a_listing, has_whole_fixture }
@@ -52,6 +52,12 @@ pub fn is_safe(season: Season, tallies: [Tally], club: ClubId) -> Bool {
   }
 
   threats < season.finals_places
+}
+
+// A club that can draw level isn't out, since it could pass on percentage.
+pub fn is_out(season: Season, tallies: [Tally], club: ClubId) -> Bool {
+  reach = points_within_reach(tallies[club], season.rules)
+  tallies.count(rival => points_secured(rival, season.rules) > reach) >= season.finals_places
 }
 
 pub spec fn are_true_tallies(tallies: [Tally], season: Season, round: Int) -> Bool {

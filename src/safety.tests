@@ -67,3 +67,26 @@ test "later results don't make a club safe any sooner" {
   expect safe_clubs(season, 2) == ""
   expect safe_clubs(season, 3) == "A"
 }
+
+fn out_clubs(season: Season, round: Size) -> Text {
+  rows = ladders_through(season, round)[round - 1].rows
+  rows.filter(row => row.is_out).map(row => season.clubs[row.club].name).sorted().join(" ")
+}
+
+test "a club is out once the finals are filled beyond its reach, but not if it could draw level" {
+  expect out_clubs(two_rounds(1), 2) == "B D"
+  expect out_clubs(two_rounds(2), 2) == ""
+}
+
+test "a postponed game, a bye to come or a rival's penalty can keep a club from being out" {
+  var postponed = two_rounds(1), with_bye = two_rounds(1), with_penalty = two_rounds(1)
+  postponed.games[1] = Game { round: 1, home: 2, away: 3, timing: :postponed }
+  expect out_clubs(postponed, 2) == "B"
+
+  with_bye.rules.bye = 2
+  with_bye.byes = [Bye { round: 3, club: 1 }]
+  expect out_clubs(with_bye, 2) == "D"
+
+  with_penalty.rules.forfeit_loss = -2
+  expect out_clubs(with_penalty, 2) == ""
+}
