@@ -221,6 +221,41 @@ fn League.is_out(self, club: Int, records: [Record]) -> Bool {
   }) >= @finals()
 }
 
+// The records once a club has won some more games, each in the way that helps it least.
+fn League.after_wins(
+  self,
+  take records: List<Record>,
+  club: Int,
+  games: [Fixture],
+) -> List<Record> {
+  for game in games {
+    for side in [game.home, game.away] {
+      records[side].to_play -= 1
+      records[side].points += if side == club {
+        min(@win, @forfeit_win)
+      } else {
+        max(@loss, @forfeit_loss)
+      }
+    }
+  }
+
+  records
+}
+
+// Tries every choice of the games that a club has left.
+pub fn League.wins_needed(self, club: Int, round: Int) -> Int? {
+  records = @clubs().map(each_club => @record(each_club, round))
+  left =
+    @fixtures().filter(game => [game.home, game.away].has(club) and game.ending_by(round) is none)
+  var choices: List<List<Fixture>> = [[]]
+  for game in left { choices.append(choices.map(choice => choice + [game])) }
+
+  failures = choices.filter(won => not @is_safe(club, @after_wins(records, club, won)))
+  List
+    .filled_by(left.size + 1, wins => wins)
+    .first_where(wins => failures.all(won => won.size != wins))
+}
+
 // A club and any that it's fully tied with cover the positions from `first` to `last`.
 pub data Row { club: Int, record: Record, first: Int, last: Int, is_safe: Bool, is_out: Bool }
 
@@ -280,6 +315,11 @@ pub fn League.finished(self) -> League {
   }
 
   league
+}
+
+// Generated points often make a win worth little, so that few clubs are ever safe or out.
+pub fn League.with_usual_points(self) -> League {
+  League { ..self, win: 4, draw: 2, loss: 0, washout: 2, forfeit_win: 4, forfeit_loss: 0 }
 }
 
 pub data TableColumn { title: Text, cells: List<Text> }

@@ -4,7 +4,7 @@ import ./tally { Tally, earned_points, game_points, is_decided, is_to_come, is_t
 import ./whole_fixture { each_round_left_has_a_listing, has_whole_fixture }
 
 // A league's rules needn't make a win the most valuable result.
-fn best_result(rules: Rules) -> Int {
+pub fn best_result(rules: Rules) -> Int {
   // The claims below call this too, so it needs its own.
   spec results = [
     rules.win,
@@ -22,13 +22,13 @@ fn best_result(rules: Rules) -> Int {
   )
 }
 
-fn points_within_reach(tally: Tally, rules: Rules) -> Int {
+pub fn points_within_reach(tally: Tally, rules: Rules) -> Int {
   tally.points + tally.games_left * best_result(rules) + tally.byes_left * rules.bye
 }
 
 // A club's points and those for its byes to come, less any penalties for forfeiting all of its
 // remaining games.
-fn points_secured(tally: Tally, rules: Rules) -> Int {
+pub fn points_secured(tally: Tally, rules: Rules) -> Int {
   tally.points + tally.games_left * min(rules.forfeit_loss, 0) + tally.byes_left * rules.bye
 }
 
