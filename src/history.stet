@@ -6,8 +6,13 @@ import ./safety { is_out_of_reach, safety_lasts }
 import ./season { ClubId, Round, Season, is_awaited_in }
 import ./tally { is_decided, is_to_come }
 import ./whole_fixture { has_whole_fixture }
+import ./wins_needed { wins_needed }
 
-pub type History { pub readonly season: Season, pub readonly ladders: List<Ladder> }
+pub type History {
+  pub readonly season: Season,
+  pub readonly ladders: List<Ladder>,
+  pub readonly shows_run_home: Bool,
+}
   claim @ladders.size >= 1
   claim every at, ladder in @ladders {
     ladder.round == at + 1 and is_ranked(ladder, @season) and has_each_club_once(ladder, @season)
@@ -17,12 +22,16 @@ pub type History { pub readonly season: Season, pub readonly ladders: List<Ladde
     every round in 1..@ladders.size + 1 { not is_awaited_in(game, round) }
   }
 
-pub fn History.new(take season: Season, last_round: Round) -> History {
+pub fn History.new(
+  take season: Season,
+  last_round: Round,
+  shows_run_home: Bool = false,
+) -> History {
   require last_round <= season.finished_rounds()
   claim identical(result.season, season) and result.ladders.size == last_round
 
   ladders = ladders_through(season, last_round)
-  History { season, ladders }
+  History { season, ladders, shows_run_home }
 }
 
 pub fn History.latest(self) -> read Ladder { @ladders[@ladders.size - 1] }
@@ -113,6 +122,22 @@ pub fn History.qualification(self, standing: Standing) -> Qualification? {
   if @latest().last_position(standing) <= @season.finals_places { :on_percentage } else { :tied }
 }
 
+pub type Prospect = out_from(Int) | missed_on_percentage | needs_wins(Int) | in_the_hunt
+
+// What the run home says about a club that hasn't qualified.
+pub fn History.prospect(self, standing: Standing) -> Prospect? {
+  proved require @latest().rows.has(standing)
+
+  if not @shows_run_home or @qualification(standing) is not none { return none }
+  if @out_since(standing.club) is some(round) { return :out_from(round) }
+  if @is_season_over() { return :missed_on_percentage }
+
+  latest = @latest()
+  tallies = List.filled_by(@season.clubs.size, club => latest.rows[latest.row_of(club)].tally)
+  wins = wins_needed(@season, tallies, standing.club, latest.round) else return :in_the_hunt
+  :needs_wins(wins)
+}
+
 pub fn History.finals_note(self, standing: Standing) -> Text {
   proved require @latest().rows.has(standing)
 
@@ -120,7 +145,13 @@ pub fn History.finals_note(self, standing: Standing) -> Text {
     some(:safe_from(round)) => "Safe from R{round}"
     some(:on_percentage) => "On percentage"
     some(:tied) => "Tied"
-    none => ""
+    none => match @prospect(standing) {
+      some(:out_from(round)) => "Out from R{round}"
+      some(:missed_on_percentage) => "Missed on percentage"
+      some(:needs_wins(wins)) => "Win {wins} of {standing.tally.games_left}"
+      some(:in_the_hunt) => "In the hunt"
+      none => ""
+    }
   }
 }
 

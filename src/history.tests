@@ -64,6 +64,22 @@ test "a club that's out stays out, and ends below the finals places" (league: Le
   }
 }
 
+test "a club that gets the wins that it was told to is safe at the end" (league: League) {
+  for variant in [league.finished(), league.finished().with_usual_points()] {
+    season = read_season(variant.file())
+    final = History(season, round_count).latest()
+    for round in 1..round_count {
+      history = History(season, round, shows_run_home: true)
+      for standing in history.latest().rows {
+        some(:needs_wins(wins)) = history.prospect(standing) else continue
+        ending = final.rows[final.row_of(standing.club)]
+        expect 1 <= wins <= standing.tally.games_left
+        expect ending.is_safe or ending.tally.won < standing.tally.won + wins
+      }
+    }
+  }
+}
+
 test "later results don't change an earlier ladder" (
   league: League,
   other: League,

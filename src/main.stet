@@ -9,7 +9,7 @@ import ./season_file { looks_like_season, read_season }
 import ./whole_fixture { has_whole_fixture }
 
 // Safety is only worked out for a season that has all of its games to come.
-claim before History.new(season, _) { has_whole_fixture(season) }
+claim before History.new(season, _, _) { has_whole_fixture(season) }
 
 // Draws a football league's ladder, round by round, as an SVG poster.
 data Options {
@@ -17,6 +17,7 @@ data Options {
   out: cli.File?,  // save to FILE, and print nothing
   round: Round?,   // show the season as it stood after round N
   text: Bool,      // write the latest ladder as plain text instead
+  run_home: Bool,  // show who's out, how many wins will do, and the games to come
 }
 
 Options is cli.Cli { season as "SEASON", out as "-o --out FILE" }
@@ -76,7 +77,7 @@ fn run(options: Options) {
   round = last_round(season, options.round)
   if options.round is none { warn_of_unfinished_round(season) }
 
-  history = History(season, round)
+  history = History(season, round, options.run_home)
   output = if options.text { figures.as_text(history) } else { poster.as_svg(history) }
   io.save_or_print(out, add => add(output))
 }

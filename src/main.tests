@@ -46,10 +46,11 @@ test "the ladder is printed as it stood after a round" with scenarios {
 }
 
 // The last column of each row.
-fn finals_notes(file: Str) -> List<Text> {
-  lines = run_command("- --text", input: file).stdout.lines().map(line => "{line}")
+fn finals_notes(file: Str, options: Str = "") -> List<Text> {
+  lines = run_command("- --text {options}", input: file).stdout.lines().map(line => "{line}")
   start = lines[3].size - "Finals".size
-  lines[4..].map(line => "{line[min(start, line.size)..]}")
+  rows = lines[4..]
+  rows[..rows.find("") else rows.size].map(line => "{line[min(start, line.size)..]}")
 }
 
 test "the last column says how a club got into the finals" with scenarios {
@@ -60,6 +61,25 @@ test "the last column says how a club got into the finals" with scenarios {
     expect finals_notes(small.replace("Colac 1.1", "Colac 2.0")) == ["Tied", "Tied", "", ""]
     expect finals_notes(small.replace("Boort 1.0 v Colac 1.1", "Boort v Colac, postponed"))
       == ["", "", "", ""]
+  })
+}
+
+test "with --run-home, the last column has a label for every other club" with scenarios {
+  with_tool(() => {
+    expect finals_notes(small, "--run-home")
+      == ["On percentage", "Missed on percentage", "Out from R2", "Out from R2"]
+    expect finals_notes(small.replace("Colac 1.1", "Colac 2.0"), "--run-home")
+      == ["Tied", "Tied", "Out from R2", "Out from R2"]
+    expect finals_notes(small.replace("finals: 1", "finals: 2"), "--run-home --round 1")
+      == ["Win 1 of 1", "Win 1 of 1", "In the hunt", "In the hunt"]
+  })
+}
+
+test "a club with no games left is in the hunt while a rival's game is postponed" with scenarios {
+  file = small.replace("Boort 1.0 v Colac 1.1", "Boort v Colac, postponed")
+  with_tool(() => {
+    expect finals_notes(file, "--run-home")
+      == ["In the hunt", "In the hunt", "Out from R2", "Out from R2"]
   })
 }
 

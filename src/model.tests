@@ -296,6 +296,10 @@ pub fn first_safe_round(ladders: [List<Row>], club: Int) -> Int? {
   ladders.find_where(rows => rows.any(row => row.club == club and row.is_safe)).map(at => at + 1)
 }
 
+pub fn first_out_round(ladders: [List<Row>], club: Int) -> Int? {
+  ladders.find_where(rows => rows.any(row => row.club == club and row.is_out)).map(at => at + 1)
+}
+
 pub fn League.is_over(self, round: Int) -> Bool {
   round == round_count and @fixtures().all(game => game.counted is not none)
 }
@@ -325,14 +329,19 @@ pub fn League.with_usual_points(self) -> League {
 pub data TableColumn { title: Text, cells: List<Text> }
 
 // The table of figures after a round. Its last column is for the finals.
-pub fn League.table(self, round: Int) -> List<TableColumn> {
+pub fn League.table(self, round: Int, run_home: Bool = false) -> List<TableColumn> {
   ladders = @ladders(round)
   rows = ladders[round - 1]
   records = rows.map(row => row.record)
   notes: List<Text> = rows.map(row => {
     if first_safe_round(ladders, row.club) is some(since) { return "Safe from R{since}" }
     if @is_over(round) and row.last <= @finals() { return "On percentage" }
-    if @is_over(round) and row.first <= @finals() { "Tied" } else { "" }
+    if @is_over(round) and row.first <= @finals() { return "Tied" }
+    if not run_home { return "" }
+    if first_out_round(ladders, row.club) is some(since) { return "Out from R{since}" }
+    if @is_over(round) { return "Missed on percentage" }
+    wins = @wins_needed(row.club, round) else return "In the hunt"
+    "Win {wins} of {row.record.to_play}"
   })
 
   columns: List<(Text, List<Text>)> = [
