@@ -1,5 +1,6 @@
 // The latest ladder as a table of figures.
 import unicode { Align }
+import ./games_to_come { round_label, runs_home }
 import ./history { History }
 import ./ladder { Ladder, Standing }
 
@@ -45,6 +46,16 @@ pub fn position_label(ladder: Ladder, standing: Standing) -> Text {
   if ladder.last_position(standing) > position { "={position}" } else { "{position}" }
 }
 
+fn run_home_as_text(history: History) -> Text {
+  season = history.season
+  lines = runs_home(history).map(run => {
+    games = run.engagements.map(next => "{round_label(next.round)} {next.meeting.label(season)}")
+    "{season.clubs[run.club].name}: {games.join(", ")}\n"
+  })
+
+  if lines.is_empty() { "" } else { "\nThe run home\n{lines.join("")}" }
+}
+
 pub fn as_text(history: History) -> Text {
   ladder = history.latest()
   columns = columns_for(ladder)
@@ -64,5 +75,6 @@ pub fn as_text(history: History) -> Text {
     rows.push(row + [history.finals_note(standing)])
   }
 
-  "{history.title()}\n{history.subtitle()}\n\n{unicode.format_table(rows, alignments + [:left])}"
+  figures = unicode.format_table(rows, alignments + [:left])
+  "{history.title()}\n{history.subtitle()}\n\n{figures}{run_home_as_text(history)}"
 }

@@ -1,4 +1,4 @@
-import ./model { League, RoundNumber, round_count }
+import ./model { League, RoundNumber, names, round_count }
 import ./season_file { read_season }
 
 // Each line of the printed ladder, without the spaces that line up its columns.
@@ -16,6 +16,14 @@ fn expected(league: League, round: Int, run_home: Bool = false) -> List<Text> {
     lines.push(columns.map(column => column.cells[row]).join(" ").trim())
   }
 
+  if not run_home or league.is_over(round) { return lines }
+
+  lines.extend(["", "The run home"])
+  for row in league.ladders(round)[round - 1] {
+    games = league.to_come(row.club, round).map(((when, game)) => "{when} {game}")
+    if not games.is_empty() { lines.push("{names[row.club]}: {games.join(", ")}") }
+  }
+
   lines
 }
 
@@ -30,4 +38,16 @@ test "the printed run home agrees with the model" (league: League, last: RoundNu
     expect printed(season.finished(), round_count, true)
       == expected(season.finished(), round_count, true)
   }
+}
+
+test "an earlier round's run home is the one that was printed at the time" (
+  league: League,
+  other: League,
+  past: RoundNumber,
+) {
+  var changed = copy league
+  for at in past..round_count { changed.fates[at] = other.fates[at] }
+  at_the_time = as_text(History(read_season(league.file(played: past)), past, true))
+  expect as_text(History(read_season(league.file()), past, true)) == at_the_time
+  expect as_text(History(read_season(changed.file()), past, true)) == at_the_time
 }

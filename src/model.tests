@@ -363,3 +363,27 @@ pub fn League.table(self, round: Int, run_home: Bool = false) -> List<TableColum
     .filter(((title, cells)) => not (title is "C" | "B" and cells.all(cell => cell == "0")))
     .map(((title, cells)) => TableColumn { title, cells })
 }
+
+// What a club has to come after `last`, as in ("R4", "v Nhill"), going through the rounds in turn.
+pub fn League.to_come(self, club: Int, last: Int) -> List<(Text, Text)> {
+  own = @fixtures().filter(game => club == game.home or club == game.away)
+  held_over = own.filter(game => game.round <= last and game.is_postponed)
+  var listed = List<(Text, Text)>()
+  for round in last + 1..=round_count {
+    if @has_bye(club, round) { listed.push(("R{round}", "bye")) }
+    moved_here = held_over.filter(game => game.counted is some((due, _)) and due == round)
+    for game in own.filter(game => game.round == round) + moved_here {
+      listed.push(("R{round}", game.seen_by(club)))
+    }
+  }
+
+  for game in held_over {
+    if game.counted is none { listed.push(("TBA", game.seen_by(club))) }
+  }
+
+  listed
+}
+
+fn Fixture.seen_by(self, club: Int) -> Text {
+  if club == @home { "v {names[@away]}" } else { "at {names[@home]}" }
+}
