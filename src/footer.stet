@@ -52,6 +52,17 @@ fn rules_notes(season: Season) -> List<Text> {
   ]
 }
 
+fn run_home_notes(history: History) -> List<Text> {
+  if not history.shows_run_home { return [] }
+
+  [
+    "A club is out once enough rivals to fill the top {history.season.finals_places} are each sure of more points than it can reach.",
+    "“Win 2 of 3”: any 2 wins from a club’s 3 games left would make it safe, and likewise for other numbers.",
+    "“In the hunt”: a club isn’t out, but even winning all of its games left wouldn’t make it safe.",
+    "These labels are cautious. They ignore percentage, and that rivals play each other.",
+  ]
+}
+
 // Says only what was known after `round`.
 fn game_note(season: Season, game: Game, round: Int) -> Text? {
   if game.round > round { return none }
@@ -121,7 +132,7 @@ pub fn Footer.new(history: History, top: Int, width: Int) -> Footer {
   season = history.season
   var footer = Footer { bottom: top, width }
   footer.add_key(history)
-  footer.add_notes("THE RULES", rules_notes(season))
+  footer.add_notes("THE RULES", rules_notes(season) + run_home_notes(history))
   footer.add_notes(
     "INTERRUPTIONS",
     season.games.filter_map(game => game_note(season, game, history.latest().round)),

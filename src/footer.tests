@@ -59,6 +59,22 @@ test "the rules under the chart are the league's" (league: League, last: RoundNu
     ].join(" ")
 }
 
+test "with the run home, the rules go on to say what its labels mean" (
+  league: League,
+  last: RoundNumber,
+) {
+  usual = section(Poster(league.file(), last), "THE RULES") else panic("a poster has rules")
+  expect section(Poster(league.file(), last, run_home: true), "THE RULES")
+    == [
+      usual,
+      "A club is out once enough rivals to fill the top {league.finals()} are each sure of more",
+      "points than it can reach. “Win 2 of 3”: any 2 wins from a club’s 3 games left would make it",
+      "safe, and likewise for other numbers. “In the hunt”: a club isn’t out, but even winning all",
+      "of its games left wouldn’t make it safe. These labels are cautious. They ignore percentage,",
+      "and that rivals play each other.",
+    ].join(" ")
+}
+
 fn expected_note(game: Fixture, last: Int) -> Text? {
   opening = "Round {game.round}: {names[game.home]} v {names[game.away]} was"
   (due, _) = game.counted else return "{opening} postponed, with no new date."

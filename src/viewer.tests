@@ -74,8 +74,8 @@ fn numbering(labels: [Label]) -> List<Label> {
 }
 
 // The poster of a season file after a round.
-pub fn Poster.new(file: Str, round: Int) -> Poster {
-  svg = parse(as_svg(History(read_season(file), round)))
+pub fn Poster.new(file: Str, round: Int, run_home: Bool = false) -> Poster {
+  svg = parse(as_svg(History(read_season(file), round, run_home)))
   labels = svg.with_tag("text").map(text => {
     (x, y) = text.point()
     Label { text: text.text, x, y }
