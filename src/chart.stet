@@ -2,12 +2,19 @@
 import colors { Color }
 import markup
 import ./history { History }
+import ./ladder { Standing }
 import ./layout { Layout, Point, date_font, margin, name_font }
 import ./lettering { Font }
 import ./palette { Guernsey }
 
 pub fn guernsey_of(history: History, club: Size) -> Guernsey {
   Guernsey(history.season.clubs[club], club)
+}
+
+// A club's colors in one round, and on its line from there to the next.
+pub fn guernsey_at(history: History, standing: Standing) -> Guernsey {
+  guernsey = guernsey_of(history, standing.club)
+  if history.shows_as_out(standing) { guernsey.muted() } else { guernsey }
 }
 
 // This runs across the whole poster, as far as `right`.
@@ -63,14 +70,19 @@ fn draw_stroke(from: Point, to: Point, color: Color, width: Int) -> Html {
     """
 }
 
+table RibbonStyle | halo: Int | edge: Int | body: Int | stripe: Int | edge_color: Color {
+  full            | 16        | 11        | 9         | 2           | palette.ink
+  muted           | 10        | 6         | 4         | 1           | palette.faint_ink
+}
+
 // The dark edge keeps a pale club visible, and the halo shows which line passes over.
-fn draw_ribbon(from: Point, to: Point, guernsey: Guernsey) -> Html {
+fn draw_ribbon(from: Point, to: Point, guernsey: Guernsey, style: RibbonStyle) -> Html {
   var strokes: List<Html> = [
-    draw_stroke(from, to, palette.paper, 16),
-    draw_stroke(from, to, palette.ink, 11),
-    draw_stroke(from, to, guernsey.body, 9),
+    draw_stroke(from, to, palette.paper, style.halo),
+    draw_stroke(from, to, style.edge_color, style.edge),
+    draw_stroke(from, to, guernsey.body, style.body),
   ]
-  if guernsey.stripe is some(stripe) { strokes.push(draw_stroke(from, to, stripe, 2)) }
+  if guernsey.stripe is some(stripe) { strokes.push(draw_stroke(from, to, stripe, style.stripe)) }
   """
     <g class="ribbon" fill="none">{strokes}</g>
 
@@ -86,9 +98,15 @@ pub fn draw_lines(history: History, layout: Layout) -> Html {
     var moves = List<(Int, Int)>()
     for row, standing in after.rows { moves.push((before.row_of(standing.club), row)) }
     for (from, to) in moves.sorted_by(move => move.0 - move.1) {
-      guernsey = guernsey_of(history, after.rows[to].club)
+      guernsey = guernsey_at(history, before.rows[from])
+      style: RibbonStyle = if history.shows_as_out(before.rows[from]) { :muted } else { :full }
       ribbons.push(
-        draw_ribbon(layout.point(before.round, from), layout.point(after.round, to), guernsey)
+        draw_ribbon(
+          layout.point(before.round, from),
+          layout.point(after.round, to),
+          guernsey,
+          style,
+        )
       )
     }
   }

@@ -1,6 +1,6 @@
 // Compares the chart's frame and lines with the model, on generated seasons.
-import ./model { League, RoundNumber, body_color, date, names, stripe_color }
-import ./viewer { Poster }
+import ./model { League, RoundNumber, body_color, date, names, round_count, stripe_color }
+import ./viewer { Poster, faded }
 
 test "each round so far has its number and its own date" (league: League, last: RoundNumber) {
   poster = Poster(league.file(), last)
@@ -49,13 +49,10 @@ test "the shade and the dashed line end under the last finals place" (
 }
 
 // A piece of a line, from one round and row to another.
-data Stretch { from: (Int, Int), to: (Int, Int), colors: List<Text> }
+data Stretch { from: (Int, Int), to: (Int, Int), colors: List<Text>, is_thin: Bool }
 
-test "a line in each club's colours joins its rows, over any that it passes" (
-  league: League,
-  last: RoundNumber,
-) {
-  poster = Poster(league.file(), last)
+fn check_lines(league: League, last: Int, run_home: Bool) {
+  poster = Poster(league.file(), last, run_home)
   var drawn = List<Stretch>()
   for ribbon in poster.svg.with_class("ribbon") {
     strokes = ribbon.children
@@ -63,7 +60,13 @@ test "a line in each club's colours joins its rows, over any that it passes" (
     expect strokes.map(stroke => -stroke.number("stroke-width")).is_sorted()
     [x, y, _, _, _, _, end_x, end_y] = strokes[0].numbers("d") else panic("it's one curve")
     colors = strokes[2..].map(stroke => stroke.get("stroke"))  // inside the halo and the edge
-    drawn.push(Stretch { from: poster.place((x, y)), to: poster.place((end_x, end_y)), colors })
+    is_thin = strokes[2].number("stroke-width") < 5
+    drawn.push(Stretch {
+      from: poster.place((x, y)),
+      to: poster.place((end_x, end_y)),
+      colors,
+      is_thin,
+    })
   }
 
   var expected = List<Stretch>()
@@ -73,10 +76,25 @@ test "a line in each club's colours joins its rows, over any that it passes" (
       to = ladders[round].find_where(later => later.club == row.club) else panic("it has a row")
       var colors: List<Text> = [body_color(row.club)]
       if stripe_color(row.club) is some(stripe) { colors.push(stripe) }
-      expected.push(Stretch { from: (round, from + 1), to: (round + 1, to + 1), colors })
+      is_thin = run_home and row.is_out
+      if is_thin { colors = colors.map(color => faded(color)) }
+      expected.push(Stretch { from: (round, from + 1), to: (round + 1, to + 1), colors, is_thin })
     }
   }
 
   expect drawn.sorted_by(stretch => stretch.from) == expected
   expect drawn.map(stretch => (stretch.from.0, stretch.from.1 - stretch.to.1)).is_sorted()
+}
+
+test "a line in each club's colours joins its rows, over any that it passes" (
+  league: League,
+  last: RoundNumber,
+) {
+  check_lines(league, last, run_home: false)
+}
+
+test "with the run home, a club's line is thin and faded from the round that it's out" (
+  league: League,
+) {
+  check_lines(league.with_usual_points(), round_count, run_home: true)
 }

@@ -34,6 +34,11 @@ fn key_entries(history: History) -> List<(Html, Text)> {
     entries.push((diamond, "In the finals on percentage"))
   }
 
+  if history.latest().rows.any(row => history.shows_as_out(row)) {
+    cross = place(symbols.out_cross(), "key", Point { x: 0, y: -30 })
+    entries.push((cross, "Out of the finals, with a faded line from here"))
+  }
+
   entries.push(
     (Font { size: 22, weight: :bold }.draw("=", 0, 0, :middle), "Level on points and percentage")
   )

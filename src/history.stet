@@ -93,6 +93,10 @@ pub fn History.out_since(self, club: ClubId) -> Int? {
   @ladders.first_where(ladder => ladder.rows[ladder.row_of(club)].is_out)?.round
 }
 
+pub fn History.shows_as_out(self, standing: Standing) -> Bool {
+  @shows_run_home and standing.is_out
+}
+
 // A club is `tied` if it's fully tied across the finals line, so that the league has to decide.
 pub type Qualification = safe_from(Int) | on_percentage | tied
 

@@ -1,7 +1,7 @@
 // Marks each club's place in each round: its points, and any lead, tie, finals place or unusual
 // game.
 import markup
-import ./chart { guernsey_of }
+import ./chart { guernsey_at }
 import ./history { History }
 import ./ladder { Ladder }
 import ./layout { Layout, Point }
@@ -38,7 +38,7 @@ const corners = [(19, -15), (19, 15), (-19, -15), (-19, 15)]
 fn draw_marks_of_row(history: History, layout: Layout, ladder: Ladder, row: Size) -> Html {
   standing = ladder.rows[row]
   at = layout.point(ladder.round, row)
-  guernsey = guernsey_of(history, standing.club)
+  guernsey = guernsey_at(history, standing)
   points = "{standing.tally.points}"
   var marks = List<Html>()
   if standing.is_safe {
@@ -48,6 +48,10 @@ fn draw_marks_of_row(history: History, layout: Layout, ladder: Ladder, row: Size
     }
   } else {
     marks.push(place(symbols.disc(points, guernsey), "disc", at))
+  }
+
+  if history.shows_as_out(standing) and history.out_since(standing.club) == ladder.round {
+    marks.push(place(symbols.out_cross(), "became-out", at))
   }
 
   latest = history.latest()

@@ -1,7 +1,9 @@
 // Compares the marks with the model, on generated seasons. A mark means what the poster's own key
 // says that its shape means.
-import ./model { League, RoundNumber, body_color, first_safe_round, names, round_count }
-import ./viewer { Element, Poster }
+import ./model {
+  League, RoundNumber, body_color, first_out_round, first_safe_round, names, round_count,
+}
+import ./viewer { Element, Poster, faded }
 
 fn outline(shape: [Element]) -> Text { "{shape[0].tag} {shape[0].get("r")} {shape[0].get("d")}" }
 
@@ -56,14 +58,23 @@ fn expected_events(league: League, club: Int, round: Int) -> Set<Text> {
   events
 }
 
-fn expected_spots(league: League, last: Int) -> List<Spot> {
+const out_caption = "Out of the finals, with a faded line from here"
+
+fn expected_spots(league: League, last: Int, run_home: Bool = false) -> List<Spot> {
   var spots = List<Spot>()
   ladders = league.ladders(last)
   for round in 1..=last {
     for at, row in ladders[round - 1] {
       var marks = expected_events(league, row.club, round).keys()
       shape = if row.is_safe { "Safe in the finals" } else { "Premiership points" }
-      marks.push("{shape}: {body_color(row.club)} {row.record.points}")
+      color = if run_home and row.is_out {
+        faded(body_color(row.club))
+      } else {
+        body_color(row.club)
+      }
+
+      marks.push("{shape}: {color} {row.record.points}")
+      if run_home and first_out_round(ladders, row.club) == round { marks.push(out_caption) }
       if first_safe_round(ladders, row.club) == round { marks.push("SAFE") }
       if league.is_over(round) and not row.is_safe and row.last <= league.finals() {
         marks.push("In the finals on percentage")
@@ -88,6 +99,26 @@ test "each club has its own colour, points and marks in each round" (
   expected = expected_spots(league, last)
   expect drawn.size == expected.size
   for at, spot in drawn { expect spot == expected[at] }
+}
+
+test "with the run home, a club has a cross when it's first out, and keeps its other marks" (
+  league: League,
+  last: RoundNumber,
+) {
+  for season in [league, league.with_usual_points()] {
+    poster = Poster(season.file(), last, run_home: true)
+    expected = expected_spots(season, last, run_home: true)
+    expect drawn_spots(poster).sorted_by(spot => spot.place) == expected
+    expect poster.key().count(entry => entry.1 == out_caption)
+      == Int(expected.any(spot => spot.marks.has(out_caption)))
+    expect poster.misprints() == []
+  }
+}
+
+test "without the run home, the key has no cross" (league: League) {
+  expect Poster(league.with_usual_points().file(), round_count)
+    .key()
+    .all(entry => entry.1 != out_caption)
 }
 
 test "once the season is over, the marks show just which clubs have a finals place of their own" (

@@ -11,6 +11,7 @@ pub const banner = colors.rgb(0x14, 0x3a, 0x2f)
 pub const finals_shade = colors.rgb(0xdd, 0xeb, 0xd0)
 pub const green = colors.rgb(0x1c, 0x6e, 0x42)
 pub const orange = colors.rgb(0xd2, 0x4b, 0x10)
+pub const red = colors.rgb(0x9b, 0x1c, 0x1c)
 pub const blue = colors.rgb(0x2a, 0x66, 0xb0)
 pub const gold = colors.rgb(0xf0, 0xb9, 0x2d)
 
@@ -30,6 +31,16 @@ pub fn Guernsey.new(club: Club, id: ClubId) -> Guernsey {
   }
 }
 
+fn faded(color: Color) -> Color {
+  (lightness, a, b) = color.to_oklab()
+  colors.oklab(0.72 + 0.25 * lightness, a / 2.0, b / 2.0)
+}
+
+// For a club that's out. It keeps its hues, so that it can still be told from the others.
+pub fn Guernsey.muted(self) -> Guernsey {
+  Guernsey { body: faded(@body), stripe: @stripe.map(stripe => faded(stripe)) }
+}
+
 // A color that can be read on the body's.
 pub fn Guernsey.lettering(self) -> Color {
   if @body.to_oklab().0 > 0.66 { ink } else { white }
@@ -42,3 +53,8 @@ test "clubs with no colors get different ones" {
 
 expect Guernsey { body: gold, stripe: none }.lettering() == ink
 expect Guernsey { body: banner, stripe: none }.lettering() == white
+
+test "a muted color is pale enough for dark lettering" (rgb: [u8; 3]) {
+  expect Guernsey { body: colors.rgb(rgb[0], rgb[1], rgb[2]), stripe: none }.muted().lettering()
+    == ink
+}

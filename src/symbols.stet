@@ -56,6 +56,14 @@ pub fn percentage_diamond() -> Html {
     """
 }
 
+// This hangs below a disc. It needs no color or letter to be told from the other marks.
+pub fn out_cross() -> Html {
+  strokes = "M-8 22L8 38M8 22L-8 38"
+  """
+    <path d="{strokes}" stroke="{palette.white}" stroke-width="9" stroke-linecap="round"/><path d="{strokes}" stroke="{palette.red}" stroke-width="5" stroke-linecap="round"/>
+    """
+}
+
 // This sits on top of a disc or a shield.
 pub fn crown() -> Html {
   """

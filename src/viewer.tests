@@ -1,7 +1,9 @@
 // Reads a finished poster as a viewer would. It finds the rounds and the rows from the numbers that
 // are printed along the chart's edges, and knows nothing of the program's layout.
+import colors
 import ./history { History }
 import ./lettering { Font }
+import ./palette { Guernsey }
 import ./poster { as_svg }
 import ./season_file { read_season }
 
@@ -150,4 +152,10 @@ pub fn Poster.misprints(self) -> List<Text> {
   }
 
   found
+}
+
+// How a colour is written once its club is out.
+pub fn faded(color: Str) -> Text {
+  body = colors.parse(color) else panic("this isn't a colour")
+  "{Guernsey { body, stripe: none }.muted().body}"
 }
