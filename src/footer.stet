@@ -1,10 +1,12 @@
-// The key to the marks, the league's rules, and a note on each game that didn't go to plan.
+// The key to the marks, any run home, the league's rules, and a note on each game that didn't go to
+// plan.
 import markup
 import unicode/wrapping
 import ./history { History }
 import ./layout { Point, margin }
 import ./lettering { Font }
 import ./palette { Guernsey }
+import ./run_home_panel { Panel }
 import ./season { Game, Season }
 import ./symbols { Event, place }
 
@@ -137,6 +139,11 @@ pub fn Footer.new(history: History, top: Int, width: Int) -> Footer {
   season = history.season
   var footer = Footer { bottom: top, width }
   footer.add_key(history)
+  if Panel.of(history, footer.bottom, width) is some(panel) {
+    footer.parts.push(panel.draw())
+    footer.bottom = panel.bottom
+  }
+
   footer.add_notes("THE RULES", rules_notes(season) + run_home_notes(history))
   footer.add_notes(
     "INTERRUPTIONS",

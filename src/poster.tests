@@ -230,9 +230,11 @@ test "an earlier round's poster is the one that was drawn at the time" (
 ) {
   var changed = copy league
   for at in past..round_count { changed.fates[at] = other.fates[at] }
-  at_the_time = as_svg(History(read_season(league.file(played: past)), past))
-  expect as_svg(History(read_season(league.file()), past)) == at_the_time
-  expect as_svg(History(read_season(changed.file()), past)) == at_the_time
+  for run_home in [false, true] {
+    at_the_time = as_svg(History(read_season(league.file(played: past)), past, run_home))
+    expect as_svg(History(read_season(league.file()), past, run_home)) == at_the_time
+    expect as_svg(History(read_season(changed.file()), past, run_home)) == at_the_time
+  }
 }
 
 // What's later in an SVG is painted over what's earlier.
