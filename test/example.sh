@@ -41,3 +41,9 @@ The final ladder, after 18 rounds
 4  Burrabri        16  11   5  0  0  2  1364  1132  120.49   44  Safe from R16
 5  Wattle Creek    15   7   7  1  1  2  1272  1233  103.16   32
 END
+
+"$PROGRAM" "$example" --round 15 --run-home > poster.svg
+expect_count 4 'class="became-out"'
+expect_count 1 '>The run home<'
+"$PROGRAM" "$example" --round 15 --run-home --text \
+  | grep -qx 'Pine Siding: R16 v Yallock Flat, R16 v Dunmore United, R17 at Gumvale, R18 v Corella'

@@ -23,3 +23,10 @@ echo "$clubs clubs took $(( $(date +%s) - start )) s"
 [ "$(grep -c 'class="ribbon"' poster.svg)" = $(( clubs * (2 * clubs - 1) )) ]
 [ "$(grep -c 'class="became-safe"' poster.svg)" = 8 ]
 "$PROGRAM" season.txt --text | grep -q "^ *1  Club 0  .* $(( 2 * clubs ))000000  Safe"
+
+# The run home is longest after round 1, and has the most marks at the end.
+"$PROGRAM" season.txt --run-home --round 1 --out poster.svg
+[ "$(grep -c '>bye<' poster.svg)" = $(( 2 * clubs - 1 )) ]
+[ "$(grep -c '>at Club ' poster.svg)" = $(( (2 * clubs - 1) * (clubs - 1) / 2 )) ]
+"$PROGRAM" season.txt --run-home --out poster.svg
+[ "$(grep -c 'class="became-out"' poster.svg)" = $(( clubs - 8 )) ]
