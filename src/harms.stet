@@ -1,8 +1,11 @@
 // What must never happen to someone who trusts the poster, said of the ladders that it draws.
 import ./history { History, has_ended }
-import ./ladder { Ladder, has_each_club_once, is_ranked, positions_match_rows, worst_place }
+import ./ladder {
+  Ladder, best_place, has_each_club_once, is_ranked, positions_match_rows, worst_place,
+}
 import ./safety {
-  bye_beats_every_game, is_continuation, is_out_of_reach, safe_clubs_make_the_finals,
+  bye_beats_every_game, eliminated_clubs_miss_the_finals, is_continuation, is_eliminated,
+  is_out_of_reach, safe_clubs_make_the_finals,
 }
 import ./season { Season }
 import ./tally { Tally, earned_points, is_to_come, is_true_tally }
@@ -36,6 +39,37 @@ pub proof fn marked_clubs_stay_in_the_finals(
     safe_clubs_make_the_finals(now.season, marked.club, round, then.season, later)
     positions_match_rows(ladder, later_row, later_row)
     place_is_limited_by_points(then.season, ladder, later_row)
+  }
+}
+
+// A club is marked out on one poster. However the season goes on, the last round's ladder has it
+// below the finals line, and not sharing a position with a club that's above it. So does any ladder
+// on the way, unless a bye earns more than any game.
+pub proof fn clubs_marked_out_stay_out(
+  now: History,
+  round: Size,
+  row: Size,
+  then: History,
+  later: Size,
+  later_row: Size,
+) {
+  require 1 <= round <= now.ladders.size, round <= later <= then.ladders.size
+  require row < now.ladders[round - 1].rows.size, later_row < then.ladders[later - 1].rows.size
+  require is_continuation(then.season, now.season, round)
+  require then.season.clubs.size == now.season.clubs.size, has_whole_fixture(then.season)
+  require later == then.season.round_dates.size or not bye_beats_every_game(now.season.rules)
+
+  spec marked = now.ladders[round - 1].rows[row]
+  spec ladder = then.ladders[later - 1]
+  spec standing = ladder.rows[later_row]
+  claim if marked.is_out and standing.club == marked.club {
+    now.season.finals_places < best_place(ladder, standing.tally) <= later_row + 1
+  }
+
+  if marked.is_out and standing.club == marked.club {
+    eliminated_clubs_miss_the_finals(now.season, marked.club, round, then.season, later)
+    positions_match_rows(ladder, later_row, later_row)
+    clubs_with_more_points_are_above(then.season, ladder, later_row)
   }
 }
 
@@ -76,6 +110,23 @@ proof fn place_is_limited_by_points(season: Season, ladder: Ladder, row: Size) {
   one_is_the_club(club, season.clubs.size, season, round)
 }
 
+proof fn clubs_with_more_points_are_above(season: Season, ladder: Ladder, row: Size) {
+  require is_ranked(ladder, season), has_each_club_once(ladder, season), row < ladder.rows.size
+
+  spec club = ladder.rows[row].club
+  spec own = ladder.rows[row].tally
+  spec round = ladder.round
+  spec ids = range_list(0, season.clubs.size)
+  claim best_place(ladder, own)
+    > ids.count(rival => earned_points(season, rival, round) > earned_points(season, club, round))
+
+  spec clubs = ladder.rows.map(standing => standing.club).map(id => Int(id))
+  prove best_place(ladder, own) > ladder.rows.count(rival => rival.tally.points > own.points)
+  prove ladder.rows.count(rival => rival.tally.points > own.points)
+    == with_at_least(own.points + 1, clubs, season, round)
+  order_is_ignored(own.points + 1, clubs, ids, season, round)
+}
+
 spec fn with_at_least(points: Int, clubs: [Int], season: Season, round: Int) -> Int {
   clubs.count(club => earned_points(season, club, round) >= points)
 }
@@ -98,12 +149,13 @@ proof fn one_is_the_club(club: Int, count: Int, season: Season, round: Int) {
 }
 
 // Two seasons differ only in what was still to come after a round. Then a club's figures and its
-// safety after that round are the same in both, so a ladder can't give away a later result.
+// marks after that round are the same in both, so a ladder can't give away a later result.
 pub proof fn later_results_are_hidden(a: Season, b: Season, round: Int, club: Int, tally: Tally) {
   require is_continuation(a, b, round), is_continuation(b, a, round)
   require a.clubs.size == b.clubs.size, a.finals_places == b.finals_places
   claim is_true_tally(tally, a, club, round) == is_true_tally(tally, b, club, round)
   claim is_out_of_reach(a, club, round) == is_out_of_reach(b, club, round)
+  claim is_eliminated(a, club, round) == is_eliminated(b, club, round)
 
   tally_is_the_same(a, b, round, club, tally)
   prove every rival in 0..a.clubs.size {

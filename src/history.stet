@@ -2,7 +2,7 @@
 import ./ladder {
   Ladder, Standing, best_place, has_each_club_once, is_ranked, ladders_through, worst_place,
 }
-import ./safety { is_out_of_reach, safety_lasts }
+import ./safety { elimination_lasts, is_eliminated, is_out_of_reach, safety_lasts }
 import ./season { ClubId, Round, Season, is_awaited_in }
 import ./tally { is_decided, is_to_come }
 import ./whole_fixture { has_whole_fixture }
@@ -90,7 +90,25 @@ pub fn History.safe_since(self, club: ClubId) -> Int? {
 
 // The round after which a club could no longer make the finals.
 pub fn History.out_since(self, club: ClubId) -> Int? {
-  @ladders.first_where(ladder => ladder.rows[ladder.row_of(club)].is_out)?.round
+  claim if result is some(since) { 1 <= since <= @ladders.size }
+  claim every round in 1..@ladders.size + 1 {
+    is_eliminated(@season, club, round) == (result is some(since) and since <= round)
+  }
+
+  first = @ladders.first_where(ladder => ladder.rows[ladder.row_of(club)].is_out)?.round
+  prove every round in 1..@ladders.size + 1 {
+    if first is some(since) and since <= round { is_eliminated(@season, club, round) }
+  } by {
+    if first is some(since) { elimination_lasts(@season, club, since, round) }
+  }
+
+  prove every round in 1..@ladders.size + 1 {
+    if is_eliminated(@season, club, round) { first is some(since) and since <= round }
+  } by {
+    prove @ladders[round - 1].round == round
+  }
+
+  first
 }
 
 pub fn History.shows_as_out(self, standing: Standing) -> Bool {

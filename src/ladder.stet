@@ -120,11 +120,12 @@ proof fn reordering_keeps_each(after: [ClubId], before: [ClubId], club_count: In
   claim lists_each_once(after, club_count)
 }
 
-// Each row has its club's true figures and safety, and none outranks a row above it.
+// Each row has its club's true figures and marks, and none outranks a row above it.
 pub spec fn is_ranked(ladder: Ladder, season: Season) -> Bool {
   (every standing in ladder.rows {
     is_true_tally(standing.tally, season, standing.club, ladder.round)
       and standing.is_safe == safety.is_out_of_reach(season, standing.club, ladder.round)
+      and standing.is_out == safety.is_eliminated(season, standing.club, ladder.round)
   }) and is_in_order(ladder)
 }
 

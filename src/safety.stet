@@ -56,6 +56,10 @@ pub fn is_safe(season: Season, tallies: [Tally], club: ClubId) -> Bool {
 
 // A club that can draw level isn't out, since it could pass on percentage.
 pub fn is_out(season: Season, tallies: [Tally], club: ClubId) -> Bool {
+  claim every round: Int {
+    if are_true_tallies(tallies, season, round) { result == is_eliminated(season, club, round) }
+  }
+
   reach = points_within_reach(tallies[club], season.rules)
   tallies.count(rival => points_secured(rival, season.rules) > reach) >= season.finals_places
 }
@@ -74,6 +78,13 @@ spec fn threats_among(club_count: Int, season: Season, club: Int, round: Int) ->
   range_list(0, club_count).count(rival => {
     rival != club and ceiling(season, rival, round) >= floor(season, club, round)
   })
+}
+
+// The rule: enough rivals to fill the finals have each secured more than the club can reach.
+pub spec fn is_eliminated(season: Season, club: Int, round: Int) -> Bool {
+  range_list(0, season.clubs.size)
+      .count(rival => floor(season, rival, round) > ceiling(season, club, round))
+    >= season.finals_places
 }
 
 spec fn ceiling(season: Season, club: Int, round: Int) -> Int {
@@ -142,6 +153,34 @@ pub proof fn safe_clubs_make_the_finals(
   }
 }
 
+// The other harm: a club is told that it's out, and then too few clubs stay ahead of it to fill the
+// finals.
+pub proof fn eliminated_clubs_miss_the_finals(
+  season: Season,
+  club: Int,
+  round: Int,
+  future: Season,
+  later: Int,
+) {
+  require is_eliminated(season, club, round), 0 <= club < season.clubs.size
+  require is_continuation(future, season, round), later >= round >= 0
+  require has_whole_fixture(future), future.clubs.size == season.clubs.size
+  require later == future.round_dates.size or not bye_beats_every_game(future.rules)
+  claim range_list(0, season.clubs.size).count(rival => {
+    earned_points(future, rival, later) > earned_points(future, club, later)
+  }) >= season.finals_places
+
+  bounds_only_narrow(season, club, round, future, later)
+  prove every rival in 0..season.clubs.size {
+    if floor(season, rival, round) > ceiling(season, club, round) {
+      earned_points(future, rival, later) > earned_points(future, club, later)
+    }
+  } by {
+    bounds_only_narrow(season, rival, round, future, later)
+    clubs_ahead_are_threats(future, rival, club, later)
+  }
+}
+
 // A rival has a game or a bye in each round that the club has a bye, so it can keep any lead.
 proof fn clubs_ahead_are_threats(season: Season, club: Int, rival: Int, round: Int) {
   require has_whole_fixture(season), round >= 0
@@ -168,6 +207,19 @@ pub proof fn safety_lasts(season: Season, club: Int, round: Int, later: Int) {
   bounds_only_narrow(season, club, round, season, later)
   prove every rival in 0..season.clubs.size {
     ceiling(season, rival, later) <= ceiling(season, rival, round)
+  } by {
+    bounds_only_narrow(season, rival, round, season, later)
+  }
+}
+
+// A club that's been found out is found out in every later round too.
+pub proof fn elimination_lasts(season: Season, club: Int, round: Int, later: Int) {
+  require later >= round
+  claim if is_eliminated(season, club, round) { is_eliminated(season, club, later) }
+
+  bounds_only_narrow(season, club, round, season, later)
+  prove every rival in 0..season.clubs.size {
+    floor(season, rival, later) >= floor(season, rival, round)
   } by {
     bounds_only_narrow(season, rival, round, season, later)
   }
