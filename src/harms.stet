@@ -1,4 +1,5 @@
 // What must never happen to someone who trusts the poster, said of the ladders that it draws.
+import ./enough_wins { enough_wins_make_a_club_safe, wins_will_do }
 import ./history { History, has_ended }
 import ./ladder {
   Ladder, best_place, has_each_club_once, is_ranked, positions_match_rows, worst_place,
@@ -70,6 +71,45 @@ pub proof fn clubs_marked_out_stay_out(
     eliminated_clubs_miss_the_finals(now.season, marked.club, round, then.season, later)
     positions_match_rows(ladder, later_row, later_row)
     clubs_with_more_points_are_above(then.season, ladder, later_row)
+  }
+}
+
+// A club is told how many wins will do. However the season goes on, it's safe on any later ladder
+// on which it has that many more, and so it's inside the finals places on the last round's.
+pub proof fn clubs_that_get_their_wins_make_the_finals(
+  now: History,
+  row: Size,
+  wins: Int,
+  then: History,
+  later: Size,
+  later_row: Size,
+) {
+  spec round = now.ladders.size
+
+  require round <= later <= then.ladders.size
+  require row < now.ladders[round - 1].rows.size, later_row < then.ladders[later - 1].rows.size
+  require is_continuation(then.season, now.season, round), has_whole_fixture(then.season)
+  require then.season.clubs.size == now.season.clubs.size
+  require then.season.finals_places == now.season.finals_places
+
+  spec told = now.ladders[round - 1].rows[row]
+  spec ladder = then.ladders[later - 1]
+  spec standing = ladder.rows[later_row]
+  spec has_the_wins = standing.club == told.club and standing.tally.won >= told.tally.won + wins
+  claim if now.prospect(told) returns label {
+    if label is some(:needs_wins(needed)) and needed == wins and has_the_wins {
+      standing.is_safe
+        and if later == then.season.round_dates.size {
+          later_row < worst_place(ladder, standing.tally) <= now.season.finals_places
+        }
+    }
+  }
+
+  if wins >= 0 and wins_will_do(now.season, told.club, round, wins) and has_the_wins {
+    enough_wins_make_a_club_safe(now.season, told.club, round, wins, then.season, later)
+    if later == then.season.round_dates.size {
+      marked_clubs_stay_in_the_finals(then, later, later_row, then, later, later_row)
+    }
   }
 }
 

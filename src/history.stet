@@ -1,8 +1,11 @@
 // A season and its ladders up to some round, which is all that's printed or drawn.
+import ./enough_wins { is_fewest_wins }
 import ./ladder {
   Ladder, Standing, best_place, has_each_club_once, is_ranked, ladders_through, worst_place,
 }
-import ./safety { elimination_lasts, is_eliminated, is_out_of_reach, safety_lasts }
+import ./safety {
+  are_true_tallies, elimination_lasts, is_eliminated, is_out_of_reach, safety_lasts,
+}
 import ./season { ClubId, Round, Season, is_awaited_in }
 import ./tally { is_decided, is_to_come }
 import ./whole_fixture { has_whole_fixture }
@@ -29,6 +32,7 @@ pub fn History.new(
 ) -> History {
   require last_round <= season.finished_rounds()
   claim identical(result.season, season) and result.ladders.size == last_round
+  claim result.shows_run_home == shows_run_home
 
   ladders = ladders_through(season, last_round)
   History { season, ladders, shows_run_home }
@@ -150,12 +154,29 @@ pub type Prospect = out_from(Int) | missed_on_percentage | needs_wins(Int) | in_
 pub fn History.prospect(self, standing: Standing) -> Prospect? {
   proved require @latest().rows.has(standing)
 
+  spec is_out = is_eliminated(@season, standing.club, @ladders.size)
+  claim (result is not none) == (@shows_run_home and @qualification(standing) is none)
+  claim if result is some(prospect) { (prospect is :out_from(_)) == is_out }
+  claim if result is some(:out_from(round)) { @out_since(standing.club) == round }
+  claim if result is some(prospect) and has_whole_fixture(@season) {
+    (prospect is :missed_on_percentage) == (has_ended(@season, @ladders.size) and not is_out)
+  }
+
+  claim if result is some(:needs_wins(wins)) {
+    is_fewest_wins(wins, @season, standing.club, @ladders.size)
+  }
+
+  claim if result is some(:in_the_hunt) {
+    is_fewest_wins(none, @season, standing.club, @ladders.size)
+  }
+
   if not @shows_run_home or @qualification(standing) is not none { return none }
   if @out_since(standing.club) is some(round) { return :out_from(round) }
   if @is_season_over() { return :missed_on_percentage }
 
   latest = @latest()
   tallies = List.filled_by(@season.clubs.size, club => latest.rows[latest.row_of(club)].tally)
+  prove are_true_tallies(tallies, @season, latest.round)
   wins = wins_needed(@season, tallies, standing.club, latest.round) else return :in_the_hunt
   :needs_wins(wins)
 }

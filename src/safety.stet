@@ -87,13 +87,13 @@ pub spec fn is_eliminated(season: Season, club: Int, round: Int) -> Bool {
     >= season.finals_places
 }
 
-spec fn ceiling(season: Season, club: Int, round: Int) -> Int {
+pub spec fn ceiling(season: Season, club: Int, round: Int) -> Int {
   earned_points(season, club, round)
     + season.games.count(game => is_to_come(game, club, round)) * best_result(season.rules)
     + season.byes.count(bye => bye.club == club and bye.round > round) * season.rules.bye
 }
 
-spec fn floor(season: Season, club: Int, round: Int) -> Int {
+pub spec fn floor(season: Season, club: Int, round: Int) -> Int {
   earned_points(season, club, round)
     + season.games.count(game => is_to_come(game, club, round)) * min(season.rules.forfeit_loss, 0)
     + season.byes.count(bye => bye.club == club and bye.round > round) * season.rules.bye
@@ -107,7 +107,7 @@ pub spec fn is_continuation(future: Season, season: Season, round: Int) -> Bool 
     and games_continue(future.games, season.games, round)
 }
 
-spec fn games_continue(future: [Game], games: [Game], round: Int) -> Bool {
+pub spec fn games_continue(future: [Game], games: [Game], round: Int) -> Bool {
   future.size == games.size and every at, game in games {
     future[at].home == game.home
       and future[at].away == game.away

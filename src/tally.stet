@@ -129,6 +129,10 @@ spec fn counted_as(game: Game, club: Int, round: Int) -> CountedAs {
   }
 }
 
+pub spec fn is_won(game: Game, club: Int, round: Int) -> Bool {
+  counted_as(game, club, round) is :won
+}
+
 pub spec fn is_decided(game: Game, round: Int) -> Bool {
   game.outcome is not none and match game.timing {
     :on_time | :postponed => game.round <= round
