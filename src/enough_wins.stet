@@ -1,6 +1,8 @@
 // What it means for some number of wins to be enough, and why a club that gets them is then safe. A
 // game that the club doesn't win is a slip.
-import ./safety { best_result, ceiling, floor, games_continue, is_continuation, is_out_of_reach }
+import ./safety {
+  best_result, bounds_only_narrow, ceiling, floor, games_continue, is_continuation, is_out_of_reach,
+}
 import ./season { Game, Rules, Season }
 import ./tally { game_points, is_to_come, is_won }
 
@@ -304,4 +306,43 @@ proof fn defeats_lower_the_ceiling(
     last = games.size - 1
     defeats_lower_the_ceiling(games[..last], rules, club, rival, round, future[..last], later)
   }
+}
+
+// Two seasons differ only in what was still to come after a round. Then a club needs the same wins
+// after that round in both.
+pub proof fn wins_needed_hide_later_results(
+  a: Season,
+  b: Season,
+  round: Int,
+  club: Int,
+  answer: Int?,
+) {
+  require is_continuation(a, b, round), is_continuation(b, a, round)
+  require a.clubs.size == b.clubs.size, a.finals_places == b.finals_places
+  claim is_fewest_wins(answer, a, club, round) == is_fewest_wins(answer, b, club, round)
+
+  rival_is_the_same(a, b, round, club, club)
+  prove every wins: Int {
+    wins_will_do(a, club, round, wins) == wins_will_do(b, club, round, wins)
+  } by {
+    prove every rival in 0..a.clubs.size {
+      slips_for(a, club, rival, round, wins) == slips_for(b, club, rival, round, wins)
+    } by {
+      rival_is_the_same(a, b, round, club, rival)
+    }
+
+    prove slips_by_rival(a, club, round, wins) == slips_by_rival(b, club, round, wins)
+  }
+}
+
+proof fn rival_is_the_same(a: Season, b: Season, round: Int, club: Int, rival: Int) {
+  require is_continuation(a, b, round), is_continuation(b, a, round)
+  claim floor(a, rival, round) == floor(b, rival, round)
+    and ceiling(a, rival, round) == ceiling(b, rival, round)
+  claim games_left(a.games, club, round) == games_left(b.games, club, round)
+  claim meetings_to_come(a.games, club, rival, round)
+    == meetings_to_come(b.games, club, rival, round)
+
+  bounds_only_narrow(a, rival, round, b, round)
+  bounds_only_narrow(b, rival, round, a, round)
 }

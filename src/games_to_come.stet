@@ -1,6 +1,7 @@
 // Lists the games and byes that each club has to come, as they were known after a round.
 import ./history { History }
 import ./season { ClubId, Game, Round, Season, max_number }
+import ./tally { is_decided }
 
 pub type Meeting = hosts(ClubId) | visits(ClubId) | bye
 
@@ -61,4 +62,33 @@ pub fn runs_home(history: History) -> List<RunHome> {
       engagements: engagements_after(history.season, row.club, latest.round),
     })
     .filter(run => not run.engagements.is_empty())
+}
+
+// The fixture is the same, and so is what was known after `round` of the games up to then.
+spec fn looks_the_same(a: Game, b: Game, round: Int) -> Bool {
+  a.round == b.round
+    and a.home == b.home
+    and a.away == b.away
+    and (a.round > round or (a.timing == b.timing and is_decided(a, round) == is_decided(b, round)))
+}
+
+// No result, and nothing that has happened to a later round's game, changes the games to come.
+pub proof fn games_to_come_hide_later_news(a: Season, b: Season, club: ClubId, round: Round) {
+  require a.byes == b.byes, a.games.size == b.games.size
+  require every at, game in a.games { looks_the_same(game, b.games[at], round) }
+  claim engagements_after(a, club, round) == engagements_after(b, club, round)
+
+  listings_are_the_same(a.games, b.games, club, round)
+}
+
+proof fn listings_are_the_same(a: [Game], b: [Game], club: ClubId, round: Round) {
+  require a.size == b.size, every at, game in a { looks_the_same(game, b[at], round) }
+  claim a.filter_map(game => as_fixtured(game, club, round))
+    == b.filter_map(game => as_fixtured(game, club, round))
+  claim a.filter_map(game => as_postponed(game, club, round))
+    == b.filter_map(game => as_postponed(game, club, round))
+
+  if a.size > 0 {
+    listings_are_the_same(a[..a.size - 1], b[..b.size - 1], club, round)
+  }
 }

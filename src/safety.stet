@@ -225,7 +225,7 @@ pub proof fn elimination_lasts(season: Season, club: Int, round: Int, later: Int
   }
 }
 
-proof fn bounds_only_narrow(season: Season, club: Int, round: Int, future: Season, later: Int) {
+pub proof fn bounds_only_narrow(season: Season, club: Int, round: Int, future: Season, later: Int) {
   require is_continuation(future, season, round), later >= round
   claim floor(season, club, round) <= floor(future, club, later)
   claim ceiling(future, club, later) <= ceiling(season, club, round)
