@@ -81,14 +81,11 @@ pub proof fn cheapest_come_first(costs: [Int], sorted: [Int], count: Int, budget
       discounts(costs, price) == discounts(sorted, price)
         and discounts(sorted, price) >= count * price - sorted[..count].sum()
     } by {
-      permutation_sum(sorted, costs, cost => max(price - cost, 0))
       discounts_of_the_first(sorted, count, price)
     }
 
     spec dearest = if count == 0 { 0 } else { sorted[count - 1] }
-    prove every cost in sorted { cost >= 0 }
     discounts_of_the_first(sorted, count, dearest)
-    prove discounts(costs, dearest) == count * dearest - sorted[..count].sum()
   }
 }
 
@@ -142,6 +139,7 @@ pub proof fn enough_wins_make_a_club_safe(
     threats_take_slips(season, club, rival, round, wins, future, later)
   }
 
+  // The club has made too few slips to pay for enough threats to fill the finals.
   prove slips.sum() <= games_left(season.games, club, round) - wins
   prove every price: Int {
     if price >= 0 {
@@ -330,8 +328,6 @@ pub proof fn wins_needed_hide_later_results(
     } by {
       rival_is_the_same(a, b, round, club, rival)
     }
-
-    prove slips_by_rival(a, club, round, wins) == slips_by_rival(b, club, round, wins)
   }
 }
 
@@ -344,5 +340,4 @@ proof fn rival_is_the_same(a: Season, b: Season, round: Int, club: Int, rival: I
     == meetings_to_come(b.games, club, rival, round)
 
   bounds_only_narrow(a, rival, round, b, round)
-  bounds_only_narrow(b, rival, round, a, round)
 }

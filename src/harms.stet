@@ -69,7 +69,6 @@ pub proof fn clubs_marked_out_stay_out(
 
   if marked.is_out and standing.club == marked.club {
     eliminated_clubs_miss_the_finals(now.season, marked.club, round, then.season, later)
-    positions_match_rows(ladder, later_row, later_row)
     clubs_with_more_points_are_above(then.season, ladder, later_row)
   }
 }

@@ -3,9 +3,7 @@ import ./enough_wins { is_fewest_wins }
 import ./ladder {
   Ladder, Standing, best_place, has_each_club_once, is_ranked, ladders_through, worst_place,
 }
-import ./safety {
-  are_true_tallies, elimination_lasts, is_eliminated, is_out_of_reach, safety_lasts,
-}
+import ./safety { elimination_lasts, is_eliminated, is_out_of_reach, safety_lasts }
 import ./season { ClubId, Round, Season, is_awaited_in }
 import ./tally { is_decided, is_to_come }
 import ./whole_fixture { has_whole_fixture }
@@ -176,7 +174,6 @@ pub fn History.prospect(self, standing: Standing) -> Prospect? {
 
   latest = @latest()
   tallies = List.filled_by(@season.clubs.size, club => latest.rows[latest.row_of(club)].tally)
-  prove are_true_tallies(tallies, @season, latest.round)
   wins = wins_needed(@season, tallies, standing.club, latest.round) else return :in_the_hunt
   :needs_wins(wins)
 }

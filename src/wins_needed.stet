@@ -1,10 +1,10 @@
 // Finds the fewest wins that would make a club safe, whichever of its remaining games they came in.
-import ./safety { are_true_tallies, best_result, points_secured, points_within_reach }
-import ./season { ClubId, Game, Rules, Season }
-import ./tally { Tally }
 import ./enough_wins {
   cheapest_come_first, is_fewest_wins, meetings_to_come, slips_by_rival, wins_will_do,
 }
+import ./safety { are_true_tallies, best_result, points_secured, points_within_reach }
+import ./season { ClubId, Game, Rules, Season }
+import ./tally { Tally }
 
 // What a win adds to a club's secured points. It may come by forfeit, and it rules out a penalty.
 fn gain_from_a_win(rules: Rules) -> Size {
@@ -67,12 +67,7 @@ fn meetings_left(season: Season, club: ClubId, round: Int) -> List<Int> {
   claim are_true_meetings(result, season, club, round)
 
   var meetings = List.filled(season.clubs.size, 0)
-  for at, game in season.games {
-    invariant meetings.size == season.clubs.size
-    invariant every rival, count in meetings {
-      count == meetings_to_come(season.games[..at], club, rival, round)
-    }
-
+  for game in season.games {
     if opponent_to_come(game, club, round) is some(rival) { meetings[rival] += 1 }
   }
 
@@ -91,10 +86,6 @@ pub fn wins_needed(season: Season, tallies: [Tally], club: ClubId, round: Int) -
 
   meetings = meetings_left(season, club, round)
   for wins in 0..tallies[club].games_left + 1 {
-    invariant if are_true_tallies(tallies, season, round) {
-      every fewer in 0..wins { not wins_will_do(season, club, round, fewer) }
-    }
-
     if are_enough(wins, season, tallies, club, meetings) { return wins }
   }
 
