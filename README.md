@@ -8,6 +8,7 @@ a club that got in on percentage. Postponed games, byes, forfeits and ties are m
     stet build
     tmp/main examples/mallee-plains.txt --out poster.svg
     tmp/main examples/mallee-plains.txt --round 15 --text
+    tmp/main examples/mallee-plains.txt --round 15 --run-home --out poster.svg
 
 It prints the poster unless there's an `--out`, and `-` reads the season from standard input.
 `--round N` shows the season as it stood after round N, and `--text` gives the ladder as plain text.
@@ -17,6 +18,29 @@ file that it can't read or write.
 `--out` never replaces a season file. It exits with 2, and leaves the file alone, if that has a
 `league:` line and a `club:` line, isn't UTF-8 text, or has a control character other than a tab or
 a line break.
+
+## The run home
+
+`--run-home` says who can still make the finals, on the poster and in `--text`, and works with
+`--round`. Each club that has no label in the Finals column gets one of these.
+
+| Label | Meaning |
+|-|-|
+| `Out from R14` | Since round 14, enough rivals to fill the finals have each been sure of more points than it can reach. |
+| `Missed on percentage` | The season is over, and it was never out. |
+| `Win 2 of 3` | Any two wins from its three games left would make it safe, and one might not. Games left include postponed ones, but not byes. |
+| `In the hunt` | It isn't out, but even winning all of its games wouldn't make it safe without other results. |
+
+Like safety, these are cautious: they ignore percentage, and that rivals play each other. So a club
+may need fewer wins than it's told, and one that isn't marked out may already have no real chance.
+
+Until the season is over, each club's games to come are listed too. `v` is at home, `at` is away,
+and `TBA` is a postponed game with no new date.
+
+    Boort: R16 v Echuca, R17 bye, R17 at Colac, R18 v Donald, TBA at Avoca
+
+The poster has them in a panel, with a column for each club and a row for each round. A cross marks
+the round that a club is first out, and its line is thin and faded from there.
 
 ## The season file
 
@@ -108,6 +132,23 @@ decisions that are handed on to be worded and drawn. Reading, wording and drawin
 So a club is never found safe too early, but its place can be certain before it's found safe. Each
 rival is taken to win all of its games, even against other rivals.
 
+For the run home, with the fixture and the league's rules as they stand in the file:
+
+- A club is found out just when enough rivals to fill the finals have each secured more than it can
+  reach. The round given for it is the first such round, and it's found out in every round after that.
+- However the remaining games go, a club that's found out is below the finals places on the final
+  ladder, and isn't tied with a club that's inside them. That's so on every ladder on the way too,
+  unless a bye earns more than any game.
+- A club that's told a number of wins is found safe as soon as it has that many more, whichever games
+  they came in and whatever else happens. It's then inside the finals places on the final ladder, and
+  isn't tied with a club that's outside them. That no smaller number would do by the rule, and that
+  no number would for a club that's in the hunt, is only tested.
+- Each club that isn't safe, in on percentage or tied for a place gets a label. It has missed on
+  percentage just when the season is over and it isn't out.
+- Whether a club is out after a round, the wins that it needs and its games to come are the same
+  whatever the later results, and whatever has happened to later rounds' games. That the list has the
+  right games in the right order is only tested.
+
 ## What's only tested
 
 Generated seasons of two to six clubs over five rounds are compared with a plain model
@@ -119,10 +160,13 @@ numbering and key (src/viewer.tests).
 - Against the model, on the poster: each line, disc, shield, diamond, crown, badge and tie, with its
   colour and place; the names, dates, shading and finals line; the table, with its games played,
   rounded percentages and the wording of its labels; and the banner, rules and notes.
+- Against the model, with `--run-home`: the wins needed, for which the model tries every choice of
+  games; the labels and the games to come, in the text and on the poster; and each cross and faded
+  line. The faded colours themselves were only checked by eye, and for dark lettering.
 - On generated seasons: that a lost, repeated, misplaced or misnamed line of the fixture is refused;
-  that any kind of line break is read; that an earlier round's poster gives away no later result;
-  that no words on the poster overlap or run off the page; the exit codes; and that no season file is
-  overwritten, even in another encoding or with a stray control character.
+  that any kind of line break is read; that an earlier round's poster or run home gives away no later
+  result; that no words on the poster overlap or run off the page; the exit codes; and that no season
+  file is overwritten, even in another encoding or with a stray control character.
 - On a game's line: that a total is accepted only if it's right, and that each mix of good and bad
   scores with up to three notes is read as it was written, or refused.
 - On chosen examples: other mistakes in the file and their messages, the key, default colours, the
