@@ -81,11 +81,15 @@ pub proof fn cheapest_come_first(costs: [Int], sorted: [Int], count: Int, budget
       discounts(costs, price) == discounts(sorted, price)
         and discounts(sorted, price) >= count * price - sorted[..count].sum()
     } by {
+      permutation_sum(sorted, costs, cost => max(price - cost, 0))
       discounts_of_the_first(sorted, count, price)
     }
 
+    // The dearest of the cheapest costs is the price that makes the bound exact.
     spec dearest = if count == 0 { 0 } else { sorted[count - 1] }
+    prove every cost in sorted { cost >= 0 }
     discounts_of_the_first(sorted, count, dearest)
+    prove discounts(costs, dearest) == count * dearest - sorted[..count].sum()
   }
 }
 
