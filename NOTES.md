@@ -1,7 +1,13 @@
 # Notes
 
 ## Open questions
-None.
+- **What should a deduction do to a club's earlier shields?** It can take a safe club out of the
+  finals, or let a rival that was out back in, and then rules 1, 8 and 9 pull against rule 5. For now,
+  a chart that reaches the deduction takes off the marks that it overturned, and `--round` for an
+  earlier round still shows them, as they stood. The alternative is to leave them on the chart.
+- **Should a deduction that's entered ahead, in a round that isn't finished, count for safety?** For
+  now it does, since rules 1, 9 and 10 would otherwise be broken by what's already in the file. The
+  poster doesn't show it until its round, so a club can lack a shield for no reason that can be seen.
 
 ## Rules that must always hold
 1. A club that's marked safe makes the finals, however the remaining games go, postponed ones too.
@@ -11,7 +17,8 @@ None.
 3. No club is shown above one with more points, or with the same points and a better ratio of scores
    for to scores against, however small the difference.
 4. Every club has a row to itself in every round. Fully tied clubs share a position, not a row.
-5. A round's ladder and marks use only what had been played by then.
+5. A round's ladder and marks use only what had been played or deducted by then. The one exception
+   is that a later deduction may take away a mark or a promise that it would make false.
 6. A season file with a mistake or a missing fixture is refused, and never drawn wrongly.
 7. A season file is never overwritten.
 8. Once the season is over, the chart's marks alone show just which clubs have a finals place of
@@ -21,6 +28,11 @@ None.
 10. A club that's told "Win 2 of 3", and wins any two of them, makes the finals, whatever else
     happens. Likewise for any other numbers.
 11. A round's run home gives away nothing that happened later.
+12. A deduction takes just its points, once, from just that club.
+13. Every deduction on the chart can be seen there, with its note.
+
+The promises in rules 1, 9 and 10 allow for every deduction that's known after the last round shown.
+None can allow for one that the league has yet to make.
 
 ## Other rules
 - The chart ends at the last round up to which every game has a result or is postponed. A partly
@@ -34,8 +46,18 @@ None.
 - Until a postponed game has a result, both clubs could still win it, and the ladder isn't final.
 - A game that's played early, or forfeited by both clubs, is refused.
 - For safety, a club's points are those that it has, plus those for its byes to come, less any
-  penalty for forfeiting its remaining games. A rival that could draw level is a threat. The ladders
-  show a bye's points only from its round. Where byes earn points, the poster says that they count.
+  penalty for forfeiting its remaining games, and less its known deductions to come. A rival that
+  could draw level is a threat. The ladders show a bye's points only from its round. Where byes earn
+  points, the poster says that they count.
+- A deduction is known from its own round. After the last finished round, so are all that have been
+  entered ahead. Until its round, such a deduction isn't shown, and doesn't lower a club's reach, so it
+  never makes a club safe or out.
+- A club has a shield in a round only if it was safe then and in every round since, and "Safe from"
+  gives the first such round. The same goes for being out, with its cross and its faded line.
+- A deduction's points end at the next comma, so they're written without one, as in 1000.
+- A club gets one minus badge in a round, however many deductions it has there. Each has its own note,
+  after the notes on that round's games, in the file's order. A word in it that's too long for a line
+  is broken.
 - A club that's labelled "On percentage" isn't safe. It gets a mark of its own in the last round,
   unlike the shield and its tag even in black and white, and the key has that mark only when it's
   used. A club that's labelled "Tied" doesn't get it.
@@ -49,9 +71,9 @@ None.
   that round's own game or bye, or last as TBA. Several keep their fixture order. The new date counts
   as known from the round that the game was postponed in, as it does in the poster's notes. A game of
   a later round is listed plainly in its own round, whatever has since happened to it.
-- With `--run-home`, a club gets a mark of its own in the round that it's first out, unlike any other
+- With `--run-home`, a club gets a mark of its own in the round that it's out from, unlike any other
   even in black and white, and its line is muted from there. The key has that mark only when it's
-  used. A club that's "Missed on percentage" was never out, so it gets neither.
+  used. A club that's "Missed on percentage" isn't out, so it gets neither.
 - Once the season is over, the poster has no panel of games to come, as the text has no list.
 - A club with no score for or against is ranked as 100%. A league that wants a forfeit to cost
   percentage can set `forfeit score`.
