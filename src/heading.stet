@@ -106,6 +106,8 @@ pub fn read_heading(lines: [Line]) -> Season {
       if name_keys.has(name_key) { fail line.mistake("{club.name} is listed twice") }
       name_keys.add(name_key)
       clubs.push(club)
+    } else if key == "deduct" {
+      fail line.mistake("a deduction goes in the round that it counts from, not above round 1")
     } else if not setting_names.has(key) {
       fail line.mistake("\"{key}\" isn't a setting. Use club, {setting_names.join(", ")}")
     } else if settings.by_name.has(key) {

@@ -5,6 +5,7 @@ import colors { Color }
 pub const max_number = 1_000_000
 pub type Count = Int where 0 <= it <= max_number
 pub type SignedCount = Int where -max_number <= it <= max_number
+pub type Penalty = Int where 1 <= it <= max_number
 
 pub type Total = Int where it >= 0
 pub type Round = Int where 1 <= it <= max_number
@@ -49,6 +50,14 @@ pub data Game {
 
 pub data Bye { round: Round, club: ClubId }
 
+// Premiership points that the league takes from a club.
+pub data Deduction {
+  round: Round,  // the first whose ladder is without them
+  club: ClubId,
+  points: Penalty,
+  reason: Text = "",
+}
+
 pub data Season {
   league: Text = "",
   year: Text = "",
@@ -58,6 +67,7 @@ pub data Season {
   round_dates: List<Text>,  // one for each round, and empty where none was given
   games: List<Game> = [],
   byes: List<Bye> = [],
+  deductions: List<Deduction> = [],
 }
 
 pub fn Game.side_of(self, club: ClubId) -> Side? {

@@ -3,12 +3,25 @@
 import ./game_line { ClubIndex, read_game }
 import ./heading { read_heading }
 import ./lines { Line, Mistake, meaningful_lines }
-import ./season { Bye, ClubId, Round, Season, is_awaited_in }
+import ./season { Bye, ClubId, Deduction, Round, Season, is_awaited_in, max_number }
 import ./tally { is_decided }
 import ./whole_fixture { fits, has_whole_fixture, is_listed_through, listings }
 
 // The number on a line such as "round 3" or "round 3: 18 Apr".
 fn round_number(line: Line) -> Int? { line.key_and_value().0.strip_prefix("round ")?.to_int() }
+
+// Reads "Club, points" or "Club, points, reason". The reason may have commas of its own.
+fn read_deduction(line: Line, value: Str, round: Round, clubs: ClubIndex) -> Deduction {
+  (name, some(rest)) = value.cut(',')
+    else fail line.mistake("expected a club and its points, as in \"deduct: Club, 4, reason\"")
+  (points, reason) = rest.cut(',')
+  Deduction {
+    round,
+    club: clubs.find(line, name.trim()),
+    points: line.whole_number(points.trim(), 1, max_number),
+    reason: (reason else "").trim(),
+  }
+}
 
 // Returns the line of each game that it adds.
 fn read_round(
@@ -35,8 +48,14 @@ fn read_round(
       listings(season.games, season.byes, club, round) == Int(listed.has(club))
     }
 
+    key_and_value = line.key_and_value()
+    if key_and_value is ("deduct", some(value)) {
+      season.deductions.push(read_deduction(line, value, round, clubs))
+      continue
+    }
+
     var named = List<ClubId>()
-    if line.key_and_value() is ("bye", some(names)) {
+    if key_and_value is ("bye", some(names)) {
       named = names.split(',').map(name => clubs.find(line, name.trim()))
       for at, club in named {
         invariant every other: ClubId {

@@ -67,6 +67,39 @@ test "a fixture with a gap or a repeat is refused" {
   expect complaint(file.replace("rounds: 3", "rounds: 4")).starts_with("0: round 4 is missing")
 }
 
+// The file with a line added to round 2, as its line 14.
+fn with_line(line: Str) -> Text { file.replace("bye: B", "{line}\nbye: B") }
+
+test "a deduction has a club, points and any reason, which is kept as it was written" {
+  expect read_season(with_line("DEDUCT : round hill ,1000000, Rule 4: A v B, #2")).deductions
+    == [Deduction { round: 2, club: 2, points: 1_000_000, reason: "Rule 4: A v B, #2" }]
+  expect read_season(with_line(each("deduct: A, 1", "deduct:a,1,"))).deductions
+    == [Deduction { round: 2, club: 0, points: 1 }]
+}
+
+test "a deduction can be anywhere in a round, and leaves the fixture alone" {
+  var lines = file.lines()
+  at = each(9..=17)
+  lines.insert(at, "deduct: B, 4")
+  deduction = Deduction { round: at / 3 - 2, club: 1, points: 4 }
+  expect read_season(lines.join("\n")) == Season { ..read_season(file), deductions: [deduction] }
+}
+
+test "a deduction isn't a club's game or bye" {
+  expect complaint(file.replace("bye: B", "deduct: B, 4")) == "12: B has no game or bye in round 2"
+}
+
+test "a deduction with a mistake is refused with its line" {
+  points = each("0", "-4", "1000001", "99999999999999999999", "1.5", "four", "4 points", "")
+  expect complaint(with_line("deduct: A, {points}, melee"))
+    == "14: expected a number from 1 to 1000000, but found \"{points}\""
+  expect complaint(with_line("deduct: C, 4")) == `14: no club is called "C"`
+  expect complaint(with_line("deduct:" + each("", " A", " A 4")))
+    == `14: expected a club and its points, as in "deduct: Club, 4, reason"`
+  expect complaint(file.replace("Round 1", "deduct: A, 4\nRound 1"))
+    == "9: a deduction goes in the round that it counts from, not above round 1"
+}
+
 test "losing any one line is noticed" {
   lines = file.lines()
   lost = each(0..17)
