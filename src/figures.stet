@@ -14,6 +14,7 @@ pub table Column | title: Str {
   score_for      | "For"
   score_against  | "Agst"
   percentage     | "%"
+  deducted       | "Ded"
   points         | "Pts"
 }
 
@@ -29,14 +30,16 @@ pub fn Column.cell(self, standing: Standing) -> Text {
     :score_for => "{tally.score_for}"
     :score_against => "{tally.score_against}"
     :percentage => standing.ratio().percentage()
+    :deducted => "{tally.deducted}"
     :points => "{tally.points}"
   }
 }
 
-// Leaves out cancelled games and byes if there haven't been any.
+// Leaves out cancelled games, byes and deductions if there haven't been any.
 pub fn columns_for(ladder: Ladder) -> List<Column> {
   Column.all.filter(column => {
-    column is not (:cancelled | :byes) or ladder.rows.any(row => column.cell(row) != "0")
+    column is not (:cancelled | :byes | :deducted)
+      or ladder.rows.any(row => column.cell(row) != "0")
   })
 }
 

@@ -7,7 +7,8 @@ pub data Tally {
   lost: Int = 0,
   cancelled: Int = 0,
   byes: Int = 0,
-  points: Int = 0,
+  points: Int = 0,  // after deductions
+  deducted: Total = 0,
   score_for: Total = 0,
   score_against: Total = 0,
   games_left: Int = 0,
@@ -88,6 +89,11 @@ pub fn tally_after(season: Season, club: ClubId, round: Int) -> Tally {
   tally.byes = season.byes.count(bye => bye.club == club and bye.round <= round)
   tally.byes_left = season.byes.count(bye => bye.club == club and bye.round > round)
   tally.points += tally.byes * season.rules.bye
+  for deduction in season.deductions {
+    if deduction.club == club and deduction.round <= round { tally.deducted += deduction.points }
+  }
+
+  tally.points -= tally.deducted
   tally
 }
 
@@ -95,6 +101,7 @@ pub fn tally_after(season: Season, club: ClubId, round: Int) -> Tally {
 
 pub spec fn is_true_tally(tally: Tally, season: Season, club: Int, round: Int) -> Bool {
   tally.points == earned_points(season, club, round)
+    and tally.deducted == deducted_points(season, club, round)
     and has_true_scores(tally, season.games, season.rules, club, round)
     and has_true_counts(tally, season.games, club, round)
     and tally.byes == season.byes.count(bye => bye.club == club and bye.round <= round)
@@ -182,4 +189,13 @@ pub spec fn game_points(game: Game, rules: Rules, club: Int, round: Int) -> Int 
 pub spec fn earned_points(season: Season, club: Int, round: Int) -> Int {
   season.games.sum(game => game_points(game, season.rules, club, round))
     + season.byes.count(bye => bye.club == club and bye.round <= round) * season.rules.bye
+    - deducted_points(season, club, round)
+}
+
+pub spec fn deducted_points(season: Season, club: Int, round: Int) -> Int {
+  season.deductions.sum(lost => if lost.club == club and lost.round <= round {
+    lost.points
+  } else {
+    0
+  })
 }

@@ -1,5 +1,5 @@
 import ./helpers { played, season_of }
-import ./season { Bye, Score }
+import ./season { Bye, Deduction, Score }
 
 test "a goal counts six and a behind one" {
   outcome = Outcome.played(Score { goals: 10, behinds: 1 }, Score { goals: 8, behinds: 14 })
@@ -36,4 +36,18 @@ test "a postponed game counts from the round in which it's made up" {
   season = season_of(2, 1, [Game { ..played(1, 0, 9, 1, 5), timing: :postponed_to(3) }])
   expect tally_after(season, 0, each(1, 2)) == Tally { games_left: 1 }
   expect tally_after(season, 0, 3) == Tally { won: 1, points: 4, score_for: 9, score_against: 5 }
+}
+
+test "deductions add up from their rounds, for their club alone, and may go below zero" {
+  var season = season_of(2, 1, [played(1, 0, 9, 1, 5)])
+  season.deductions = [
+    Deduction { round: 2, club: 0, points: 1 },
+    Deduction { round: 2, club: 0, points: 1 },
+    Deduction { round: 3, club: 0, points: 8 },
+  ]
+  winner = Tally { won: 1, points: 4, score_for: 9, score_against: 5 }
+  expect tally_after(season, 0, 1) == winner
+  expect tally_after(season, 0, 2) == Tally { ..winner, points: 2, deducted: 2 }
+  expect tally_after(season, 0, 3) == Tally { ..winner, points: -6, deducted: 10 }
+  expect tally_after(season, 1, 3) == Tally { lost: 1, score_for: 5, score_against: 9 }
 }
