@@ -2,7 +2,6 @@
 import colors { Color }
 import markup
 import ./history { History }
-import ./ladder { Standing }
 import ./layout { Layout, Point, date_font, margin, name_font }
 import ./lettering { Font }
 import ./palette { Guernsey }
@@ -12,9 +11,9 @@ pub fn guernsey_of(history: History, club: Size) -> Guernsey {
 }
 
 // A club's colors in one round, and on its line from there to the next.
-pub fn guernsey_at(history: History, standing: Standing) -> Guernsey {
-  guernsey = guernsey_of(history, standing.club)
-  if history.shows_as_out(standing) { guernsey.muted() } else { guernsey }
+pub fn guernsey_at(history: History, club: Size, round: Int) -> Guernsey {
+  guernsey = guernsey_of(history, club)
+  if history.shows_as_out(club, round) { guernsey.muted() } else { guernsey }
 }
 
 // This runs across the whole poster, as far as `right`.
@@ -98,8 +97,9 @@ pub fn draw_lines(history: History, layout: Layout) -> Html {
     var moves = List<(Int, Int)>()
     for row, standing in after.rows { moves.push((before.row_of(standing.club), row)) }
     for (from, to) in moves.sorted_by(move => move.0 - move.1) {
-      guernsey = guernsey_at(history, before.rows[from])
-      style: RibbonStyle = if history.shows_as_out(before.rows[from]) { :muted } else { :full }
+      club = before.rows[from].club
+      guernsey = guernsey_at(history, club, before.round)
+      style: RibbonStyle = if history.shows_as_out(club, before.round) { :muted } else { :full }
       ribbons.push(
         draw_ribbon(
           layout.point(before.round, from),

@@ -36,7 +36,7 @@ fn key_entries(history: History) -> List<(Html, Text)> {
     entries.push((diamond, "In the finals on percentage"))
   }
 
-  if history.latest().rows.any(row => history.shows_as_out(row)) {
+  if history.latest().rows.any(row => history.shows_as_out(row.club, history.latest().round)) {
     cross = place(symbols.out_cross(), "key", Point { x: 0, y: -30 })
     entries.push((cross, "Out of the finals, with a faded line from here"))
   }

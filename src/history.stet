@@ -3,16 +3,35 @@ import ./enough_wins { is_fewest_wins }
 import ./ladder {
   Ladder, Standing, best_place, has_each_club_once, is_ranked, ladders_through, worst_place,
 }
-import ./safety { elimination_lasts, is_eliminated, is_out_of_reach, safety_lasts }
+import ./safety { is_eliminated, is_out_of_reach }
 import ./season { ClubId, Round, Season, is_awaited_in }
 import ./tally { is_decided, is_to_come }
 import ./whole_fixture { has_whole_fixture }
 import ./wins_needed { wins_needed }
 
+// A deduction can overturn a club's safety, or let a rival back in. So a club's marks go back from
+// the latest ladder only as far as they've held without a break.
+type Settled { safe_since: Int?, out_since: Int? }
+
+// The first round of the run of trues at the end of `by_round`.
+fn unbroken_since(by_round: [Bool]) -> Int? {
+  rounds_before = by_round.find_last(false).map(at => at + 1) else 0
+  if rounds_before < by_round.size { rounds_before + 1 } else { none }
+}
+
+fn Settled.new(ladders: [Ladder], club: ClubId) -> Settled {
+  standings = ladders.map(ladder => ladder.rows[ladder.row_of(club)])
+  Settled {
+    safe_since: unbroken_since(standings.map(standing => standing.is_safe)),
+    out_since: unbroken_since(standings.map(standing => standing.is_out)),
+  }
+}
+
 pub type History {
   pub readonly season: Season,
   pub readonly ladders: List<Ladder>,
   pub readonly shows_run_home: Bool,
+  settled: List<Settled>,  // by club
 }
   claim @ladders.size >= 1
   claim every at, ladder in @ladders {
@@ -33,7 +52,8 @@ pub fn History.new(
   claim result.shows_run_home == shows_run_home
 
   ladders = ladders_through(season, last_round)
-  History { season, ladders, shows_run_home }
+  settled = List.filled_by(season.clubs.size, club => Settled(ladders, club))
+  History { season, ladders, shows_run_home, settled }
 }
 
 pub fn History.latest(self) -> read Ladder { @ladders[@ladders.size - 1] }
@@ -65,56 +85,18 @@ proof fn games_left_show_all_games(season: Season, ladder: Ladder) {
   }
 }
 
-// The round after which a club's place in the finals became certain.
-pub fn History.safe_since(self, club: ClubId) -> Int? {
-  claim if result is some(since) { 1 <= since <= @ladders.size }
+// The round after which a club's place in the finals became certain, and has stayed so.
+pub fn History.safe_since(self, club: ClubId) -> Int? { @settled[club].safe_since }
 
-  // It's neither early nor late, and the club has been safe in every round since.
-  claim every round in 1..@ladders.size + 1 {
-    is_out_of_reach(@season, club, round) == (result is some(since) and since <= round)
-  }
+// The round after which a club could no longer make the finals, and hasn't been able to since.
+pub fn History.out_since(self, club: ClubId) -> Int? { @settled[club].out_since }
 
-  first = @ladders.first_where(ladder => ladder.rows[ladder.row_of(club)].is_safe)?.round
-  prove every round in 1..@ladders.size + 1 {
-    if first is some(since) and since <= round { is_out_of_reach(@season, club, round) }
-  } by {
-    if first is some(since) { safety_lasts(@season, club, since, round) }
-  }
-
-  prove every round in 1..@ladders.size + 1 {
-    if is_out_of_reach(@season, club, round) { first is some(since) and since <= round }
-  } by {
-    prove @ladders[round - 1].round == round
-  }
-
-  first
+pub fn History.shows_as_safe(self, club: ClubId, round: Int) -> Bool {
+  @safe_since(club) is some(since) and since <= round
 }
 
-// The round after which a club could no longer make the finals.
-pub fn History.out_since(self, club: ClubId) -> Int? {
-  claim if result is some(since) { 1 <= since <= @ladders.size }
-  claim every round in 1..@ladders.size + 1 {
-    is_eliminated(@season, club, round) == (result is some(since) and since <= round)
-  }
-
-  first = @ladders.first_where(ladder => ladder.rows[ladder.row_of(club)].is_out)?.round
-  prove every round in 1..@ladders.size + 1 {
-    if first is some(since) and since <= round { is_eliminated(@season, club, round) }
-  } by {
-    if first is some(since) { elimination_lasts(@season, club, since, round) }
-  }
-
-  prove every round in 1..@ladders.size + 1 {
-    if is_eliminated(@season, club, round) { first is some(since) and since <= round }
-  } by {
-    prove @ladders[round - 1].round == round
-  }
-
-  first
-}
-
-pub fn History.shows_as_out(self, standing: Standing) -> Bool {
-  @shows_run_home and standing.is_out
+pub fn History.shows_as_out(self, club: ClubId, round: Int) -> Bool {
+  @shows_run_home and @out_since(club) is some(since) and since <= round
 }
 
 // A club is `tied` if it's fully tied across the finals line, so that the league has to decide.

@@ -975,3 +975,32 @@ test "the wins needed allow for the points that were deducted" with scenarios {
     """
   with_tool(() => check_printed(file, "--run-home", printed))
 }
+
+// Avoca beats Boort in each of the first `played` of seven rounds, so it's safe from round 4.
+fn one_sided(played: Int, deduction_round: Int, deduction: Str) -> Text {
+  var fixture = ""
+  for round in 1..=7 {
+    fixture += "round {round}\n{if round <= played { "Avoca 2.0 v Boort 1.0" } else { "Avoca v Boort" }}\n"
+    if round == deduction_round { fixture += "deduct: {deduction}\n" }
+  }
+
+  test_league("rounds: 7\nfinals: 1", 2, fixture)
+}
+
+test "a club that a deduction made unsafe is safe from the round that it became so again"
+    with scenarios {
+  file = one_sided(7, 5, "Avoca, 12")
+  with_tool(() => {
+    expect finals_notes(file, "--run-home --round 4") == ["Safe from R4", "Out from R4"]
+    expect finals_notes(file, "--run-home --round 5") == ["Win 1 of 2", "In the hunt"]
+    expect finals_notes(file, "--run-home") == ["Safe from R6", "Out from R6"]
+    expect finals_notes(one_sided(7, 5, "Avoca, 11")) == ["Safe from R4", ""]
+  })
+}
+
+test "a rival's deduction makes a club safe no earlier than its own round" with scenarios {
+  with_tool(() => {
+    expect finals_notes(one_sided(7, 3, "Boort, 100"), "--run-home")
+      == ["Safe from R3", "Out from R3"]
+  })
+}

@@ -38,10 +38,10 @@ const corners = [(19, -15), (19, 15), (-19, -15), (-19, 15)]
 fn draw_marks_of_row(history: History, layout: Layout, ladder: Ladder, row: Size) -> Html {
   standing = ladder.rows[row]
   at = layout.point(ladder.round, row)
-  guernsey = guernsey_at(history, standing)
+  guernsey = guernsey_at(history, standing.club, ladder.round)
   points = "{standing.tally.points}"
   var marks = List<Html>()
-  if standing.is_safe {
+  if history.shows_as_safe(standing.club, ladder.round) {
     marks.push(place(symbols.shield(points, guernsey), "safe", at))
     if history.safe_since(standing.club) == ladder.round {
       marks.push(place(symbols.safe_tag(), "became-safe", at))
@@ -50,7 +50,7 @@ fn draw_marks_of_row(history: History, layout: Layout, ladder: Ladder, row: Size
     marks.push(place(symbols.disc(points, guernsey), "disc", at))
   }
 
-  if history.shows_as_out(standing) and history.out_since(standing.club) == ladder.round {
+  if history.shows_run_home and history.out_since(standing.club) == ladder.round {
     marks.push(place(symbols.out_cross(), "became-out", at))
   }
 

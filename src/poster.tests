@@ -1,7 +1,7 @@
 // These tests read the finished SVG, as a viewer would.
 import ./helpers { played, season_of }
 import ./model { League, RoundNumber, round_count }
-import ./season { Bye, Game, Season }
+import ./season { Bye, Deduction, Game, Season }
 import ./season_file { read_season }
 import ./viewer { Poster }
 
@@ -83,6 +83,33 @@ test "leaders are crowned, and a safe club has a shield from the round that it b
   expect marked(history, "safe") == "2B 3B 3C"
   expect marked(history, "disc") == "1A 1B 1C 1D 2A 2C 2D 3A 3D"
   expect marked(history, "tied") == ""
+}
+
+// B has 12 points after round 3, C 6, A 4 and D 2, until B loses some.
+fn sample_with_deduction(points: Int) -> Season {
+  Season { ..sample(), deductions: [Deduction { round: 3, club: 1, points }] }
+}
+
+test "a deduction that a club can afford leaves its shields alone" {
+  history = History(sample_with_deduction(7), 3)
+  expect marked(history, "became-safe") == "2B 3C"
+  expect marked(history, "safe") == "2B 3B 3C"
+}
+
+test "a deduction that costs a club its safety takes its earlier shields too" {
+  history = History(sample_with_deduction(each(8, 12)), 3)
+  expect not marked(history, each("safe", "became-safe")).contains("B")
+  expect as_svg(History(history.season, 2)) == as_svg(History(sample(), 2))
+}
+
+test "a club that a rival's deduction lets back in has no cross" {
+  var season = sample()
+  season.finals_places = 1
+  expect marked(History(season, 3, true), "became-out") == "2C 2D 3A"
+
+  season.deductions = [Deduction { round: 3, club: 1, points: 8 }]
+  expect marked(History(season, 3, true), "became-out") == "2D 3A 3B"
+  expect marked(History(season, 2, true), "became-out") == "2C 2D"
 }
 
 test "fully tied clubs each have their own disc, and share the lead" {
