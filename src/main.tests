@@ -1004,3 +1004,25 @@ test "a rival's deduction makes a club safe no earlier than its own round" with 
       == ["Safe from R3", "Out from R3"]
   })
 }
+
+test "a deduction that's entered ahead holds back the promises that it could break" with scenarios {
+  round = each(5, 7)
+  with_tool(() => {
+    expect finals_notes(one_sided(4, round, "Avoca, 3"), "--run-home")
+      == ["Safe from R4", "Out from R4"]
+    expect finals_notes(one_sided(4, round, "Avoca, 4"), "--run-home")
+      == ["Win 1 of 3", "In the hunt"]
+    expect finals_notes(one_sided(4, round, "Avoca, 12"), "--run-home")
+      == ["Win 2 of 3", "In the hunt"]
+  })
+}
+
+test "a deduction that's entered ahead isn't shown, and makes no club safe or out" with scenarios {
+  file = one_sided(3, 4, "Boort, 100")
+  options = each("", "--text")
+  with_tool(() => {
+    expect run_command("- {options}", input: file)
+      == run_command("- {options}", input: file.replace("deduct:", "#"))
+    expect finals_notes(file, "--run-home") == ["Win 1 of 4", "In the hunt"]
+  })
+}

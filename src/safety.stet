@@ -1,6 +1,8 @@
 // Decides when a place in the finals is certain, or is lost, from points alone.
 import ./season { ClubId, Game, Rules, Season }
-import ./tally { Tally, earned_points, game_points, is_decided, is_to_come, is_true_tally }
+import ./tally {
+  Tally, deducted_ahead, earned_points, game_points, is_decided, is_to_come, is_true_tally,
+}
 import ./whole_fixture { each_round_left_has_a_listing, has_whole_fixture }
 
 // A league's rules needn't make a win the most valuable result.
@@ -27,9 +29,12 @@ pub fn points_within_reach(tally: Tally, rules: Rules) -> Int {
 }
 
 // A club's points and those for its byes to come, less any penalties for forfeiting all of its
-// remaining games.
+// remaining games, and any deductions that it's known to have coming.
 pub fn points_secured(tally: Tally, rules: Rules) -> Int {
-  tally.points + tally.games_left * min(rules.forfeit_loss, 0) + tally.byes_left * rules.bye
+  tally.points
+    + tally.games_left * min(rules.forfeit_loss, 0)
+    + tally.byes_left * rules.bye
+    - tally.to_be_deducted
 }
 
 // `tallies` has every club's, by its id. A rival that can draw level counts as a threat, since it
@@ -97,6 +102,7 @@ pub spec fn floor(season: Season, club: Int, round: Int) -> Int {
   earned_points(season, club, round)
     + season.games.count(game => is_to_come(game, club, round)) * min(season.rules.forfeit_loss, 0)
     + season.byes.count(bye => bye.club == club and bye.round > round) * season.rules.bye
+    - deducted_ahead(season, club, round)
 }
 
 // `future` is any way that the season could go on. Each game that was still to come after `round`

@@ -1,5 +1,5 @@
 // Adds up one club's results to the end of a round.
-import ./season { ClubId, Game, Outcome, Rules, Season, Side, Total }
+import ./season { ClubId, Game, Outcome, Rules, Season, Side, Total, is_awaited_in }
 
 pub data Tally {
   won: Int = 0,
@@ -13,6 +13,7 @@ pub data Tally {
   score_against: Total = 0,
   games_left: Int = 0,
   byes_left: Int = 0,
+  to_be_deducted: Total = 0,  // in later rounds, as far as that's known
 }
 
 // What a game came to for one of its two clubs.
@@ -89,11 +90,20 @@ pub fn tally_after(season: Season, club: ClubId, round: Int) -> Tally {
   tally.byes = season.byes.count(bye => bye.club == club and bye.round <= round)
   tally.byes_left = season.byes.count(bye => bye.club == club and bye.round > round)
   tally.points += tally.byes * season.rules.bye
+  var later = 0
   for deduction in season.deductions {
-    if deduction.club == club and deduction.round <= round { tally.deducted += deduction.points }
+    if deduction.club != club { continue }
+    if deduction.round <= round {
+      tally.deducted += deduction.points
+    } else {
+      later += deduction.points
+    }
   }
 
   tally.points -= tally.deducted
+
+  // While the next round is unfinished, the later deductions were entered ahead, and so are known.
+  if later > 0 and season.is_waiting_in(round + 1) { tally.to_be_deducted = later }
   tally
 }
 
@@ -101,6 +111,7 @@ pub fn tally_after(season: Season, club: ClubId, round: Int) -> Tally {
 
 pub spec fn is_true_tally(tally: Tally, season: Season, club: Int, round: Int) -> Bool {
   tally.points == earned_points(season, club, round)
+    and tally.to_be_deducted == deducted_ahead(season, club, round)
     and tally.deducted == deducted_points(season, club, round)
     and has_true_scores(tally, season.games, season.rules, club, round)
     and has_true_counts(tally, season.games, club, round)
@@ -194,6 +205,16 @@ pub spec fn earned_points(season: Season, club: Int, round: Int) -> Int {
 
 pub spec fn deducted_points(season: Season, club: Int, round: Int) -> Int {
   season.deductions.sum(lost => if lost.club == club and lost.round <= round {
+    lost.points
+  } else {
+    0
+  })
+}
+
+// The points that a club is already known to lose in later rounds.
+pub spec fn deducted_ahead(season: Season, club: Int, round: Int) -> Int {
+  if not (any game in season.games { is_awaited_in(game, round + 1) }) { return 0 }
+  season.deductions.sum(lost => if lost.club == club and lost.round > round {
     lost.points
   } else {
     0
