@@ -22,6 +22,7 @@ table caption(event: Event) -> Str {
   :bye       => "Bye"
   :forfeit   => "Forfeited"
   :cancelled => "Game cancelled"
+  :deducted  => "Points deducted"
 }
 
 fn key_entries(history: History) -> List<(Html, Text)> {
@@ -44,7 +45,12 @@ fn key_entries(history: History) -> List<(Html, Text)> {
   entries.push(
     (Font { size: 22, weight: :bold }.draw("=", 0, 0, :middle), "Level on points and percentage")
   )
-  for event in Event.all { entries.push((symbols.badge(event), "{caption(event)}")) }
+  has_deduction = history.latest().rows.any(row => row.tally.deducted > 0)
+  for event in Event.all {
+    if event is :deducted and not has_deduction { continue }
+    entries.push((symbols.badge(event), "{caption(event)}"))
+  }
+
   entries
 }
 

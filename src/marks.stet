@@ -1,5 +1,5 @@
-// Marks each club's place in each round: its points, and any lead, tie, finals place or unusual
-// game.
+// Marks each club's place in each round: its points, and any lead, tie, finals place, unusual
+// game or deduction.
 import markup
 import ./chart { guernsey_at }
 import ./history { History }
@@ -28,12 +28,17 @@ pub fn events_of(season: Season, club: ClubId, round: Int) -> List<Event> {
     }
   }
 
+  if season.deductions.any(deduction => deduction.club == club and deduction.round == round) {
+    events.push(:deducted)
+  }
+
   events
 }
 
 // A club can't have both a bye and a postponement in a round, and the games that count in it can be
-// made up, forfeited or cancelled. So it has at most four events, one for each corner.
-const corners = [(19, -15), (19, 15), (-19, -15), (-19, 15)]
+// made up, forfeited or cancelled. So those fit the four corners. If a deduction makes five, it
+// goes on the right, clear of the others and of the next round's.
+const badge_spots = [(19, -15), (19, 15), (-19, -15), (-19, 15), (34, 0)]
 
 fn draw_marks_of_row(history: History, layout: Layout, ladder: Ladder, row: Size) -> Html {
   standing = ladder.rows[row]
@@ -61,8 +66,8 @@ fn draw_marks_of_row(history: History, layout: Layout, ladder: Ladder, row: Size
   }
 
   if ladder.position(standing) == 1 { marks.push(place(symbols.crown(), "leader", at)) }
-  for corner, event in events_of(history.season, standing.club, ladder.round) {
-    (across, down) = corners[corner]
+  for spot, event in events_of(history.season, standing.club, ladder.round) {
+    (across, down) = badge_spots[spot]
     marks.push(place(symbols.badge(event), event.name, Point { x: at.x + across, y: at.y + down }))
   }
 

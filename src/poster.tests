@@ -191,6 +191,48 @@ test "a club can have a mark at every corner" {
     .contains("4A")
 }
 
+test "a deduction has a badge in its round, which the key explains from then on" {
+  var season = sample()
+  season.deductions = List.filled(each(1, 2), Deduction { round: 2, club: 3, points: 1 })
+  expect marked(History(season, 3), "deducted") == "2D"
+  expect as_svg(History(season, each(2, 3))).count(">Points deducted<") == 1
+  expect as_svg(History(season, 1)) == as_svg(History(sample(), 1))
+}
+
+test "a deduction's badge covers nothing, even when every corner is taken" {
+  var file = "league: L\nrounds: 20\nfinals: 1\nwin: 4\ndraw: 2\nclub: A\nclub: B\n"
+  last = each(4, 19, 20)
+  endings = ["A 1.0 v B 0.0", "A v B, A forfeited", "A v B, cancelled"]
+  for round in 1..=20 {
+    game = if round <= 3 {
+      "{endings[round - 1]}, postponed to round {last}"
+    } else {
+      "A v B, postponed"
+    }
+
+    file += "round {round}\n{game}\ndeduct: A, 1\n"
+  }
+
+  poster = Poster(file, 20)
+  spots = poster.svg.with_tag("g").filter(group => not group.with_tag("title").is_empty())
+  expect spots.count(
+    spot => spot.with_tag("g").count(mark => mark.children[0].get("r") == "10") == 5
+  ) == 1
+  expect poster.misprints() == []
+
+  circles =
+    spots.flat_map(spot => spot.with_tag("g")).filter(mark => mark.children[0].tag == "circle")
+  minus_signs = circles.filter(mark => mark.get("class") == "deducted")
+  expect minus_signs.size == 20
+  for badge in minus_signs {
+    (x, y) = badge.point()
+    expect badge.with_tag("text")[0].text == "−"
+    expect circles.count(
+      mark => (mark.point().0 - x).pow(2) + (mark.point().1 - y).pow(2) <= 20 * 20
+    ) == 1
+  }
+}
+
 test "the table has the latest figures, in the order that the lines end" {
   figures = between(as_svg(History(sample(), 3)), `class="table"`, "</g>")[0]
   cells = between(figures, "<text", "</text>").map(cell => "{cell.cut('>').1 else ""}")

@@ -13,6 +13,7 @@ pub table Event | letter: Str | color: Color {
   bye           | "B"         | palette.faint_ink
   forfeit       | "F"         | palette.ink
   cancelled     | "C"         | palette.blue
+  deducted      | "−"         | palette.red
 }
 
 pub fn place(shape: Html, kind: Str, at: Point) -> Html {
