@@ -1,13 +1,14 @@
 // The key to the marks, any run home, the league's rules, and a note on each game that didn't go to
-// plan.
+// plan and on each deduction.
 import markup
+import unicode
 import unicode/wrapping
 import ./history { History }
 import ./layout { Point, margin }
 import ./lettering { Font }
 import ./palette { Guernsey }
 import ./run_home_panel { Panel }
-import ./season { Game, Season }
+import ./season { Deduction, Game, Season }
 import ./symbols { Event, place }
 
 const font = Font { size: 17 }
@@ -100,6 +101,44 @@ fn game_note(season: Season, game: Game, round: Int) -> Text? {
   "Round {game.round}: {home} v {away} was {events.join(", and ")}."
 }
 
+fn deduction_note(season: Season, deduction: Deduction) -> Text {
+  club = season.clubs[deduction.club].name
+  points = if deduction.points == 1 { "1 point" } else { "{deduction.points} points" }
+  reason = if deduction.reason.is_empty() { "" } else { " ({deduction.reason})" }
+  "Round {deduction.round}: {club} lost {points}{reason}."
+}
+
+// Puts line feeds in a word that's wider than `room`, such as a web address in a reason.
+fn broken_to_fit(word: Str, room: Int) -> Text {
+  if font.width(word) <= room { return word }
+
+  var text = "", used = 0
+  for letter in unicode.graphemes(word) {
+    width = font.width(letter)
+    if used + width > room {
+      text.add("\n")
+      used = 0
+    }
+
+    text.add(letter)
+    used += width
+  }
+
+  text
+}
+
+// In order of round, with a round's games before its deductions.
+fn interruptions(season: Season, round: Int, room: Int) -> List<Text> {
+  var notes = season.games.filter_map(game => (game.round, try game_note(season, game, round)))
+  for deduction in season.deductions {
+    if deduction.round > round { continue }
+    note = deduction_note(season, deduction)
+    notes.push((deduction.round, note.words().map(word => broken_to_fit(word, room)).join(" ")))
+  }
+
+  notes.sorted_by(note => note.0).map(note => note.1)
+}
+
 // It's drawn downward, and `bottom` is where the next part goes.
 pub type Footer { parts: List<Html> = [], pub readonly bottom: Int, width: Int }
 
@@ -121,15 +160,18 @@ fn Footer.add_key(edit self, history: History) {
   @bottom += key_line_height
 }
 
+fn Footer.column_count(self) -> Int { max(@width / narrowest_column, 1) }
+
+fn Footer.column_width(self) -> Int { @width / @column_count() }
+
 // The notes run down one column and then the next.
 fn Footer.add_notes(edit self, title: Str, notes: [Text]) {
   if notes.is_empty() { return }
 
   @parts.push(title_font.draw(title, margin, @bottom + 34))
   top = @bottom + 62
-  columns = max(@width / narrowest_column, 1)
-  column_width = @width / columns
-  per_column = notes.size.ceil_div(columns)
+  column_width = @column_width()
+  per_column = notes.size.ceil_div(@column_count())
   var y = top
   for at, note in notes {
     if at % per_column == 0 { y = top }
@@ -153,7 +195,7 @@ pub fn Footer.new(history: History, top: Int, width: Int) -> Footer {
   footer.add_notes("THE RULES", rules_notes(season) + run_home_notes(history))
   footer.add_notes(
     "INTERRUPTIONS",
-    season.games.filter_map(game => game_note(season, game, history.latest().round)),
+    interruptions(season, history.latest().round, footer.column_width()),
   )
   footer
 }

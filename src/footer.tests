@@ -122,3 +122,49 @@ test "the key says what each shape and letter stands for" {
     "circle C: Game cancelled",
   ]
 }
+
+// Three rounds, with the given lines above the first game, which was cancelled, and below the last.
+fn three_rounds(first: Str, last: Str) -> Text {
+  heading = "league: L\nrounds: 3\nfinals: 1\nwin: 4\ndraw: 2\nclub: Avoca\nclub: Boort\n"
+  middle = "round 2\nBoort v Avoca, postponed\nround 3\nAvoca 1.0 v Boort 2.0\n"
+  "{heading}round 1\n{first}\nAvoca v Boort, cancelled\n{middle}{last}"
+}
+
+test "each deduction on the chart has a note among the interruptions, in order of round" {
+  file = three_rounds(
+    "deduct: boort, 4, ineligible player\ndeduct: Avoca, 1\ndeduct: Avoca, 1",
+    "deduct: Boort, 1000000, Salary cap, second breach",
+  )
+  earlier = [
+    "Round 1: Avoca v Boort was cancelled.",
+    "Round 1: Boort lost 4 points (ineligible player).",
+    "Round 1: Avoca lost 1 point.",
+    "Round 1: Avoca lost 1 point.",
+    "Round 2: Boort v Avoca was postponed, with no new date.",
+  ].join(" ")
+  expect section(Poster(file, 2), "INTERRUPTIONS") == earlier
+  expect section(Poster(file, 3), "INTERRUPTIONS")
+    == "{earlier} Round 3: Boort lost 1000000 points (Salary cap, second breach)."
+}
+
+test "a reason can't break the markup" {
+  expect section(Poster(three_rounds("", "deduct: Boort, 2, </text> & co"), 3), "INTERRUPTIONS")
+      ?.ends_with("(&lt;/text&gt; &amp; co).")
+    == true
+}
+
+type Repeats = Int where 1 <= it <= 400
+
+test "a long reason is all there, and runs into nothing, even if it has no spaces" (
+  repeats: Repeats,
+) {
+  for piece in ["late team sheet ", "W", "x/", "資格"] {
+    reason = piece.repeat(repeats).trim()
+    line = "deduct: Boort, 2, {reason}"
+    poster = Poster(three_rounds(line, line), 3)
+    expect poster.misprints() == []
+
+    notes = section(poster, "INTERRUPTIONS") else panic("there are notes")
+    expect notes.replace(" ", "").count("lost2points({reason.replace(" ", "")}).") == 2
+  }
+}
