@@ -45,8 +45,7 @@ test "an earlier round's run home is the one that was printed at the time" (
   other: League,
   past: RoundNumber,
 ) {
-  var changed = copy league
-  for at in past..round_count { changed.fates[at] = other.fates[at] }
+  changed = league.with_future_of(other, past)
   at_the_time = as_text(History(read_season(league.file(played: past)), past, true))
   expect as_text(History(read_season(league.file()), past, true)) == at_the_time
   expect as_text(History(read_season(changed.file()), past, true)) == at_the_time

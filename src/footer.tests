@@ -97,8 +97,17 @@ test "the notes tell of each interruption up to the poster's round" (
   league: League,
   last: RoundNumber,
 ) {
-  games = league.fixtures().filter(game => game.round <= last)
-  notes = games.filter_map(game => expected_note(game, last))
+  var notes = List<Text>()
+  for round in 1..=last {
+    games = league.fixtures().filter(game => game.round == round)
+    notes.append(games.filter_map(game => expected_note(game, last)))
+    for lost in league.deductions().filter(lost => lost.round == round) {
+      points = "{lost.points} point{if lost.points > 1 { "s" } else { "" }}"
+      reason = lost.reason.map(words => " ({words})") else ""
+      notes.push("Round {round}: {names[lost.club]} lost {points}{reason}.")
+    }
+  }
+
   expected: Text? = if notes.is_empty() { none } else { notes.join(" ") }
   expect section(Poster(league.file(), last), "INTERRUPTIONS") == expected
 }

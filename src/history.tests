@@ -13,6 +13,7 @@ fn as_row(ladder: Ladder, standing: Standing) -> Row {
       washouts: tally.cancelled,
       byes: tally.byes,
       points: tally.points,
+      deducted: tally.deducted,
       scored: tally.score_for,
       conceded: tally.score_against,
       to_play: tally.games_left,
@@ -59,7 +60,12 @@ test "a club that's out stays out, and ends below the finals places" (league: Le
     since = history.out_since(standing.club) else continue
     expect final.position(standing) > league.finals()
     for ladder in history.ladders {
-      expect ladder.rows[ladder.row_of(standing.club)].is_out == (ladder.round >= since)
+      is_out = ladder.rows[ladder.row_of(standing.club)].is_out
+      is_reprieved = league.clubs().any(rival => {
+        rival != standing.club and league.deducted(rival, ladder.round + 1, since - 1) > 0
+      })
+
+      if not is_reprieved { expect is_out == (ladder.round >= since) }
     }
   }
 }
@@ -74,7 +80,26 @@ test "a club that gets the wins that it was told to is safe at the end" (league:
         some(:needs_wins(wins)) = history.prospect(standing) else continue
         ending = final.rows[final.row_of(standing.club)]
         expect 1 <= wins <= standing.tally.games_left
+        if league.deducted(standing.club, round + 1) > 0 { continue }
         expect ending.is_safe or ending.tally.won < standing.tally.won + wins
+      }
+    }
+  }
+}
+
+test "every promise is kept if the deductions to come were already in the file" (league: League) {
+  for variant in [league.finished(), league.finished().with_usual_points()] {
+    final = variant.ladders(round_count)[round_count - 1]
+    for played in 1..round_count {
+      season = read_season(variant.file(played, is_ahead: true))
+      history = History(season, season.finished_rounds(), shows_run_home: true)
+      for standing in history.latest().rows {
+        ending = final.first_where(row => row.club == standing.club) else panic("it has a row")
+        if history.safe_since(standing.club) is not none { expect ending.last <= league.finals() }
+        if history.out_since(standing.club) is not none { expect ending.first > league.finals() }
+        if history.prospect(standing) is some(:needs_wins(wins)) {
+          expect ending.is_safe or ending.record.won < standing.tally.won + wins
+        }
       }
     }
   }
@@ -85,8 +110,7 @@ test "later results don't change an earlier ladder" (
   other: League,
   past: RoundNumber,
 ) {
-  var changed = copy league
-  for at in past..round_count { changed.fates[at] = other.fates[at] }
+  changed = league.with_future_of(other, past)
   expect History(read_season(league.file()), round_count).ladders[..past]
     == History(read_season(changed.file()), round_count).ladders[..past]
 }

@@ -1,7 +1,8 @@
 // Compares the marks with the model, on generated seasons. A mark means what the poster's own key
 // says that its shape means.
 import ./model {
-  League, RoundNumber, body_color, first_out_round, first_safe_round, names, round_count,
+  League, RoundNumber, body_color, first_out_round, first_safe_round, is_marked_out, is_marked_safe,
+  names, round_count,
 }
 import ./viewer { Element, Poster, faded }
 
@@ -40,6 +41,7 @@ fn drawn_spots(poster: Poster) -> List<Spot> {
 fn expected_events(league: League, club: Int, round: Int) -> Set<Text> {
   var events = Set<Text>()
   if league.has_bye(club, round) { events.add("Bye") }
+  if league.deducted(club, round, round) > 0 { events.add("Points deducted") }
   for game in league.fixtures() {
     if club != game.home and club != game.away { continue }
     due = game.counted.map(counted => counted.0)
@@ -66,8 +68,13 @@ fn expected_spots(league: League, last: Int, run_home: Bool = false) -> List<Spo
   for round in 1..=last {
     for at, row in ladders[round - 1] {
       var marks = expected_events(league, row.club, round).keys()
-      shape = if row.is_safe { "Safe in the finals" } else { "Premiership points" }
-      color = if run_home and row.is_out {
+      shape = if is_marked_safe(ladders, row.club, round) {
+        "Safe in the finals"
+      } else {
+        "Premiership points"
+      }
+
+      color = if run_home and is_marked_out(ladders, row.club, round) {
         faded(body_color(row.club))
       } else {
         body_color(row.club)
@@ -121,6 +128,25 @@ test "without the run home, the key has no cross" (league: League) {
     .all(entry => entry.1 != out_caption)
 }
 
+test "the key has the minus badge just when the chart does" (league: League, last: RoundNumber) {
+  expect Poster(league.file(), last).key().count(entry => entry.1 == "Points deducted")
+    == Int(league.deductions().any(lost => lost.round <= last))
+}
+
+test "a final poster has no shield for a club that missed out, and no cross for one that didn't" (
+  league: League,
+) {
+  finished = league.with_usual_points().finished()
+  ladders = finished.ladders(round_count)
+  for spot in drawn_spots(Poster(finished.file(), round_count, run_home: true)) {
+    club = ladders[spot.place.0 - 1][spot.place.1 - 1].club
+    ending =
+      ladders[round_count - 1].first_where(row => row.club == club) else panic("it has a row")
+    if spot.marks.any(mark => mark.starts_with("Safe in")) { expect ending.last <= league.finals() }
+    if spot.marks.has(out_caption) { expect ending.first > league.finals() }
+  }
+}
+
 test "once the season is over, the marks show just which clubs have a finals place of their own" (
   league: League,
 ) {
@@ -149,9 +175,12 @@ test "every mark is on its club's disc, and no badge hides another" (
   for group in spot_groups(Poster(league.file(), last)) {
     marks = group.with_tag("g")
     (x, y) = marks[0].point()
-    expect marks.all(mark => (mark.point().0 - x).abs() < 20 and (mark.point().1 - y).abs() < 20)
-
     badges = marks[1..].filter(mark => mark.children[0].tag == "circle").map(mark => mark.point())
+
+    // Only four fit on the disc, so a fifth goes just to its right.
+    outside =
+      marks.map(mark => mark.point()).filter(at => (at.0 - x).abs() >= 20 or (at.1 - y).abs() >= 20)
+    expect outside == if badges.size == 5 { [(x + 34, y)] } else { [] }
     expect Set.of(badges).size == badges.size and not badges.has((x, y))
   }
 }

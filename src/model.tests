@@ -14,6 +14,12 @@ type Delay = Int where 1 <= it < round_count
 pub type Ending = kicked(Small, Small, Small, Small) | home_forfeit | away_forfeit | washout
 pub type Fate = on_time(Ending) | delayed(Delay, Ending) | never_played
 
+type Forgone = Int where 1 <= it <= 9
+pub data Sanction { round: RoundNumber, club: u8, points: Forgone, has_reason: Bool }
+
+// Many seasons have no deductions at all.
+pub type Conduct = clean | sanctioned([Sanction?; 5])
+
 pub data League {
   club_count: ClubCount,
   places: Places,
@@ -25,6 +31,7 @@ pub data League {
   forfeit_win: Points,
   forfeit_loss: Penalty,
   fates: [[Fate; 3]; round_count],  // of each game in each round
+  conduct: Conduct,
 }
 
 pub const names: List<Text> = ["Nhill", "Sea Lake", "Avoca", "Wyche", "Boort", "Donald"]
@@ -78,6 +85,44 @@ pub fn League.has_bye(self, club: Int, round: Int) -> Bool {
   @club_count % 2 == 1 and (round - 1) % @club_count == club
 }
 
+pub data Deduction { round: Int, club: Int, points: Int, reason: Text? }
+
+pub fn League.deductions(self) -> List<Deduction> {
+  :sanctioned(sanctions) = @conduct else return []
+  sanctions.filter_map(entry => {
+    sanction = try entry
+    Deduction {
+      round: sanction.round,
+      club: Int(sanction.club) % @club_count,
+      points: sanction.points,
+      reason: if sanction.has_reason { "Melee, at half time" } else { none },
+    }
+  })
+}
+
+// The points that a club loses in the rounds from `first` to `last`.
+pub fn League.deducted(self, club: Int, first: Int, last: Int = round_count) -> Int {
+  @deductions()
+    .filter(lost => lost.club == club and first <= lost.round <= last)
+    .sum(lost => lost.points)
+}
+
+// The same season up to round `past`, with other games and other deductions after it.
+pub fn League.with_future_of(self, other: League, past: Int) -> League {
+  var league = copy self
+  for at in past..round_count { league.fates[at] = other.fates[at] }
+
+  var sanctions: [Sanction?; 5] = if @conduct is :sanctioned(own) { own } else { [none; 5] }
+  others: [Sanction?; 5] = if other.conduct is :sanctioned(theirs) { theirs } else { [none; 5] }
+  for at, later in others {
+    if sanctions[at] is some(sanction) and sanction.round <= past { continue }
+    sanctions[at] = if later is some(sanction) and sanction.round > past { later } else { none }
+  }
+
+  league.conduct = :sanctioned(sanctions)
+  league
+}
+
 pub fn Fixture.ending_by(self, round: Int) -> Ending? {
   (due, ending) = try @counted
   if due <= round { ending } else { none }
@@ -103,8 +148,9 @@ fn Fixture.line(self, played: Int) -> Text {
   }
 }
 
-// The file as the secretary had it after `played` rounds.
-pub fn League.file(self, played: Int = round_count) -> Text {
+// The file as the secretary had it after `played` rounds. It has the later rounds' deductions only
+// if they were entered ahead.
+pub fn League.file(self, played: Int = round_count, is_ahead: Bool = false) -> Text {
   var text = "league: Wimmera\nseason: 1999\nrounds: {round_count}\nfinals: {@finals()}\n"
   text += "win: {@win}\ndraw: {@draw}\nloss: {@loss}\nbye: {@bye}\ncancelled: {@washout}\n"
   text += "forfeit win: {@forfeit_win}\nforfeit loss: {@forfeit_loss}\nforfeit score: 6-1\n"
@@ -115,6 +161,12 @@ pub fn League.file(self, played: Int = round_count) -> Text {
 
   for round in 1..=round_count {
     text += "round {round}{date(round).map(day => ": {day}") else ""}\n"
+    for lost in @deductions() {
+      if lost.round != round or (round > played and not is_ahead) { continue }
+      reason = lost.reason.map(words => ", {words}") else ""
+      text += "deduct: {names[lost.club]}, {lost.points}{reason}\n"
+    }
+
     for game in @fixtures() {
       if game.round == round { text += "{game.line(played)}\n" }
     }
@@ -134,6 +186,7 @@ pub data Record {
   washouts: Int = 0,
   byes: Int = 0,
   points: Int = 0,
+  deducted: Int = 0,
   scored: Int = 0,
   conceded: Int = 0,
   to_play: Int = 0,
@@ -161,7 +214,8 @@ fn League.record(self, club: Int, round: Int) -> Record {
     if bye_round <= round { record.byes += 1 } else { record.byes_to_come += 1 }
   }
 
-  record.points = record.byes * @bye
+  record.deducted = @deducted(club, 1, round)
+  record.points = record.byes * @bye - record.deducted
   for game in @fixtures() {
     if club != game.home and club != game.away { continue }
     ending = game.ending_by(round) else {
@@ -291,13 +345,25 @@ pub fn Record.percentage(self) -> Text {
   "{hundredths / 100}.{hundredths / 10 % 10}{hundredths % 10}"
 }
 
-// The first round on these ladders in which a club is safe.
+// The first round on these ladders from which a club is safe on them all.
 pub fn first_safe_round(ladders: [List<Row>], club: Int) -> Int? {
-  ladders.find_where(rows => rows.any(row => row.club == club and row.is_safe)).map(at => at + 1)
+  List.filled_by(ladders.size, at => at + 1).first_where(round => {
+    ladders[round - 1..].all(rows => rows.any(row => row.club == club and row.is_safe))
+  })
 }
 
 pub fn first_out_round(ladders: [List<Row>], club: Int) -> Int? {
-  ladders.find_where(rows => rows.any(row => row.club == club and row.is_out)).map(at => at + 1)
+  List.filled_by(ladders.size, at => at + 1).first_where(round => {
+    ladders[round - 1..].all(rows => rows.any(row => row.club == club and row.is_out))
+  })
+}
+
+pub fn is_marked_safe(ladders: [List<Row>], club: Int, round: Int) -> Bool {
+  first_safe_round(ladders, club) is some(first) and first <= round
+}
+
+pub fn is_marked_out(ladders: [List<Row>], club: Int, round: Int) -> Bool {
+  first_out_round(ladders, club) is some(first) and first <= round
 }
 
 pub fn League.is_over(self, round: Int) -> Bool {
@@ -356,11 +422,12 @@ pub fn League.table(self, round: Int, run_home: Bool = false) -> List<TableColum
     ("For", records.map(record => "{record.scored}")),
     ("Agst", records.map(record => "{record.conceded}")),
     ("%", records.map(record => record.percentage())),
+    ("Ded", records.map(record => "{record.deducted}")),
     ("Pts", records.map(record => "{record.points}")),
     ("Finals", notes),
   ]
   columns
-    .filter(((title, cells)) => not (title is "C" | "B" and cells.all(cell => cell == "0")))
+    .filter(((title, cells)) => not (title is "C" | "B" | "Ded" and cells.all(cell => cell == "0")))
     .map(((title, cells)) => TableColumn { title, cells })
 }
 

@@ -297,8 +297,7 @@ test "an earlier round's poster is the one that was drawn at the time" (
   other: League,
   past: RoundNumber,
 ) {
-  var changed = copy league
-  for at in past..round_count { changed.fates[at] = other.fates[at] }
+  changed = league.with_future_of(other, past)
   for run_home in [false, true] {
     at_the_time = as_svg(History(read_season(league.file(played: past)), past, run_home))
     expect as_svg(History(read_season(league.file()), past, run_home)) == at_the_time

@@ -151,7 +151,10 @@ test "a slip in any line of the fixture is refused" (
   expect complaint(lines.join("\n")) == "accepted"
 
   first = lines.find_where(line => line.starts_with("round 1")) else panic("there's a round 1")
-  at = first + Int(choice) % (lines.size - first)
+  fixture = List
+    .filled_by(lines.size - first, below => first + below)
+    .filter(index => not lines[index].starts_with("deduct:"))
+  at = fixture[Int(choice) % fixture.size]
   line = lines.remove(at)
   match slip {
     :lost => {}
