@@ -1,10 +1,11 @@
 // What it means for some number of wins to be enough, and why a club that gets them is then safe. A
 // game that the club doesn't win is a slip.
 import ./safety {
-  best_result, bounds_only_narrow, ceiling, floor, games_continue, is_continuation, is_out_of_reach,
+  best_result, bounds_only_narrow, ceiling, deductions_only_grow, floor, games_continue,
+  has_no_new_deduction, is_continuation, is_out_of_reach,
 }
 import ./season { Game, Rules, Season }
-import ./tally { game_points, is_to_come, is_won }
+import ./tally { deducted_ahead, game_points, is_to_come, is_won }
 
 pub spec fn games_left(games: [Game], club: Int, round: Int) -> Int {
   games.count(game => is_to_come(game, club, round))
@@ -115,7 +116,7 @@ spec fn wins_over(games: [Game], club: Int, rival: Int, round: Int) -> Int {
   games.count(game => is_won(game, club, round) and opponent(game, club) == rival)
 }
 
-// However the season goes on, a club that has had those wins is found safe.
+// However the season goes on, a club that has had those wins, and no new deduction, is found safe.
 pub proof fn enough_wins_make_a_club_safe(
   season: Season,
   club: Int,
@@ -125,6 +126,7 @@ pub proof fn enough_wins_make_a_club_safe(
   later: Int,
 ) {
   require wins_will_do(season, club, round, wins), wins >= 0
+  require has_no_new_deduction(future, season, club, round, later)
   require is_continuation(future, season, round), later >= round
   require future.clubs.size == season.clubs.size, future.finals_places == season.finals_places
   require wins_of(future.games, club, later) >= wins_of(season.games, club, round) + wins
@@ -235,6 +237,7 @@ proof fn threats_take_slips(
 ) {
   require is_continuation(future, season, round), later >= round
   require wins_of(future.games, club, later) >= wins_of(season.games, club, round) + wins
+  require has_no_new_deduction(future, season, club, round, later)
 
   spec slips = slips_made(season.games, club, rival, round, future.games, later)
   claim slips >= 0
@@ -246,6 +249,7 @@ proof fn threats_take_slips(
   defeats_lower_the_ceiling(season.games, season.rules, club, rival, round, future.games, later)
   byes_only_pass(season, club, round, later)
   byes_only_pass(season, rival, round, later)
+  deductions_only_grow(future, rival, round, later)
   spec defeats =
     wins_over(future.games, club, rival, later) - wins_over(season.games, club, rival, round)
   prove floor(future, club, later) >= floor(season, club, round) + wins * least_gain(season.rules)
@@ -310,8 +314,8 @@ proof fn defeats_lower_the_ceiling(
   }
 }
 
-// Two seasons differ only in what was still to come after a round. Then a club needs the same wins
-// after that round in both.
+// Two seasons differ only in what was still to come after a round, and not in the deductions that
+// were known ahead. Then a club needs the same wins after that round in both.
 pub proof fn wins_needed_hide_later_results(
   a: Season,
   b: Season,
@@ -321,6 +325,10 @@ pub proof fn wins_needed_hide_later_results(
 ) {
   require is_continuation(a, b, round), is_continuation(b, a, round)
   require a.clubs.size == b.clubs.size, a.finals_places == b.finals_places
+  require every rival: Int {
+    deducted_ahead(a, rival, round) == deducted_ahead(b, rival, round)
+  }
+
   claim is_fewest_wins(answer, a, club, round) == is_fewest_wins(answer, b, club, round)
 
   rival_is_the_same(a, b, round, club, club)
@@ -337,6 +345,7 @@ pub proof fn wins_needed_hide_later_results(
 
 proof fn rival_is_the_same(a: Season, b: Season, round: Int, club: Int, rival: Int) {
   require is_continuation(a, b, round), is_continuation(b, a, round)
+  require deducted_ahead(a, rival, round) == deducted_ahead(b, rival, round)
   claim floor(a, rival, round) == floor(b, rival, round)
     and ceiling(a, rival, round) == ceiling(b, rival, round)
   claim games_left(a.games, club, round) == games_left(b.games, club, round)

@@ -15,16 +15,58 @@ type Settled { safe_since: Int?, out_since: Int? }
 
 // The first round of the run of trues at the end of `by_round`.
 fn unbroken_since(by_round: [Bool]) -> Int? {
+  claim if result is some(since) { 1 <= since <= by_round.size }
+  claim if result is some(since) {
+    (every at in since - 1..by_round.size { by_round[at] })
+      and (since == 1 or not by_round[since - 2])
+  } else {
+    by_round.size == 0 or not by_round[by_round.size - 1]
+  }
+
   rounds_before = by_round.find_last(false).map(at => at + 1) else 0
   if rounds_before < by_round.size { rounds_before + 1 } else { none }
 }
 
-fn Settled.new(ladders: [Ladder], club: ClubId) -> Settled {
-  standings = ladders.map(ladder => ladder.rows[ladder.row_of(club)])
-  Settled {
-    safe_since: unbroken_since(standings.map(standing => standing.is_safe)),
-    out_since: unbroken_since(standings.map(standing => standing.is_out)),
+// The club has been safe in every round from `answer` to `last`, and wasn't in the one before.
+// It's none if the club isn't safe after `last`.
+spec fn is_safe_since(answer: Int?, season: Season, club: Int, last: Int) -> Bool {
+  since = answer else return not is_out_of_reach(season, club, last)
+  1 <= since <= last
+    and (every round in since..last + 1 { is_out_of_reach(season, club, round) })
+    and (since == 1 or not is_out_of_reach(season, club, since - 1))
+}
+
+spec fn is_out_since(answer: Int?, season: Season, club: Int, last: Int) -> Bool {
+  since = answer else return not is_eliminated(season, club, last)
+  1 <= since <= last
+    and (every round in since..last + 1 { is_eliminated(season, club, round) })
+    and (since == 1 or not is_eliminated(season, club, since - 1))
+}
+
+spec fn is_settled(settled: Settled, season: Season, club: Int, last: Int) -> Bool {
+  is_safe_since(settled.safe_since, season, club, last)
+    and is_out_since(settled.out_since, season, club, last)
+}
+
+fn Settled.new(season: Season, ladders: [Ladder], club: ClubId) -> Settled {
+  proved require ladders.size >= 1
+  proved require every at, ladder in ladders {
+    ladder.round == at + 1 and is_ranked(ladder, season)
   }
+
+  claim is_settled(result, season, club, ladders.size)
+
+  standings = ladders.map(ladder => ladder.rows[ladder.row_of(club)])
+  safe = standings.map(standing => standing.is_safe)
+  out = standings.map(standing => standing.is_out)
+  prove every round in 1..ladders.size + 1 {
+    safe[round - 1] == is_out_of_reach(season, club, round)
+      and out[round - 1] == is_eliminated(season, club, round)
+  } by {
+    prove ladders[round - 1].round == round
+  }
+
+  Settled { safe_since: unbroken_since(safe), out_since: unbroken_since(out) }
 }
 
 pub type History {
@@ -37,6 +79,8 @@ pub type History {
   claim every at, ladder in @ladders {
     ladder.round == at + 1 and is_ranked(ladder, @season) and has_each_club_once(ladder, @season)
   }
+  claim @settled.size == @season.clubs.size
+  claim every club, settled in @settled { is_settled(settled, @season, club, @ladders.size) }
   // A round that's only partly played is never shown.
   claim every game in @season.games {
     every round in 1..@ladders.size + 1 { not is_awaited_in(game, round) }
@@ -52,7 +96,7 @@ pub fn History.new(
   claim result.shows_run_home == shows_run_home
 
   ladders = ladders_through(season, last_round)
-  settled = List.filled_by(season.clubs.size, club => Settled(ladders, club))
+  settled = List.filled_by(season.clubs.size, club => Settled(season, ladders, club))
   History { season, ladders, shows_run_home, settled }
 }
 
@@ -86,16 +130,34 @@ proof fn games_left_show_all_games(season: Season, ladder: Ladder) {
 }
 
 // The round after which a club's place in the finals became certain, and has stayed so.
-pub fn History.safe_since(self, club: ClubId) -> Int? { @settled[club].safe_since }
+pub fn History.safe_since(self, club: ClubId) -> Int? {
+  claim is_safe_since(result, @season, club, @ladders.size)
+
+  @settled[club].safe_since
+}
 
 // The round after which a club could no longer make the finals, and hasn't been able to since.
-pub fn History.out_since(self, club: ClubId) -> Int? { @settled[club].out_since }
+pub fn History.out_since(self, club: ClubId) -> Int? {
+  claim is_out_since(result, @season, club, @ladders.size)
+
+  @settled[club].out_since
+}
 
 pub fn History.shows_as_safe(self, club: ClubId, round: Int) -> Bool {
+  claim if 1 <= round <= @ladders.size {
+    result == every later in round..@ladders.size + 1 { is_out_of_reach(@season, club, later) }
+  }
+
   @safe_since(club) is some(since) and since <= round
 }
 
 pub fn History.shows_as_out(self, club: ClubId, round: Int) -> Bool {
+  claim if 1 <= round <= @ladders.size {
+    result
+      == (@shows_run_home
+        and every later in round..@ladders.size + 1 { is_eliminated(@season, club, later) })
+  }
+
   @shows_run_home and @out_since(club) is some(since) and since <= round
 }
 

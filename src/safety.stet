@@ -1,7 +1,8 @@
 // Decides when a place in the finals is certain, or is lost, from points alone.
-import ./season { ClubId, Game, Rules, Season }
+import ./season { ClubId, Game, Rules, Season, is_awaited_in }
 import ./tally {
-  Tally, deducted_ahead, earned_points, game_points, is_decided, is_to_come, is_true_tally,
+  Tally, deducted_ahead, deducted_points, earned_points, game_points, is_decided, is_to_come,
+  is_true_tally,
 }
 import ./whole_fixture { each_round_left_has_a_listing, has_whole_fixture }
 
@@ -106,11 +107,52 @@ pub spec fn floor(season: Season, club: Int, round: Int) -> Int {
 }
 
 // `future` is any way that the season could go on. Each game that was still to come after `round`
-// may have any outcome or none, at any time.
+// may have any outcome or none, at any time, and later rounds may have any deductions.
 pub spec fn is_continuation(future: Season, season: Season, round: Int) -> Bool {
   future.rules == season.rules
     and future.byes == season.byes
     and games_continue(future.games, season.games, round)
+    and every club: Int {
+      deducted_points(future, club, round) == deducted_points(season, club, round)
+    }
+}
+
+// By `later`, the club has lost, or is known to lose, no more than was known after `round`. No
+// promise could survive whatever the league may yet deduct.
+pub spec fn has_no_new_deduction(
+  future: Season,
+  season: Season,
+  club: Int,
+  round: Int,
+  later: Int,
+) -> Bool {
+  deducted_points(future, club, later) + deducted_ahead(future, club, later)
+    <= deducted_points(season, club, round) + deducted_ahead(season, club, round)
+}
+
+pub spec fn rivals_have_no_new_deduction(
+  future: Season,
+  season: Season,
+  club: Int,
+  round: Int,
+  later: Int,
+) -> Bool {
+  every rival in 0..season.clubs.size {
+    rival == club or has_no_new_deduction(future, season, rival, round, later)
+  }
+}
+
+// After the last finished round, no deduction that's in the file is new, whichever round it's in.
+pub proof fn deductions_in_the_file_are_known(
+  season: Season,
+  club: Int,
+  round: Int,
+  future: Season,
+  later: Int,
+) {
+  require future.deductions == season.deductions
+  require any game in season.games { is_awaited_in(game, round + 1) }
+  claim has_no_new_deduction(future, season, club, round, later)
 }
 
 pub spec fn games_continue(future: [Game], games: [Game], round: Int) -> Bool {
@@ -141,6 +183,7 @@ pub proof fn safe_clubs_make_the_finals(
   later: Int,
 ) {
   require is_out_of_reach(season, club, round), 0 <= club < season.clubs.size
+  require has_no_new_deduction(future, season, club, round, later)
   require is_continuation(future, season, round), later >= round >= 0
   require has_whole_fixture(future), future.clubs.size == season.clubs.size
   require later == future.round_dates.size or not bye_beats_every_game(future.rules)
@@ -169,6 +212,7 @@ pub proof fn eliminated_clubs_miss_the_finals(
   later: Int,
 ) {
   require is_eliminated(season, club, round), 0 <= club < season.clubs.size
+  require rivals_have_no_new_deduction(future, season, club, round, later)
   require is_continuation(future, season, round), later >= round >= 0
   require has_whole_fixture(future), future.clubs.size == season.clubs.size
   require later == future.round_dates.size or not bye_beats_every_game(future.rules)
@@ -205,9 +249,10 @@ proof fn clubs_ahead_are_threats(season: Season, club: Int, rival: Int, round: I
   prove own_byes <= games + byes
 }
 
-// A club that's been found safe is found safe in every later round too.
+// A club that's been found safe is found safe in every later round too, until it has a new
+// deduction.
 pub proof fn safety_lasts(season: Season, club: Int, round: Int, later: Int) {
-  require later >= round
+  require later >= round, has_no_new_deduction(season, season, club, round, later)
   claim if is_out_of_reach(season, club, round) { is_out_of_reach(season, club, later) }
 
   bounds_only_narrow(season, club, round, season, later)
@@ -218,14 +263,15 @@ pub proof fn safety_lasts(season: Season, club: Int, round: Int, later: Int) {
   }
 }
 
-// A club that's been found out is found out in every later round too.
+// A club that's been found out is found out in every later round too, until a rival has a new
+// deduction.
 pub proof fn elimination_lasts(season: Season, club: Int, round: Int, later: Int) {
-  require later >= round
+  require later >= round, rivals_have_no_new_deduction(season, season, club, round, later)
   claim if is_eliminated(season, club, round) { is_eliminated(season, club, later) }
 
   bounds_only_narrow(season, club, round, season, later)
   prove every rival in 0..season.clubs.size {
-    floor(season, rival, later) >= floor(season, rival, round)
+    rival == club or floor(season, rival, later) >= floor(season, rival, round)
   } by {
     bounds_only_narrow(season, rival, round, season, later)
   }
@@ -233,7 +279,10 @@ pub proof fn elimination_lasts(season: Season, club: Int, round: Int, later: Int
 
 pub proof fn bounds_only_narrow(season: Season, club: Int, round: Int, future: Season, later: Int) {
   require is_continuation(future, season, round), later >= round
-  claim floor(season, club, round) <= floor(future, club, later)
+  claim if has_no_new_deduction(future, season, club, round, later) {
+    floor(season, club, round) <= floor(future, club, later)
+  }
+
   claim ceiling(future, club, later) <= ceiling(season, club, round)
 
   games_narrow_the_bounds(season.games, season.rules, club, round, future.games, later)
@@ -242,6 +291,12 @@ pub proof fn bounds_only_narrow(season: Season, club: Int, round: Int, future: S
   spec taken_later = season.byes.count(bye => bye.club == club and bye.round <= later)
   spec left_later = season.byes.count(bye => bye.club == club and bye.round > later)
   prove taken + left == taken_later + left_later
+  deductions_only_grow(future, club, round, later)
+}
+
+pub proof fn deductions_only_grow(season: Season, club: Int, round: Int, later: Int) {
+  require later >= round
+  claim deducted_points(season, club, round) <= deducted_points(season, club, later)
 }
 
 proof fn games_narrow_the_bounds(

@@ -92,6 +92,8 @@ pub fn Season.round_count(self) -> Size { @round_dates.size }
 
 // A game that's due in this round has no result yet.
 pub fn Season.is_waiting_in(self, round: Int) -> Bool {
+  claim result == any game in @games { is_awaited_in(game, round) }
+
   @games.any(game => game.outcome is none and game.due_round() == round)
 }
 

@@ -69,6 +69,22 @@ fn Tally.add(edit self, outcome: Outcome, side: Side, rules: Rules) {
   @score_against += other
 }
 
+// Returns the points that a club has lost by the end of a round, and those that it's known to lose
+// later. Later deductions are known only while the next round is unfinished, as they must have been
+// entered ahead.
+fn known_deductions(season: Season, club: ClubId, round: Int) -> (Total, Total) {
+  claim result.0 == deducted_points(season, club, round)
+  claim result.1 == deducted_ahead(season, club, round)
+
+  var so_far = 0, later = 0
+  for deduction in season.deductions {
+    if deduction.club != club { continue }
+    if deduction.round <= round { so_far += deduction.points } else { later += deduction.points }
+  }
+
+  (so_far, if later > 0 and season.is_waiting_in(round + 1) { later } else { 0 })
+}
+
 pub fn tally_after(season: Season, club: ClubId, round: Int) -> Tally {
   claim is_true_tally(result, season, club, round)
 
@@ -90,21 +106,8 @@ pub fn tally_after(season: Season, club: ClubId, round: Int) -> Tally {
   tally.byes = season.byes.count(bye => bye.club == club and bye.round <= round)
   tally.byes_left = season.byes.count(bye => bye.club == club and bye.round > round)
   tally.points += tally.byes * season.rules.bye
-  var later = 0
-  for deduction in season.deductions {
-    if deduction.club != club { continue }
-    if deduction.round <= round {
-      tally.deducted += deduction.points
-    } else {
-      later += deduction.points
-    }
-  }
-
-  tally.points -= tally.deducted
-
-  // While the next round is unfinished, the later deductions were entered ahead, and so are known.
-  if later > 0 and season.is_waiting_in(round + 1) { tally.to_be_deducted = later }
-  tally
+  (deducted, to_be_deducted) = known_deductions(season, club, round)
+  Tally { ..tally, points: tally.points - deducted, deducted, to_be_deducted }
 }
 
 // The rest of this file says what a tally should be, without calling any of the code above.
