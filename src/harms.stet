@@ -290,3 +290,32 @@ proof fn tally_is_the_same(a: Season, b: Season, round: Int, club: Int, tally: T
   claim games_to_come(a, club, round) == games_to_come(b, club, round)
   claim is_true_tally(tally, a, club, round) == is_true_tally(tally, b, club, round)
 }
+
+// One deduction is added to a season, anywhere among the others. Its club has just that many fewer
+// points from its round on, and no other figure in any club's row changes, in any round.
+pub proof fn a_deduction_takes_just_its_points(
+  without: Season,
+  with_it: Season,
+  at: Size,
+  club: Int,
+  round: Int,
+  before: Tally,
+  after: Tally,
+) {
+  require with_it.rules == without.rules,
+    with_it.games == without.games,
+    with_it.byes == without.byes
+  require at < with_it.deductions.size
+  require without.deductions == with_it.deductions[..at] + with_it.deductions[at + 1..]
+  require is_true_tally(before, without, club, round), is_true_tally(after, with_it, club, round)
+
+  spec added = with_it.deductions[at]
+  spec taken = if added.club == club and added.round <= round { Int(added.points) } else { 0 }
+  claim after.points == before.points - taken and after.deducted == before.deducted + taken
+  claim before == Tally {
+    ..after,
+    points: before.points,
+    deducted: before.deducted,
+    to_be_deducted: before.to_be_deducted,
+  }
+}

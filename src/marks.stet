@@ -18,6 +18,9 @@ fn outcome_event(game: Game, side: Side) -> Event? {
 }
 
 pub fn events_of(season: Season, club: ClubId, round: Int) -> List<Event> {
+  claim result.has(:deducted)
+    == any lost in season.deductions { lost.club == club and lost.round == round }
+
   var events = List<Event>()
   if season.byes.any(bye => bye.club == club and bye.round == round) { events.push(:bye) }
   for game in season.games {
