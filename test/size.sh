@@ -30,3 +30,12 @@ echo "$clubs clubs took $(( $(date +%s) - start )) s"
 [ "$(grep -c '>at Club ' poster.svg)" = $(( (2 * clubs - 1) * (clubs - 1) / 2 )) ]
 "$PROGRAM" season.txt --run-home --out poster.svg
 [ "$(grep -c 'class="became-out"' poster.svg)" = $(( clubs - 8 )) ]
+
+# Every club loses the most points allowed in every round.
+awk -v n="$clubs" '{ print } /^round / {
+  for (c = 0; c < n; c++) print "deduct: Club " c ", 1000000, ineligible player"
+}' season.txt > deducted.txt
+"$PROGRAM" deducted.txt --run-home --out poster.svg
+[ "$(grep -c 'class="deducted"' poster.svg)" = $(( 2 * clubs * clubs )) ]
+[ "$(grep -c ' lost 1000000 points ' poster.svg)" = $(( 2 * clubs * clubs )) ]
+"$PROGRAM" deducted.txt --text | grep -q "^ *1  Club 0  .* $(( 2 * clubs ))000000  *0  Safe"
