@@ -32,7 +32,7 @@
 13. Every deduction on the chart can be seen there, with its note.
 
 The promises in rules 1, 9 and 10 allow for every deduction that's known after the last round shown.
-None can allow for one that the league has yet to make.
+They can't allow for any other.
 
 ## Other rules
 - The chart ends at the last round up to which every game has a result or is postponed. A partly

@@ -3,7 +3,7 @@
 Draws an Australian rules football league's season as an SVG poster. Each club's line weaves through
 its ladder position after every round, over the shaded finals places. A crown marks the leader, and a
 shield marks a club that's safe in the finals. Once the season is over, a white diamond with a % marks
-a club that got in on percentage. Postponed games, byes, forfeits and ties are marked too.
+a club that got in on percentage. Postponed games, byes, forfeits, deductions and ties are marked too.
 
     stet build
     tmp/main examples/mallee-plains.txt --out poster.svg
@@ -27,7 +27,7 @@ a line break.
 | Label | Meaning |
 |-|-|
 | `Out from R14` | Since round 14, enough rivals to fill the finals have each been sure of more points than it can reach. |
-| `Missed on percentage` | The season is over, and it was never out. |
+| `Missed on percentage` | The season is over, and it isn't out. |
 | `Win 2 of 3` | Any two wins from its three games left would make it safe, and one might not. Games left include postponed ones, but not byes. |
 | `In the hunt` | It isn't out, but even winning all of its games wouldn't make it safe without other results. |
 
@@ -40,7 +40,7 @@ and `TBA` is a postponed game with no new date.
     Boort: R16 v Echuca, R17 bye, R17 at Colac, R18 v Donald, TBA at Avoca
 
 The poster has them in a panel, with a column for each club and a row for each round. A cross marks
-the round that a club is first out, and its line is thin and faded from there.
+the round that a club is out from, and its line is thin and faded from there.
 
 ## The season file
 
@@ -64,6 +64,7 @@ It's plain text, saved as UTF-8.
     round 2
     Boort v Sea Lake, postponed
     bye: Avoca
+    deduct: Boort, 4, ineligible player
 
     round 3
     Sea Lake v Avoca
@@ -98,6 +99,23 @@ These settings are optional, and go above round 1.
 | `forfeit loss: -2` | points to the club that forfeited, which may be negative | 0 |
 | `forfeit score: 60-0` | the totals that a forfeit adds to the percentages | 0-0 |
 
+## Deductions
+
+A `deduct:` line goes anywhere among a round's games and byes. It gives the club, the points, from 1
+to 1000000, and an optional reason, which may contain commas. The club has that many fewer points
+from that round's ladder on, even if that's below zero. It still needs its game or bye.
+
+Once the ladder includes a deduction, the table has a `Ded` column with each club's total. On the
+poster, the club gets a minus badge in that round, and a note among the interruptions.
+
+A deduction can cost a safe club its place, or let a club that was out back in. The chart then loses
+the shields or the cross that were overturned, and `Safe from` or `Out from` gives the round since
+which that has held without a break. `--round` for an earlier round still shows them as they stood.
+
+A deduction can be entered ahead, in a round that isn't finished. It isn't shown until then, but the
+latest ladder doesn't count on those points in calling the club safe, in the wins that it needs, or
+in calling a rival out.
+
 ## What's proved
 
 The proofs start at the season that has been read from the file, and stop at the ladders and
@@ -108,7 +126,11 @@ decisions that are handed on to be worded and drawn. Reading, wording and drawin
   scores. The command ranks no season whose fixture isn't whole.
 - Each club's points, its scores for and against, and its numbers of wins, draws, losses, cancelled
   games and byes follow the league's rules, at six for a goal and one for a behind.
-- Those figures and a club's safety after a round are the same whatever happens in later rounds.
+- A deduction takes just its points, once, from just its club, from its round on, and changes none of
+  those other figures. A club is given the minus badge in just the rounds in which it has one. Drawing
+  the badge, and the note, are only tested.
+- Those figures, and whether a club is found safe after a round, are the same whatever happens in
+  later rounds, except that safety allows for deductions that were entered ahead.
 - There's a ladder for each round up to the last one shown, and none for a round that's still
   waiting for a result. The season counts as over just when its last round is shown and every game
   has a result.
@@ -117,43 +139,48 @@ decisions that are handed on to be worded and drawn. Reading, wording and drawin
   its row is among those positions.
 - A club is found safe just when too few rivals could still reach its points to push it out. Its
   points here are those that it has, plus those for its byes to come, less any penalty for
-  forfeiting its remaining games. The round given for it is the first such round, and it's found
-  safe in every round after that.
+  forfeiting its remaining games, and less its deductions that were entered ahead. It's found safe in
+  every round after that, until it has a new deduction, which is one that wasn't known at the time.
+  After the last finished round, none that's in the file is new.
+- A club is given a shield in a round just when it's found safe then and in every later round on the
+  chart. The round given for it is the first such round.
 - However the remaining games go, a club that's found safe is inside the finals places on the final
   ladder, and isn't tied with a club that's outside them. That's so on every ladder on the way too,
   unless a bye earns more than any game. This takes the fixture and the league's rules as they stand
-  in the file.
+  in the file, and holds unless the club has a new deduction.
 - A club that isn't safe gets in on percentage just when the season is over and all of the positions
   that it covers are finals places. It's tied for a place just when the season is over and only some
   are.
 - Once the season is over, a club is safe or in on percentage just when it has a finals place of its
   own. Drawing the shield and the diamond for those is only tested.
 
-So a club is never found safe too early, but its place can be certain before it's found safe. Each
-rival is taken to win all of its games, even against other rivals.
+So, new deductions aside, a club is never found safe too early, but its place can be certain before
+it's found safe. Each rival is taken to win all of its games, even against other rivals.
 
 For the run home, with the fixture and the league's rules as they stand in the file:
 
 - A club is found out just when enough rivals to fill the finals have each secured more than it can
-  reach. The round given for it is the first such round, and it's found out in every round after that.
+  reach. It's found out in every round after that, until a rival has a new deduction. The round given
+  for it is the first from which it's found out in every round on the chart.
 - However the remaining games go, a club that's found out is below the finals places on the final
   ladder, and isn't tied with a club that's inside them. That's so on every ladder on the way too,
-  unless a bye earns more than any game.
+  unless a bye earns more than any game. This holds unless a rival has a new deduction.
 - A club that's told a number of wins is found safe as soon as it has that many more, whichever games
-  they came in and whatever else happens. It's then inside the finals places on the final ladder, and
-  isn't tied with a club that's outside them. That no smaller number would do by the rule, and that
-  no number would for a club that's in the hunt, is only tested.
+  they came in and whatever else happens, unless it has a new deduction. It's then inside the finals
+  places on the final ladder, and isn't tied with a club that's outside them. That no smaller number
+  would do by the rule, and that no number would for a club that's in the hunt, is only tested.
 - Each club that isn't safe, in on percentage or tied for a place gets a label. It has missed on
   percentage just when the season is over and it isn't out.
-- Whether a club is out after a round, the wins that it needs and its games to come are the same
-  whatever the later results, and whatever has happened to later rounds' games. That the list has the
-  right games in the right order is only tested.
+- Whether a club is found out after a round, the wins that it needs and its games to come are the same
+  whatever the later results, and whatever has happened to later rounds' games, except that the first
+  two allow for deductions that were entered ahead. That the list has the right games in the right
+  order is only tested.
 
 ## What's only tested
 
-Generated seasons of two to six clubs over five rounds are compared with a plain model
-(src/model.tests), which calls none of the program. The poster is read back from its SVG, by its own
-numbering and key (src/viewer.tests).
+Generated seasons of two to six clubs over five rounds, with and without deductions, are compared with
+a plain model (src/model.tests), which calls none of the program. The poster is read back from its
+SVG, by its own numbering and key (src/viewer.tests).
 
 - Against the model: that a good file is accepted and read as it was written, the order of tied
   clubs, the printed ladder, and that `--round` reaches the poster.
@@ -165,8 +192,9 @@ numbering and key (src/viewer.tests).
   line. The faded colours themselves were only checked by eye, and for dark lettering.
 - On generated seasons: that a lost, repeated, misplaced or misnamed line of the fixture is refused;
   that any kind of line break is read; that an earlier round's poster or run home gives away no later
-  result; that no words on the poster overlap or run off the page; the exit codes; and that no season
-  file is overwritten, even in another encoding or with a stray control character.
+  result or deduction; that no words on the poster overlap or run off the page, even with a long
+  reason for a deduction; the exit codes; and that no season file is overwritten, even in another
+  encoding or with a stray control character.
 - On a game's line: that a total is accepted only if it's right, and that each mix of good and bad
   scores with up to three notes is read as it was written, or refused.
 - On chosen examples: other mistakes in the file and their messages, the key, default colours, the
@@ -178,4 +206,4 @@ wider one, such as DejaVu, a long name can touch the table's figures and the tit
 ## What's checked at run time
 
 Overflow and indexes are checked wherever the compiler can't rule out a fault. One such index is
-that a club's badges in a round fit its four corners.
+that a club's badges in a round fit the five places for them.
