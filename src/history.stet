@@ -62,8 +62,6 @@ fn Settled.new(season: Season, ladders: [Ladder], club: ClubId) -> Settled {
   prove every round in 1..ladders.size + 1 {
     safe[round - 1] == is_out_of_reach(season, club, round)
       and out[round - 1] == is_eliminated(season, club, round)
-  } by {
-    prove ladders[round - 1].round == round
   }
 
   Settled { safe_since: unbroken_since(safe), out_since: unbroken_since(out) }
@@ -124,8 +122,6 @@ proof fn games_left_show_all_games(season: Season, ladder: Ladder) {
     if game.home < season.clubs.size and not is_decided(game, ladder.round) {
       not ladder.rows.all(row => row.tally.games_left == 0)
     }
-  } by {
-    prove ladder.rows.map(row => row.club).has(game.home)
   }
 }
 
