@@ -118,63 +118,69 @@ in calling a rival out.
 
 ## What's proved
 
-The proofs start at the season that has been read from the file, and stop at the ladders and
-decisions that are handed on to be worded and drawn. Reading, wording and drawing are only tested.
+The proofs cover the ladders, and the decisions about who gets which mark or label. Reading the file,
+and wording and drawing the result, are only tested. That includes `deduct:` lines, their badges and
+their notes. The promises about the finals have limits, which come last.
+
+### The ladders
 
 - A season is accepted only if each club has exactly one game or bye in each round, and no game is
-  overdue. A game is overdue if it has no result, though a round after the one that it's due in has
-  scores. The command ranks no season whose fixture isn't whole.
+  overdue. A game is overdue if it's due in one round and has no result, while a later one has scores.
 - Each club's points, its scores for and against, and its numbers of wins, draws, losses, cancelled
-  games and byes follow the league's rules, at six for a goal and one for a behind.
+  games and byes follow the league's rules, at six for a goal and one for a behind. Nothing that
+  happens in a later round changes them.
 - A deduction takes just its points, once, from just its club, from its round on, and changes none of
-  those other figures. A club is given the minus badge in just the rounds in which it has one. Drawing
-  the badge, and the note, are only tested.
-- Those figures, and whether a club is found safe after a round, are the same whatever happens in
-  later rounds, except that safety allows for deductions that were entered ahead.
+  those other figures. A club gets the minus badge in just the rounds in which it has a deduction.
 - There's a ladder for each round up to the last one shown, and none for a round that's still
-  waiting for a result. The season counts as over just when its last round is shown and every game
-  has a result.
+  waiting for a result. The season is over just when its last round is shown and every game has a
+  result.
 - Each ladder has every club once, in order of points and then of exact ratio, with no score either
   way counted as 100%. A club shares its position with just the clubs that it's fully tied with, and
   its row is among those positions.
-- A club is found safe just when too few rivals could still reach its points to push it out. Its
-  points here are those that it has, plus those for its byes to come, less any penalty for
-  forfeiting its remaining games, and less its deductions that were entered ahead. It's found safe in
-  every round after that, until it has a new deduction, which is one that wasn't known at the time.
-  After the last finished round, none that's in the file is new.
-- A club is given a shield in a round just when it's found safe then and in every later round on the
-  chart. The round given for it is the first such round.
-- However the remaining games go, a club that's found safe is inside the finals places on the final
-  ladder, and isn't tied with a club that's outside them. That's so on every ladder on the way too,
-  unless a bye earns more than any game. This takes the fixture and the league's rules as they stand
-  in the file, and holds unless the club has a new deduction.
-- A club that isn't safe gets in on percentage just when the season is over and all of the positions
-  that it covers are finals places. It's tied for a place just when the season is over and only some
-  are.
-- Once the season is over, a club is safe or in on percentage just when it has a finals place of its
-  own. Drawing the shield and the diamond for those is only tested.
 
-So, new deductions aside, a club is never found safe too early, but its place can be certain before
-it's found safe. Each rival is taken to win all of its games, even against other rivals.
+### The finals
 
-For the run home, with the fixture and the league's rules as they stand in the file:
+A club is *sure of* the points that it has, plus those for its byes to come, less any penalty for
+forfeiting its remaining games. Its *reach* is what it would have with the best result in every game
+left, even against other rivals, and its byes. So a place can be certain before it's called safe.
 
-- A club is found out just when enough rivals to fill the finals have each secured more than it can
-  reach. It's found out in every round after that, until a rival has a new deduction. The round given
-  for it is the first from which it's found out in every round on the chart.
-- However the remaining games go, a club that's found out is below the finals places on the final
-  ladder, and isn't tied with a club that's inside them. That's so on every ladder on the way too,
-  unless a bye earns more than any game. This holds unless a rival has a new deduction.
-- A club that's told a number of wins is found safe as soon as it has that many more, whichever games
-  they came in and whatever else happens, unless it has a new deduction. It's then inside the finals
-  places on the final ladder, and isn't tied with a club that's outside them. That no smaller number
-  would do by the rule, and that no number would for a club that's in the hunt, is only tested.
-- Each club that isn't safe, in on percentage or tied for a place gets a label. It has missed on
-  percentage just when the season is over and it isn't out.
-- Whether a club is found out after a round, the wins that it needs and its games to come are the same
-  whatever the later results, and whatever has happened to later rounds' games, except that the first
-  two allow for deductions that were entered ahead. That the list has the right games in the right
-  order is only tested.
+- A club is safe just when too few rivals can reach the points that it's sure of to push it out. It
+  then stays safe.
+- However the remaining games go, a safe club finishes inside the finals places, and isn't tied with
+  a club outside them.
+- A club gets a shield in a round just when it's safe then and in every later round on the chart.
+  `Safe from` gives the first such round.
+- Once the season is over, a club is safe or `On percentage` just when it has a finals place of its
+  own. It's `Tied` just when it shares a position that spans the finals line. Neither of those two
+  labels is given any earlier.
+
+### The run home
+
+- A club is out just when enough rivals to fill the finals are each sure of more than it can reach.
+  It then stays out. `Out from` gives the round since which it has been out without a break.
+- However the remaining games go, a club that's out finishes below the finals places, and isn't tied
+  with a club inside them.
+- A club that's told a number of wins is safe as soon as it has that many more, whichever games they
+  came in. That fewer wouldn't make it safe, and that no number would for a club that's `In the hunt`,
+  is only tested.
+- Each club that isn't safe, `On percentage` or `Tied` gets a label. That's `Missed on percentage`
+  just when the season is over and the club isn't out.
+- Later results don't change a round's list of games to come, and nor does postponing a later round's
+  game. That the list has the right games in the right order is only tested.
+- Later results don't change who was safe or out after a round, or the wins needed. This is proved
+  only while the same deductions are allowed for, as below.
+
+### Where the promises stop
+
+- They take the fixture and the league's rules as they stand in the file.
+- A safe club is also inside the finals places on every ladder on the way, and a club that's out is
+  below them, but only if a bye earns no more than the best result of a game.
+- **A deduction that a ladder didn't allow for can undo its promises.** One from the club can undo
+  "safe" or the wins needed, and one from a rival can undo "out".
+- **Only the last finished round allows for later deductions in the file,** by taking them off the
+  points that a club is sure of. Every earlier round ignores them, even if they were entered ahead. So
+  once the next round is finished, `--round`, `Safe from` and `Out from` can show a club as safe or
+  out in a round when it wasn't at the time.
 
 ## What's only tested
 
