@@ -69,3 +69,53 @@ README.md or NOTES.md names each of these. The inputs are changes to examples/ma
    lost. Should it replace only what looks like its own output?
 5. **In a wide typeface, the table's words run together.** Drawn in DejaVu Sans, "Dunmore United"
    overprints its games played. With Arial's widths it's clear.
+
+## 2027-01-07, at 9173557
+
+A second look at the same code, mostly away from deductions. One bug, which loses data but needs an
+unusual command. The bug and the questions above still stand.
+
+### What was tried
+- 3,000 random seasons of 2 to 7 clubs, replayed week by week, for 12,040 charts. Each week's poster
+  and text had the same bytes as `--round` on the finished file, given the same new dates for postponed
+  games and no deduction entered ahead. The games to come and all six badges agreed with a separate model.
+- On the 7,121 of those charts with up to four games left, every way of finishing the season. No
+  `Safe`, `Out` or `Win 2 of 3` was ever broken.
+- About 30 odd command lines, and 25 odd scores and colours. Markup and U+FFFF in the title.
+- A poster in a browser, with Arabic, Hebrew and emoji names, a bye for all, and a tie across the finals line.
+- 200 clubs over 100 rounds, and 1,000 over 10, with half of the games postponed. Each took under 2 seconds.
+- A season that's saved to the `--out` file while the program is running.
+
+### Bug: `--out` overwrites a season that's saved there while the program waits for its input
+
+With no season.txt yet, and `sleep` standing for a slow source such as a download:
+
+    (sleep 1; cat examples/mallee-plains.txt) | tee season.txt | tmp/main - --out season.txt
+
+- **Right answer:** exit with 2 and leave season.txt alone, as `cat season.txt | tmp/main - --out
+  season.txt` does. Rule 7 says that a season file is never overwritten, and README.md that `--out`
+  never replaces one. The file holds the whole season before the program's input ends.
+- **What it did:** it exited with 0, with no warning. season.txt held the poster, and the scores were gone.
+- The same happens without `tee`, if a season is copied to that name a second after the program starts
+  and a second before its input comes. With no `sleep`, and a season already in the file, the pipeline
+  above replaced it with the poster in 3 runs of 100.
+
+### For the owner to decide
+README.md or NOTES.md names each rule behind these. The inputs are changes to examples/mallee-plains.txt.
+
+6. **With a penalty for forfeiting, the poster's rule for safety doesn't match its shields.** Add
+   `forfeit loss: -4`, and draw `--round 15`. The poster says "A club is safe once too few rivals can
+   reach its points to push it out of the top 4." Only three rivals can reach Yallock Flat's 44, yet it
+   has no shield, since it might forfeit its last two games. Should the poster say that penalties
+   count, as it does for byes?
+7. **If a forfeit earns less than a win, `In the hunt` can understate a club's chances.** Add
+   `forfeit win: 2`, and run `--round 10 --run-home`. No game has been forfeited, but Yallock Flat, top
+   by 8 points, goes from `Win 5 of 7` to `In the hunt`. The poster and README.md explain that as "even
+   winning all of its games" wouldn't make it safe, though five wins on the field would. Should the
+   wins needed be wins on the field, or should the explanation mention forfeits?
+8. **A game that's postponed twice is awkward to enter, and changes old posters.** Take the scores off
+   round 5's `postponed to round 9` game, as if it were washed out again. The refusal says "give this
+   game's result or mark it postponed" of a line that's already marked so, and adding `, postponed` is
+   refused too. README.md calls such a game overdue, but NOTES.md excepts any that's "marked postponed".
+   Changing the 9 to 12 works, but then `--round 5 --run-home` lists the game in R12, which nobody knew
+   until round 9. Should a game be able to keep both dates, or is a clearer message enough?
