@@ -1026,3 +1026,28 @@ test "a deduction that's entered ahead isn't shown, and makes no club safe or ou
     expect finals_notes(file, "--run-home") == ["Win 1 of 4", "In the hunt"]
   })
 }
+
+const avoca_wins = "Avoca 2.0 v Boort 1.0 (6)"
+const boort_wins = "Avoca 1.0 v Boort 2.0 (12)"
+
+// Avoca wins the first three of five rounds, for one finals place. The last line is line 18.
+fn five_rounds(fourth: Str, fifth: Str = "Avoca v Boort", deduction: Str = "Avoca, 8") -> Text {
+  games = [avoca_wins, avoca_wins, avoca_wins, fourth, fifth]
+  rounds = List.filled_by(5, at => "round {at + 1}\n{games[at]}\n").join("")
+  test_league("rounds: 5\nfinals: 1", 2, "{rounds}deduct: {deduction}\n")
+}
+
+test "a deduction to come still holds back a round's labels once the next round is entered"
+    with scenarios {
+  file = five_rounds(each("Avoca v Boort", boort_wins, avoca_wins))
+  with_tool(() => {
+    expect finals_notes(file, "--run-home --round 3") == ["Win 1 of 2", "In the hunt"]
+  })
+}
+
+test "a club is safe only from the round that it could afford its deduction to come"
+    with scenarios {
+  with_tool(() => {
+    expect finals_notes(five_rounds(avoca_wins), "--run-home") == ["Safe from R4", "Out from R4"]
+  })
+}
