@@ -5,7 +5,7 @@ import ./safety {
   has_no_new_deduction, is_continuation, is_out_of_reach,
 }
 import ./season { Game, Rules, Season }
-import ./tally { deducted_ahead, game_points, is_to_come, is_won }
+import ./tally { deducted_in_all, game_points, is_to_come, is_won }
 
 pub spec fn games_left(games: [Game], club: Int, round: Int) -> Int {
   games.count(game => is_to_come(game, club, round))
@@ -126,7 +126,7 @@ pub proof fn enough_wins_make_a_club_safe(
   later: Int,
 ) {
   require wins_will_do(season, club, round, wins), wins >= 0
-  require has_no_new_deduction(future, season, club, round, later)
+  require has_no_new_deduction(future, season, club)
   require is_continuation(future, season, round), later >= round
   require future.clubs.size == season.clubs.size, future.finals_places == season.finals_places
   require wins_of(future.games, club, later) >= wins_of(season.games, club, round) + wins
@@ -237,7 +237,7 @@ proof fn threats_take_slips(
 ) {
   require is_continuation(future, season, round), later >= round
   require wins_of(future.games, club, later) >= wins_of(season.games, club, round) + wins
-  require has_no_new_deduction(future, season, club, round, later)
+  require has_no_new_deduction(future, season, club)
 
   spec slips = slips_made(season.games, club, rival, round, future.games, later)
   claim slips >= 0
@@ -314,8 +314,8 @@ proof fn defeats_lower_the_ceiling(
   }
 }
 
-// Two seasons differ only in what was still to come after a round, and not in the deductions that
-// were known ahead. Then a club needs the same wins after that round in both.
+// Two seasons differ only in what was still to come after a round, and not in the points that
+// each club loses. Then a club needs the same wins after that round in both.
 pub proof fn wins_needed_hide_later_results(
   a: Season,
   b: Season,
@@ -326,7 +326,7 @@ pub proof fn wins_needed_hide_later_results(
   require is_continuation(a, b, round), is_continuation(b, a, round)
   require a.clubs.size == b.clubs.size, a.finals_places == b.finals_places
   require every rival: Int {
-    deducted_ahead(a, rival, round) == deducted_ahead(b, rival, round)
+    deducted_in_all(a, rival) == deducted_in_all(b, rival)
   }
 
   claim is_fewest_wins(answer, a, club, round) == is_fewest_wins(answer, b, club, round)
@@ -345,7 +345,7 @@ pub proof fn wins_needed_hide_later_results(
 
 proof fn rival_is_the_same(a: Season, b: Season, round: Int, club: Int, rival: Int) {
   require is_continuation(a, b, round), is_continuation(b, a, round)
-  require deducted_ahead(a, rival, round) == deducted_ahead(b, rival, round)
+  require deducted_in_all(a, rival) == deducted_in_all(b, rival)
   claim floor(a, rival, round) == floor(b, rival, round)
     and ceiling(a, rival, round) == ceiling(b, rival, round)
   claim games_left(a.games, club, round) == games_left(b.games, club, round)

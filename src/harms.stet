@@ -1,5 +1,5 @@
 // What must never happen to someone who trusts the poster, said of the ladders that it draws. Each
-// promise holds unless the league goes on to make a deduction that wasn't known at the time.
+// promise holds unless the league goes on to make a deduction that isn't in the file.
 import ./enough_wins { enough_wins_make_a_club_safe, wins_will_do }
 import ./history { History, has_ended }
 import ./ladder {
@@ -11,7 +11,7 @@ import ./safety {
   safe_clubs_make_the_finals, safety_lasts,
 }
 import ./season { Season }
-import ./tally { Tally, deducted_ahead, earned_points, is_to_come, is_true_tally }
+import ./tally { Tally, deducted_in_all, earned_points, is_to_come, is_true_tally }
 import ./whole_fixture { has_whole_fixture }
 
 // A club has the safe mark on one poster. However the season goes on, the last round's ladder
@@ -28,13 +28,7 @@ pub proof fn marked_clubs_stay_in_the_finals(
   require 1 <= round <= now.ladders.size, round <= later <= then.ladders.size
   require row < now.ladders[round - 1].rows.size, later_row < then.ladders[later - 1].rows.size
   require is_continuation(then.season, now.season, round)
-  require has_no_new_deduction(
-    then.season,
-    now.season,
-    now.ladders[round - 1].rows[row].club,
-    round,
-    later,
-  )
+  require has_no_new_deduction(then.season, now.season, now.ladders[round - 1].rows[row].club)
   require then.season.clubs.size == now.season.clubs.size, has_whole_fixture(then.season)
   require later == then.season.round_dates.size or not bye_beats_every_game(now.season.rules)
 
@@ -66,13 +60,7 @@ pub proof fn clubs_marked_out_stay_out(
   require 1 <= round <= now.ladders.size, round <= later <= then.ladders.size
   require row < now.ladders[round - 1].rows.size, later_row < then.ladders[later - 1].rows.size
   require is_continuation(then.season, now.season, round)
-  require rivals_have_no_new_deduction(
-    then.season,
-    now.season,
-    now.ladders[round - 1].rows[row].club,
-    round,
-    later,
-  )
+  require rivals_have_no_new_deduction(then.season, now.season, now.ladders[round - 1].rows[row].club)
   require then.season.clubs.size == now.season.clubs.size, has_whole_fixture(then.season)
   require later == then.season.round_dates.size or not bye_beats_every_game(now.season.rules)
 
@@ -104,13 +92,7 @@ pub proof fn clubs_that_get_their_wins_make_the_finals(
   require round <= later <= then.ladders.size
   require row < now.ladders[round - 1].rows.size, later_row < then.ladders[later - 1].rows.size
   require is_continuation(then.season, now.season, round), has_whole_fixture(then.season)
-  require has_no_new_deduction(
-    then.season,
-    now.season,
-    now.ladders[round - 1].rows[row].club,
-    round,
-    later,
-  )
+  require has_no_new_deduction(then.season, now.season, now.ladders[round - 1].rows[row].club)
   require then.season.clubs.size == now.season.clubs.size
   require then.season.finals_places == now.season.finals_places
 
@@ -147,36 +129,22 @@ pub proof fn marks_hold_on_the_latest_ladder(history: History, round: Int, row: 
   claim if history.shows_as_out(standing.club, round) { standing.is_out }
 }
 
-// A shield is only ever taken off for a deduction from its club.
-pub proof fn shields_last(history: History, club: Size, round: Int) {
+// A round has the same shields and crosses on every chart that reaches it. They're those that its
+// own ladder gave.
+pub proof fn marks_last(history: History, club: Size, round: Int) {
   spec last = history.ladders.size
   spec season = history.season
 
-  require 1 <= round <= last, club < season.clubs.size, is_out_of_reach(season, club, round)
-  require every later in round..last + 1 {
-    has_no_new_deduction(season, season, club, round, later)
-  }
+  require 1 <= round <= last, club < season.clubs.size
+  claim history.shows_as_safe(club, round) == is_out_of_reach(season, club, round)
+  claim history.shows_as_out(club, round)
+    == (history.shows_run_home and is_eliminated(season, club, round))
 
-  claim history.shows_as_safe(club, round)
-
-  prove every later in round..last + 1 { is_out_of_reach(season, club, later) } by {
+  prove every later in round..last + 1 {
+    (not is_out_of_reach(season, club, round) or is_out_of_reach(season, club, later))
+      and (not is_eliminated(season, club, round) or is_eliminated(season, club, later))
+  } by {
     safety_lasts(season, club, round, later)
-  }
-}
-
-// A cross is only ever taken off for a deduction from a rival.
-pub proof fn crosses_last(history: History, club: Size, round: Int) {
-  spec last = history.ladders.size
-  spec season = history.season
-
-  require 1 <= round <= last, club < season.clubs.size, is_eliminated(season, club, round)
-  require every later in round..last + 1 {
-    rivals_have_no_new_deduction(season, season, club, round, later)
-  }
-
-  claim history.shows_as_out(club, round) == history.shows_run_home
-
-  prove every later in round..last + 1 { is_eliminated(season, club, later) } by {
     elimination_lasts(season, club, round, later)
   }
 }
@@ -256,14 +224,14 @@ proof fn one_is_the_club(club: Int, count: Int, season: Season, round: Int) {
   if count > 0 { one_is_the_club(club, count - 1, season, round) }
 }
 
-// Two seasons differ only in what was still to come after a round, and not in the deductions that
-// were known ahead. Then a club's figures, and whether it's safe or out after that round, are the
-// same in both, so a ladder can't give away a later result or deduction.
+// Two seasons differ only in what was still to come after a round, and not in the points that
+// each club loses. Then a club's figures, and whether it's safe or out after that round, are the
+// same in both, so entering a later result can't change a ladder.
 pub proof fn later_results_are_hidden(a: Season, b: Season, round: Int, club: Int, tally: Tally) {
   require is_continuation(a, b, round), is_continuation(b, a, round)
   require a.clubs.size == b.clubs.size, a.finals_places == b.finals_places
   require every rival: Int {
-    deducted_ahead(a, rival, round) == deducted_ahead(b, rival, round)
+    deducted_in_all(a, rival) == deducted_in_all(b, rival)
   }
 
   claim is_true_tally(tally, a, club, round) == is_true_tally(tally, b, club, round)
@@ -285,7 +253,7 @@ spec fn games_to_come(season: Season, club: Int, round: Int) -> Int {
 
 proof fn tally_is_the_same(a: Season, b: Season, round: Int, club: Int, tally: Tally) {
   require is_continuation(a, b, round), is_continuation(b, a, round)
-  require deducted_ahead(a, club, round) == deducted_ahead(b, club, round)
+  require deducted_in_all(a, club) == deducted_in_all(b, club)
   claim earned_points(a, club, round) == earned_points(b, club, round)
   claim games_to_come(a, club, round) == games_to_come(b, club, round)
   claim is_true_tally(tally, a, club, round) == is_true_tally(tally, b, club, round)

@@ -87,12 +87,23 @@ test "a club that gets the wins that it was told to is safe at the end" (league:
   }
 }
 
-test "every promise is kept if the deductions to come were already in the file" (league: League) {
+// The chart of each round, from each week's file that reaches it.
+fn weekly_charts(league: League) -> List<History> {
+  var charts = List<History>()
+  for played in 1..=round_count {
+    season = read_season(league.file(played, is_ahead: true))
+    for round in 1..=season.finished_rounds() {
+      charts.push(History(season, round, shows_run_home: true))
+    }
+  }
+
+  charts
+}
+
+test "no chart makes a promise that a deduction in the file breaks" (league: League) {
   for variant in [league.finished(), league.finished().with_usual_points()] {
     final = variant.ladders(round_count)[round_count - 1]
-    for played in 1..round_count {
-      season = read_season(variant.file(played, is_ahead: true))
-      history = History(season, season.finished_rounds(), shows_run_home: true)
+    for history in weekly_charts(variant) {
       for standing in history.latest().rows {
         ending = final.first_where(row => row.club == standing.club) else panic("it has a row")
         if history.safe_since(standing.club) is not none { expect ending.last <= league.finals() }
@@ -100,6 +111,30 @@ test "every promise is kept if the deductions to come were already in the file" 
         if history.prospect(standing) is some(:needs_wins(wins)) {
           expect ending.is_safe or ending.record.won < standing.tally.won + wins
         }
+      }
+    }
+  }
+}
+
+fn labels(history: History) -> List<Text> {
+  history.latest().rows.map(standing => history.finals_note(standing))
+}
+
+fn marks(history: History, round: Int) -> List<(Bool, Bool)> {
+  history.ladders[round - 1].rows.map(standing => {
+    (history.shows_as_safe(standing.club, round), history.shows_as_out(standing.club, round))
+  })
+}
+
+test "entering later scores never changes a round's marks or labels" (league: League) {
+  for variant in [league, league.with_usual_points()] {
+    charts = weekly_charts(variant)
+    for chart in charts {
+      for round in 1..=chart.ladders.size {
+        first = charts.first_where(other => other.ladders.size == round)
+          else panic("each round has a chart")
+        expect marks(chart, round) == marks(first, round)
+        if round == chart.ladders.size { expect labels(chart) == labels(first) }
       }
     }
   }

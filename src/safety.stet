@@ -1,7 +1,7 @@
 // Decides when a place in the finals is certain, or is lost, from points alone.
-import ./season { ClubId, Game, Rules, Season, is_awaited_in }
+import ./season { ClubId, Game, Rules, Season }
 import ./tally {
-  Tally, deducted_ahead, deducted_points, earned_points, game_points, is_decided, is_to_come,
+  Tally, deducted_ahead, deducted_in_all, deducted_points, earned_points, game_points, is_decided, is_to_come,
   is_true_tally,
 }
 import ./whole_fixture { each_round_left_has_a_listing, has_whole_fixture }
@@ -117,42 +117,16 @@ pub spec fn is_continuation(future: Season, season: Season, round: Int) -> Bool 
     }
 }
 
-// By `later`, the club has lost, or is known to lose, no more than was known after `round`. No
-// promise could survive whatever the league may yet deduct.
-pub spec fn has_no_new_deduction(
-  future: Season,
-  season: Season,
-  club: Int,
-  round: Int,
-  later: Int,
-) -> Bool {
-  deducted_points(future, club, later) + deducted_ahead(future, club, later)
-    <= deducted_points(season, club, round) + deducted_ahead(season, club, round)
+// The club loses no more points in `future` than `season` already has it lose, in whichever round.
+// No promise could survive whatever the league may yet add to the file.
+pub spec fn has_no_new_deduction(future: Season, season: Season, club: Int) -> Bool {
+  deducted_in_all(future, club) <= deducted_in_all(season, club)
 }
 
-pub spec fn rivals_have_no_new_deduction(
-  future: Season,
-  season: Season,
-  club: Int,
-  round: Int,
-  later: Int,
-) -> Bool {
+pub spec fn rivals_have_no_new_deduction(future: Season, season: Season, club: Int) -> Bool {
   every rival in 0..season.clubs.size {
-    rival == club or has_no_new_deduction(future, season, rival, round, later)
+    rival == club or has_no_new_deduction(future, season, rival)
   }
-}
-
-// After the last finished round, no deduction that's in the file is new, whichever round it's in.
-pub proof fn deductions_in_the_file_are_known(
-  season: Season,
-  club: Int,
-  round: Int,
-  future: Season,
-  later: Int,
-) {
-  require future.deductions == season.deductions
-  require any game in season.games { is_awaited_in(game, round + 1) }
-  claim has_no_new_deduction(future, season, club, round, later)
 }
 
 pub spec fn games_continue(future: [Game], games: [Game], round: Int) -> Bool {
@@ -183,7 +157,7 @@ pub proof fn safe_clubs_make_the_finals(
   later: Int,
 ) {
   require is_out_of_reach(season, club, round), 0 <= club < season.clubs.size
-  require has_no_new_deduction(future, season, club, round, later)
+  require has_no_new_deduction(future, season, club)
   require is_continuation(future, season, round), later >= round >= 0
   require has_whole_fixture(future), future.clubs.size == season.clubs.size
   require later == future.round_dates.size or not bye_beats_every_game(future.rules)
@@ -212,7 +186,7 @@ pub proof fn eliminated_clubs_miss_the_finals(
   later: Int,
 ) {
   require is_eliminated(season, club, round), 0 <= club < season.clubs.size
-  require rivals_have_no_new_deduction(future, season, club, round, later)
+  require rivals_have_no_new_deduction(future, season, club)
   require is_continuation(future, season, round), later >= round >= 0
   require has_whole_fixture(future), future.clubs.size == season.clubs.size
   require later == future.round_dates.size or not bye_beats_every_game(future.rules)
@@ -249,10 +223,9 @@ proof fn clubs_ahead_are_threats(season: Season, club: Int, rival: Int, round: I
   prove own_byes <= games + byes
 }
 
-// A club that's been found safe is found safe in every later round too, until it has a new
-// deduction.
+// A club that's been found safe is found safe in every later round of the same file.
 pub proof fn safety_lasts(season: Season, club: Int, round: Int, later: Int) {
-  require later >= round, has_no_new_deduction(season, season, club, round, later)
+  require later >= round
   claim if is_out_of_reach(season, club, round) { is_out_of_reach(season, club, later) }
 
   bounds_only_narrow(season, club, round, season, later)
@@ -263,10 +236,9 @@ pub proof fn safety_lasts(season: Season, club: Int, round: Int, later: Int) {
   }
 }
 
-// A club that's been found out is found out in every later round too, until a rival has a new
-// deduction.
+// A club that's been found out is found out in every later round of the same file.
 pub proof fn elimination_lasts(season: Season, club: Int, round: Int, later: Int) {
-  require later >= round, rivals_have_no_new_deduction(season, season, club, round, later)
+  require later >= round
   claim if is_eliminated(season, club, round) { is_eliminated(season, club, later) }
 
   bounds_only_narrow(season, club, round, season, later)
@@ -279,7 +251,7 @@ pub proof fn elimination_lasts(season: Season, club: Int, round: Int, later: Int
 
 pub proof fn bounds_only_narrow(season: Season, club: Int, round: Int, future: Season, later: Int) {
   require is_continuation(future, season, round), later >= round
-  claim if has_no_new_deduction(future, season, club, round, later) {
+  claim if has_no_new_deduction(future, season, club) {
     floor(season, club, round) <= floor(future, club, later)
   }
 

@@ -214,6 +214,11 @@ pub spec fn deducted_points(season: Season, club: Int, round: Int) -> Int {
   })
 }
 
+// All that the file takes from a club, in any round.
+pub spec fn deducted_in_all(season: Season, club: Int) -> Int {
+  season.deductions.sum(lost => if lost.club == club { lost.points } else { 0 })
+}
+
 // The points that a club is already known to lose in later rounds.
 pub spec fn deducted_ahead(season: Season, club: Int, round: Int) -> Int {
   if not (any game in season.games { is_awaited_in(game, round + 1) }) { return 0 }
