@@ -1,13 +1,7 @@
 # Notes
 
 ## Open questions
-- **What should a deduction do to a club's earlier shields?** It can take a safe club out of the
-  finals, or let a rival that was out back in, and then rules 1, 8 and 9 pull against rule 5. For now,
-  a chart that reaches the deduction takes off the marks that it overturned, and `--round` for an
-  earlier round still shows them, as they stood. The alternative is to leave them on the chart.
-- **Should a deduction that's entered ahead, in a round that isn't finished, count for safety?** For
-  now it does, since rules 1, 9 and 10 would otherwise be broken by what's already in the file. The
-  poster doesn't show it until its round, so a club can lack a shield for no reason that can be seen.
+None.
 
 ## Rules that must always hold
 1. A club that's marked safe makes the finals, however the remaining games go, postponed ones too.
@@ -18,7 +12,8 @@
    for to scores against, however small the difference.
 4. Every club has a row to itself in every round. Fully tied clubs share a position, not a row.
 5. A round's ladder and marks use only what had been played or deducted by then. The one exception
-   is that a later deduction may take away a mark or a promise that it would make false.
+   is that a later deduction holds back a mark or a promise that it could make false. So entering
+   later scores never changes an earlier round's marks or labels.
 6. A season file with a mistake or a missing fixture is refused, and never drawn wrongly.
 7. A season file is never overwritten.
 8. Once the season is over, the chart's marks alone show just which clubs have a finals place of
@@ -27,12 +22,12 @@
    promise is about the final ladder.
 10. A club that's told "Win 2 of 3", and wins any two of them, makes the finals, whatever else
     happens. Likewise for any other numbers.
-11. A round's run home gives away nothing that happened later.
+11. A round's chart and run home give away nothing that happened later, except a deduction.
 12. A deduction takes just its points, once, from just that club.
 13. Every deduction on the chart can be seen there, with its note.
+14. No chart, for any round, makes a promise that a deduction in the file can break.
 
-The promises in rules 1, 9 and 10 allow for every deduction that's known after the last round shown.
-They can't allow for any other.
+The promises in rules 1, 9 and 10 can't allow for a deduction that isn't in the file yet.
 
 ## Other rules
 - The chart ends at the last round up to which every game has a result or is postponed. A partly
@@ -46,14 +41,10 @@ They can't allow for any other.
 - Until a postponed game has a result, both clubs could still win it, and the ladder isn't final.
 - A game that's played early, or forfeited by both clubs, is refused.
 - For safety, a club's points are those that it has, plus those for its byes to come, less any
-  penalty for forfeiting its remaining games, and less its known deductions to come. A rival that
+  penalty for forfeiting its remaining games, and less its deductions to come. A rival that
   could draw level is a threat. The ladders show a bye's points only from its round. Where byes earn
   points, the poster says that they count.
-- A deduction is known from its own round. After the last finished round, so are all that have been
-  entered ahead. Until its round, such a deduction isn't shown, and doesn't lower a club's reach, so it
-  never makes a club safe or out.
-- A club has a shield in a round only if it was safe then and in every round since, and "Safe from"
-  gives the first such round. The same goes for being out, with its cross and its faded line.
+- A deduction that's still to come doesn't lower its club's reach.
 - A deduction's points end at the next comma, so they're written without one, as in 1000.
 - A club gets one minus badge in a round, however many deductions it has there. Each has its own note,
   after the notes on that round's games, in the file's order. A word in it that's too long for a line

@@ -108,13 +108,14 @@ from that round's ladder on, even if that's below zero. It still needs its game 
 Once the ladder includes a deduction, the table has a `Ded` column with each club's total. On the
 poster, the club gets a minus badge in that round, and a note among the interruptions.
 
-A deduction can cost a safe club its place, or let a club that was out back in. The chart then loses
-the shields or the cross that were overturned, and `Safe from` or `Out from` gives the round since
-which that has held without a break. `--round` for an earlier round still shows them as they stood.
+The file can't tell when a deduction was announced. So in every round before its own, it counts
+against its club's safety and wins needed, and in calling its rivals out. Until its round it changes
+no points or positions, and never makes a club safe or out. It can be entered ahead, in a round that
+isn't finished.
 
-A deduction can be entered ahead, in a round that isn't finished. It isn't shown until then, but the
-latest ladder doesn't count on those points in calling the club safe, in the wins that it needs, or
-in calling a rival out.
+So adding a deduction can take a shield or a cross off earlier rounds, and an earlier `--round` can
+reveal a later deduction. It reveals nothing else that came later, and entering later scores never
+changes an earlier round's marks or labels.
 
 ## What's proved
 

@@ -325,9 +325,7 @@ pub proof fn wins_needed_hide_later_results(
 ) {
   require is_continuation(a, b, round), is_continuation(b, a, round)
   require a.clubs.size == b.clubs.size, a.finals_places == b.finals_places
-  require every rival: Int {
-    deducted_in_all(a, rival) == deducted_in_all(b, rival)
-  }
+  require every rival: Int { deducted_in_all(a, rival) == deducted_in_all(b, rival) }
 
   claim is_fewest_wins(answer, a, club, round) == is_fewest_wins(answer, b, club, round)
 

@@ -60,7 +60,11 @@ pub proof fn clubs_marked_out_stay_out(
   require 1 <= round <= now.ladders.size, round <= later <= then.ladders.size
   require row < now.ladders[round - 1].rows.size, later_row < then.ladders[later - 1].rows.size
   require is_continuation(then.season, now.season, round)
-  require rivals_have_no_new_deduction(then.season, now.season, now.ladders[round - 1].rows[row].club)
+  require rivals_have_no_new_deduction(
+    then.season,
+    now.season,
+    now.ladders[round - 1].rows[row].club,
+  )
   require then.season.clubs.size == now.season.clubs.size, has_whole_fixture(then.season)
   require later == then.season.round_dates.size or not bye_beats_every_game(now.season.rules)
 
@@ -136,6 +140,7 @@ pub proof fn marks_last(history: History, club: Size, round: Int) {
   spec season = history.season
 
   require 1 <= round <= last, club < season.clubs.size
+
   claim history.shows_as_safe(club, round) == is_out_of_reach(season, club, round)
   claim history.shows_as_out(club, round)
     == (history.shows_run_home and is_eliminated(season, club, round))
@@ -230,9 +235,7 @@ proof fn one_is_the_club(club: Int, count: Int, season: Season, round: Int) {
 pub proof fn later_results_are_hidden(a: Season, b: Season, round: Int, club: Int, tally: Tally) {
   require is_continuation(a, b, round), is_continuation(b, a, round)
   require a.clubs.size == b.clubs.size, a.finals_places == b.finals_places
-  require every rival: Int {
-    deducted_in_all(a, rival) == deducted_in_all(b, rival)
-  }
+  require every rival: Int { deducted_in_all(a, rival) == deducted_in_all(b, rival) }
 
   claim is_true_tally(tally, a, club, round) == is_true_tally(tally, b, club, round)
   claim is_out_of_reach(a, club, round) == is_out_of_reach(b, club, round)

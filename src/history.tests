@@ -1,6 +1,7 @@
 // Checks the whole way from a file's text to its ladders against the plain model.
 import ./model { League, Record, RoundNumber, Row, round_count }
 import ./season_file { read_season }
+import ./tally { Tally }
 
 fn as_row(ladder: Ladder, standing: Standing) -> Row {
   tally = standing.tally
@@ -14,6 +15,7 @@ fn as_row(ladder: Ladder, standing: Standing) -> Row {
       byes: tally.byes,
       points: tally.points,
       deducted: tally.deducted,
+      to_lose: tally.to_be_deducted,
       scored: tally.score_for,
       conceded: tally.score_against,
       to_play: tally.games_left,
@@ -60,12 +62,7 @@ test "a club that's out stays out, and ends below the finals places" (league: Le
     since = history.out_since(standing.club) else continue
     expect final.position(standing) > league.finals()
     for ladder in history.ladders {
-      is_out = ladder.rows[ladder.row_of(standing.club)].is_out
-      is_reprieved = league.clubs().any(rival => {
-        rival != standing.club and league.deducted(rival, ladder.round + 1, since - 1) > 0
-      })
-
-      if not is_reprieved { expect is_out == (ladder.round >= since) }
+      expect ladder.rows[ladder.row_of(standing.club)].is_out == (ladder.round >= since)
     }
   }
 }
@@ -80,7 +77,6 @@ test "a club that gets the wins that it was told to is safe at the end" (league:
         some(:needs_wins(wins)) = history.prospect(standing) else continue
         ending = final.rows[final.row_of(standing.club)]
         expect 1 <= wins <= standing.tally.games_left
-        if league.deducted(standing.club, round + 1) > 0 { continue }
         expect ending.is_safe or ending.tally.won < standing.tally.won + wins
       }
     }
@@ -91,7 +87,7 @@ test "a club that gets the wins that it was told to is safe at the end" (league:
 fn weekly_charts(league: League) -> List<History> {
   var charts = List<History>()
   for played in 1..=round_count {
-    season = read_season(league.file(played, is_ahead: true))
+    season = read_season(league.file(played))
     for round in 1..=season.finished_rounds() {
       charts.push(History(season, round, shows_run_home: true))
     }
@@ -148,6 +144,24 @@ test "later results don't change an earlier ladder" (
   changed = league.with_future_of(other, past)
   expect History(read_season(league.file()), round_count).ladders[..past]
     == History(read_season(changed.file()), round_count).ladders[..past]
+}
+
+test "until its round, a deduction changes no figure or position, and makes no club safe or out" (
+  league: League,
+  past: RoundNumber,
+) {
+  for variant in [league, league.with_usual_points()] {
+    allowing = History(read_season(variant.file()), past).ladders
+    unaware = History(read_season(variant.without_deductions_after(past).file()), past).ladders
+    for at, ladder in allowing {
+      for row, standing in ladder.rows {
+        other = unaware[at].rows[row]
+        expect standing.club == other.club
+        expect Tally { ..standing.tally, to_be_deducted: other.tally.to_be_deducted } == other.tally
+        expect (other.is_safe or not standing.is_safe) and (other.is_out or not standing.is_out)
+      }
+    }
+  }
 }
 
 test "on the final ladder, a label explains each place in the finals" (league: League) {

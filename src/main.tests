@@ -987,14 +987,14 @@ fn one_sided(played: Int, deduction_round: Int, deduction: Str) -> Text {
   test_league("rounds: 7\nfinals: 1", 2, fixture)
 }
 
-test "a club that a deduction made unsafe is safe from the round that it became so again"
+test "a club that can't afford a deduction isn't safe before it, and can be safe after it"
     with scenarios {
   file = one_sided(7, 5, "Avoca, 12")
   with_tool(() => {
-    expect finals_notes(file, "--run-home --round 4") == ["Safe from R4", "Out from R4"]
+    expect finals_notes(file, "--run-home --round 4") == ["Win 2 of 3", "In the hunt"]
     expect finals_notes(file, "--run-home --round 5") == ["Win 1 of 2", "In the hunt"]
     expect finals_notes(file, "--run-home") == ["Safe from R6", "Out from R6"]
-    expect finals_notes(one_sided(7, 5, "Avoca, 11")) == ["Safe from R4", ""]
+    expect finals_notes(one_sided(7, 5, "Avoca, 11")) == ["Safe from R5", ""]
   })
 }
 

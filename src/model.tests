@@ -1,6 +1,8 @@
 // A plain model of a season, for tests to generate. It writes its own file and works out its own
 // ladders, and it must call none of the program. Scores are so small that ties are common.
 
+import arrays
+
 pub const round_count = 5
 
 pub type RoundNumber = Int where 1 <= it <= round_count
@@ -107,20 +109,29 @@ pub fn League.deducted(self, club: Int, first: Int, last: Int = round_count) -> 
     .sum(lost => lost.points)
 }
 
-// The same season up to round `past`, with other games and other deductions after it.
+// The same season up to round `past`. After it, the games go another way, and the deductions have
+// other reasons.
 pub fn League.with_future_of(self, other: League, past: Int) -> League {
   var league = copy self
   for at in past..round_count { league.fates[at] = other.fates[at] }
 
-  var sanctions: [Sanction?; 5] = if @conduct is :sanctioned(own) { own } else { [none; 5] }
-  others: [Sanction?; 5] = if other.conduct is :sanctioned(theirs) { theirs } else { [none; 5] }
-  for at, later in others {
-    if sanctions[at] is some(sanction) and sanction.round <= past { continue }
-    sanctions[at] = if later is some(sanction) and sanction.round > past { later } else { none }
-  }
+  :sanctioned(sanctions) = @conduct else return league
+  league.conduct = :sanctioned(arrays.map(sanctions, entry => {
+    entry.map(lost => Sanction { ..lost, has_reason: lost.has_reason != (lost.round > past) })
+  }))
 
-  league.conduct = :sanctioned(sanctions)
   league
+}
+
+pub fn League.without_deductions_after(self, past: Int) -> League {
+  :sanctioned(sanctions) = @conduct else return self
+  kept = arrays.map(sanctions, entry => if entry is some(lost) and lost.round <= past {
+    entry
+  } else {
+    none
+  })
+
+  League { ..self, conduct: :sanctioned(kept) }
 }
 
 pub fn Fixture.ending_by(self, round: Int) -> Ending? {
@@ -148,9 +159,8 @@ fn Fixture.line(self, played: Int) -> Text {
   }
 }
 
-// The file as the secretary had it after `played` rounds. It has the later rounds' deductions only
-// if they were entered ahead.
-pub fn League.file(self, played: Int = round_count, is_ahead: Bool = false) -> Text {
+// The file as the secretary had it after `played` rounds, with any later deductions entered ahead.
+pub fn League.file(self, played: Int = round_count) -> Text {
   var text = "league: Wimmera\nseason: 1999\nrounds: {round_count}\nfinals: {@finals()}\n"
   text += "win: {@win}\ndraw: {@draw}\nloss: {@loss}\nbye: {@bye}\ncancelled: {@washout}\n"
   text += "forfeit win: {@forfeit_win}\nforfeit loss: {@forfeit_loss}\nforfeit score: 6-1\n"
@@ -162,7 +172,7 @@ pub fn League.file(self, played: Int = round_count, is_ahead: Bool = false) -> T
   for round in 1..=round_count {
     text += "round {round}{date(round).map(day => ": {day}") else ""}\n"
     for lost in @deductions() {
-      if lost.round != round or (round > played and not is_ahead) { continue }
+      if lost.round != round { continue }
       reason = lost.reason.map(words => ", {words}") else ""
       text += "deduct: {names[lost.club]}, {lost.points}{reason}\n"
     }
@@ -187,6 +197,7 @@ pub data Record {
   byes: Int = 0,
   points: Int = 0,
   deducted: Int = 0,
+  to_lose: Int = 0,
   scored: Int = 0,
   conceded: Int = 0,
   to_play: Int = 0,
@@ -215,6 +226,7 @@ fn League.record(self, club: Int, round: Int) -> Record {
   }
 
   record.deducted = @deducted(club, 1, round)
+  record.to_lose = @deducted(club, round + 1)
   record.points = record.byes * @bye - record.deducted
   for game in @fixtures() {
     if club != game.home and club != game.away { continue }
@@ -262,7 +274,8 @@ fn League.is_safe(self, club: Int, records: [Record]) -> Bool {
 }
 
 fn League.secured(self, record: Record) -> Int {
-  record.points + record.byes_to_come * @bye + record.to_play * min(@forfeit_loss, 0)
+  penalties = record.to_play * min(@forfeit_loss, 0)
+  record.points + record.byes_to_come * @bye + penalties - record.to_lose
 }
 
 fn League.is_out(self, club: Int, records: [Record]) -> Bool {

@@ -90,26 +90,27 @@ fn sample_with_deduction(points: Int) -> Season {
   Season { ..sample(), deductions: [Deduction { round: 3, club: 1, points }] }
 }
 
-test "a deduction that a club can afford leaves its shields alone" {
-  history = History(sample_with_deduction(7), 3)
+test "a club has its shields from the round that it could afford its deduction" {
+  history = History(sample_with_deduction(1), 3)
   expect marked(history, "became-safe") == "2B 3C"
   expect marked(history, "safe") == "2B 3B 3C"
+  expect marked(History(sample_with_deduction(each(2, 7)), 3), each("safe", "became-safe"))
+    == "3B 3C"
 }
 
-test "a deduction that costs a club its safety takes its earlier shields too" {
-  history = History(sample_with_deduction(each(8, 12)), 3)
+test "a deduction that would cost a club its safety keeps its shields off every round's poster" {
+  history = History(sample_with_deduction(each(8, 12)), each(2, 3))
   expect not marked(history, each("safe", "became-safe")).contains("B")
-  expect as_svg(History(history.season, 2)) == as_svg(History(sample(), 2))
 }
 
-test "a club that a rival's deduction lets back in has no cross" {
+test "a club has no cross while a rival's deduction to come could let it in" {
   var season = sample()
   season.finals_places = 1
   expect marked(History(season, 3, true), "became-out") == "2C 2D 3A"
 
   season.deductions = [Deduction { round: 3, club: 1, points: 8 }]
-  expect marked(History(season, 3, true), "became-out") == "2D 3A 3B"
-  expect marked(History(season, 2, true), "became-out") == "2C 2D"
+  expect marked(History(season, 3, true), "became-out") == "3A 3B 3D"
+  expect marked(History(season, 2, true), "became-out") == ""
 }
 
 test "fully tied clubs each have their own disc, and share the lead" {

@@ -1,8 +1,8 @@
 // Decides when a place in the finals is certain, or is lost, from points alone.
 import ./season { ClubId, Game, Rules, Season }
 import ./tally {
-  Tally, deducted_ahead, deducted_in_all, deducted_points, earned_points, game_points, is_decided, is_to_come,
-  is_true_tally,
+  Tally, deducted_ahead, deducted_in_all, deducted_points, earned_points, game_points, is_decided,
+  is_to_come, is_true_tally,
 }
 import ./whole_fixture { each_round_left_has_a_listing, has_whole_fixture }
 
@@ -30,7 +30,7 @@ pub fn points_within_reach(tally: Tally, rules: Rules) -> Int {
 }
 
 // A club's points and those for its byes to come, less any penalties for forfeiting all of its
-// remaining games, and any deductions that it's known to have coming.
+// remaining games, and its deductions in later rounds.
 pub fn points_secured(tally: Tally, rules: Rules) -> Int {
   tally.points
     + tally.games_left * min(rules.forfeit_loss, 0)

@@ -90,13 +90,6 @@ pub fn Game.outcome_after(self, round: Int) -> Outcome? {
 
 pub fn Season.round_count(self) -> Size { @round_dates.size }
 
-// A game that's due in this round has no result yet.
-pub fn Season.is_waiting_in(self, round: Int) -> Bool {
-  claim result == any game in @games { is_awaited_in(game, round) }
-
-  @games.any(game => game.outcome is none and game.due_round() == round)
-}
-
 // The number of rounds, from the first, in which every game has a result or was postponed.
 pub fn Season.finished_rounds(self) -> Size {
   claim every game in @games {

@@ -1,5 +1,5 @@
 // Adds up one club's results to the end of a round.
-import ./season { ClubId, Game, Outcome, Rules, Season, Side, Total, is_awaited_in }
+import ./season { ClubId, Game, Outcome, Rules, Season, Side, Total }
 
 pub data Tally {
   won: Int = 0,
@@ -13,7 +13,7 @@ pub data Tally {
   score_against: Total = 0,
   games_left: Int = 0,
   byes_left: Int = 0,
-  to_be_deducted: Total = 0,  // in later rounds, as far as that's known
+  to_be_deducted: Total = 0,  // in later rounds
 }
 
 // What a game came to for one of its two clubs.
@@ -69,10 +69,8 @@ fn Tally.add(edit self, outcome: Outcome, side: Side, rules: Rules) {
   @score_against += other
 }
 
-// Returns the points that a club has lost by the end of a round, and those that it's known to lose
-// later. Later deductions are known only while the next round is unfinished, as they must have been
-// entered ahead.
-fn known_deductions(season: Season, club: ClubId, round: Int) -> (Total, Total) {
+// Returns the points that a club has lost by the end of a round, and those that it loses later.
+fn deductions_of(season: Season, club: ClubId, round: Int) -> (Total, Total) {
   claim result.0 == deducted_points(season, club, round)
   claim result.1 == deducted_ahead(season, club, round)
 
@@ -82,7 +80,7 @@ fn known_deductions(season: Season, club: ClubId, round: Int) -> (Total, Total) 
     if deduction.round <= round { so_far += deduction.points } else { later += deduction.points }
   }
 
-  (so_far, if later > 0 and season.is_waiting_in(round + 1) { later } else { 0 })
+  (so_far, later)
 }
 
 pub fn tally_after(season: Season, club: ClubId, round: Int) -> Tally {
@@ -106,7 +104,7 @@ pub fn tally_after(season: Season, club: ClubId, round: Int) -> Tally {
   tally.byes = season.byes.count(bye => bye.club == club and bye.round <= round)
   tally.byes_left = season.byes.count(bye => bye.club == club and bye.round > round)
   tally.points += tally.byes * season.rules.bye
-  (deducted, to_be_deducted) = known_deductions(season, club, round)
+  (deducted, to_be_deducted) = deductions_of(season, club, round)
   Tally { ..tally, points: tally.points - deducted, deducted, to_be_deducted }
 }
 
@@ -219,9 +217,8 @@ pub spec fn deducted_in_all(season: Season, club: Int) -> Int {
   season.deductions.sum(lost => if lost.club == club { lost.points } else { 0 })
 }
 
-// The points that a club is already known to lose in later rounds.
+// The file can't tell when a deduction was announced, so every later one counts.
 pub spec fn deducted_ahead(season: Season, club: Int, round: Int) -> Int {
-  if not (any game in season.games { is_awaited_in(game, round + 1) }) { return 0 }
   season.deductions.sum(lost => if lost.club == club and lost.round > round {
     lost.points
   } else {

@@ -46,8 +46,8 @@ test "deductions add up from their rounds, for their club alone, and may go belo
     Deduction { round: 3, club: 0, points: 8 },
   ]
   winner = Tally { won: 1, points: 4, score_for: 9, score_against: 5 }
-  expect tally_after(season, 0, 1) == winner
-  expect tally_after(season, 0, 2) == Tally { ..winner, points: 2, deducted: 2 }
+  expect tally_after(season, 0, 1) == Tally { ..winner, to_be_deducted: 10 }
+  expect tally_after(season, 0, 2) == Tally { ..winner, points: 2, deducted: 2, to_be_deducted: 8 }
   expect tally_after(season, 0, 3) == Tally { ..winner, points: -6, deducted: 10 }
   expect tally_after(season, 1, 3) == Tally { lost: 1, score_for: 5, score_against: 9 }
 }

@@ -48,7 +48,7 @@ expect_count 1 '>The run home<'
 "$PROGRAM" "$example" --round 15 --run-home --text \
   | grep -qx 'Pine Siding: R16 v Yallock Flat, R16 v Dunmore United, R17 at Gumvale, R18 v Corella'
 
-# A deduction in round 17 takes away the shields that Yallock Flat had from round 15.
+# A deduction in round 17 leaves Yallock Flat without a shield, even on an earlier round's poster.
 awk '{ print } /^round 17:/ { print "deduct: Yallock Flat, 20, salary cap" }' "$example" > season.txt
 "$PROGRAM" season.txt --out poster.svg
 expect_count 1 'class="deducted"'
@@ -56,4 +56,7 @@ expect_count 1 '>Round 17: Yallock Flat lost 20 points (salary cap).<'
 expect_count 4 'class="became-safe"'
 "$PROGRAM" season.txt --text | grep -q '^5  Yallock Flat .* 20   28$'
 "$PROGRAM" "$example" --round 16 --out poster.svg
-"$PROGRAM" season.txt --round 16 | cmp - poster.svg
+expect_count 3 'class="became-safe"'
+"$PROGRAM" season.txt --round 16 --out poster.svg
+expect_count 2 'class="became-safe"'
+expect_count 0 'class="deducted"'
