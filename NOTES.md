@@ -24,7 +24,7 @@ None.
     happens. Likewise for any other numbers.
 11. A round's chart and run home give away nothing that happened later, except a deduction.
 12. A deduction takes just its points, once, from just that club.
-13. Every deduction on the chart can be seen there, with its note.
+13. Every deduction on the chart can be seen there, with its note. Every later one has a note too.
 14. No chart, for any round, makes a promise that a deduction in the file can break.
 
 The promises in rules 1, 9 and 10 can't allow for a deduction that isn't in the file yet.

@@ -113,7 +113,13 @@ against its club's safety and wins needed, and in calling its rivals out. Until 
 no points or positions, and never makes a club safe or out. It can be entered ahead, in a round that
 isn't finished.
 
-So adding a deduction can take a shield or a cross off earlier rounds, and an earlier `--round` can
+To explain a missing shield, each deduction after the last round shown gets a note, with no reason,
+badge or `Ded` column. The notes go by round and then in the file's order. They follow the poster's
+other interruptions, or the table in `--text`.
+
+    Allowed for: Boort will lose 8 points in round 5.
+
+Adding a deduction can take a shield or a cross off earlier rounds, and an earlier `--round` can
 reveal a later deduction. It reveals nothing else that came later, and entering later scores never
 changes an earlier round's marks or labels.
 

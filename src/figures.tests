@@ -16,6 +16,9 @@ fn expected(league: League, round: Int, run_home: Bool = false) -> List<Text> {
     lines.push(columns.map(column => column.cells[row]).join(" ").trim())
   }
 
+  notes = league.allowed_for(round)
+  if not notes.is_empty() { lines.push("") }
+  lines.extend(notes)
   if not run_home or league.is_over(round) { return lines }
 
   lines.extend(["", "The run home"])

@@ -3,12 +3,13 @@
 import markup
 import unicode
 import unicode/wrapping
+import ./deduction_notes { deduction_note }
 import ./history { History }
 import ./layout { Point, margin }
 import ./lettering { Font }
 import ./palette { Guernsey }
 import ./run_home_panel { Panel }
-import ./season { Deduction, Game, Season }
+import ./season { Game, Season }
 import ./symbols { Event, place }
 
 const font = Font { size: 17 }
@@ -101,13 +102,6 @@ fn game_note(season: Season, game: Game, round: Int) -> Text? {
   "Round {game.round}: {home} v {away} was {events.join(", and ")}."
 }
 
-fn deduction_note(season: Season, deduction: Deduction) -> Text {
-  club = season.clubs[deduction.club].name
-  points = if deduction.points == 1 { "1 point" } else { "{deduction.points} points" }
-  reason = if deduction.reason.is_empty() { "" } else { " ({deduction.reason})" }
-  "Round {deduction.round}: {club} lost {points}{reason}."
-}
-
 // Puts line feeds in a word that's wider than `room`, such as a web address in a reason.
 fn broken_to_fit(word: Str, room: Int) -> Text {
   if font.width(word) <= room { return word }
@@ -127,12 +121,11 @@ fn broken_to_fit(word: Str, room: Int) -> Text {
   text
 }
 
-// In order of round, with a round's games before its deductions.
+// In order of round, with a round's games before its deductions. So those to come are last.
 fn interruptions(season: Season, round: Int, room: Int) -> List<Text> {
   var notes = season.games.filter_map(game => (game.round, try game_note(season, game, round)))
   for deduction in season.deductions {
-    if deduction.round > round { continue }
-    note = deduction_note(season, deduction)
+    note = deduction_note(season, deduction, round)
     notes.push((deduction.round, note.words().map(word => broken_to_fit(word, room)).join(" ")))
   }
 

@@ -93,7 +93,7 @@ fn expected_note(game: Fixture, last: Int) -> Text? {
   "{opening} postponed to round {due}{ending.map(words => ", and {words}") else ""}."
 }
 
-test "the notes tell of each interruption up to the poster's round" (
+test "the notes tell of each interruption up to the poster's round, and then of deductions to come" (
   league: League,
   last: RoundNumber,
 ) {
@@ -108,6 +108,7 @@ test "the notes tell of each interruption up to the poster's round" (
     }
   }
 
+  notes.append(league.allowed_for(last))
   expected: Text? = if notes.is_empty() { none } else { notes.join(" ") }
   expect section(Poster(league.file(), last), "INTERRUPTIONS") == expected
 }
@@ -151,7 +152,8 @@ test "each deduction on the chart has a note among the interruptions, in order o
     "Round 1: Avoca lost 1 point.",
     "Round 2: Boort v Avoca was postponed, with no new date.",
   ].join(" ")
-  expect section(Poster(file, 2), "INTERRUPTIONS") == earlier
+  expect section(Poster(file, 2), "INTERRUPTIONS")
+    == "{earlier} Allowed for: Boort will lose 1000000 points in round 3."
   expect section(Poster(file, 3), "INTERRUPTIONS")
     == "{earlier} Round 3: Boort lost 1000000 points (Salary cap, second breach)."
 }

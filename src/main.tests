@@ -805,6 +805,8 @@ test "a deduction moves a club from its round on, and adds a column" with scenar
     3  Colac   2  1  1  0  129   164   78.66    4
     4  Donald  2  0  2  0  114   170   67.06    0
 
+    Allowed for: Boort will lose 8 points in round 3.
+
     """
   with_tool(() => {
     check_printed(file, "", printed)
@@ -1017,12 +1019,12 @@ test "a deduction that's entered ahead holds back the promises that it could bre
   })
 }
 
-test "a deduction that's entered ahead isn't shown, and makes no club safe or out" with scenarios {
-  file = one_sided(3, 4, "Boort, 100")
-  options = each("", "--text")
+test "a deduction that's entered ahead only gets a note, and makes no club safe or out"
+    with scenarios {
+  file = one_sided(3, 4, "Boort, 100, salary cap")
   with_tool(() => {
-    expect run_command("- {options}", input: file)
-      == run_command("- {options}", input: file.replace("deduct:", "#"))
+    without = run_command("- --text", input: file.replace("deduct:", "#")).stdout
+    check_printed(file, "", "{without}\nAllowed for: Boort will lose 100 points in round 4.\n")
     expect finals_notes(file, "--run-home") == ["Win 1 of 4", "In the hunt"]
   })
 }
@@ -1040,14 +1042,105 @@ fn five_rounds(fourth: Str, fifth: Str = "Avoca v Boort", deduction: Str = "Avoc
 test "a deduction to come still holds back a round's labels once the next round is entered"
     with scenarios {
   file = five_rounds(each("Avoca v Boort", boort_wins, avoca_wins))
-  with_tool(() => {
-    expect finals_notes(file, "--run-home --round 3") == ["Win 1 of 2", "In the hunt"]
-  })
+  printed = """
+    Test League
+    The ladder after round 3 of 5
+
+       Club   P  W  L  D  For  Agst       %  Pts  Finals
+    1  Avoca  3  3  0  0   36    18  200.00   12  Win 1 of 2
+    2  Boort  3  0  3  0   18    36   50.00    0  In the hunt
+
+    Allowed for: Avoca will lose 8 points in round 5.
+
+    The run home
+    Avoca: R4 v Boort, R5 v Boort
+    Boort: R4 at Avoca, R5 at Avoca
+
+    """
+  with_tool(() => check_printed(file, "--run-home --round 3", printed))
 }
 
 test "a club is safe only from the round that it could afford its deduction to come"
     with scenarios {
-  with_tool(() => {
-    expect finals_notes(five_rounds(avoca_wins), "--run-home") == ["Safe from R4", "Out from R4"]
-  })
+  printed = """
+    Test League
+    The ladder after round 4 of 5
+
+       Club   P  W  L  D  For  Agst       %  Pts  Finals
+    1  Avoca  4  4  0  0   48    24  200.00   16  Safe from R4
+    2  Boort  4  0  4  0   24    48   50.00    0  Out from R4
+
+    Allowed for: Avoca will lose 8 points in round 5.
+
+    The run home
+    Avoca: R5 v Boort
+    Boort: R5 at Avoca
+
+    """
+  with_tool(() => check_printed(five_rounds(avoca_wins), "--run-home", printed))
+}
+
+test "an earlier round of a finished season allows for a later deduction" with scenarios {
+  printed = """
+    Test League
+    The ladder after round 3 of 5
+
+       Club   P  W  L  D  For  Agst       %  Pts  Finals
+    1  Avoca  3  3  0  0   36    18  200.00   12
+    2  Boort  3  0  3  0   18    36   50.00    0
+
+    Allowed for: Avoca will lose 8 points in round 5.
+
+    """
+  with_tool(() => check_printed(five_rounds(boort_wins, boort_wins), "--round 3", printed))
+}
+
+test "deductions to come are noted by round, and then in the file's order" with scenarios {
+  fixture = """
+    round 1
+    Avoca 12.8 v Donald 9.11 (65)
+    Boort 14.10 v Colac 8.6 (54)
+    round 2
+    Avoca 10.10 v Colac 11.9 (75)
+    Donald 7.7 v Boort 13.12 (90)
+    deduct: Boort, 4, 2 ineligible players
+    round 3
+    Avoca 9.9 v Boort 15.8 (98)
+    Colac 10.5 v Donald 9.7 (61)
+    round 4
+    Avoca 12.8 v Donald 9.11 (65)
+    Boort 14.10 v Colac 8.6 (54)
+    round 5
+    Avoca v Colac
+    Donald v Boort
+    deduct: Donald, 1, late team sheet
+    deduct: Boort, 2
+    round 6
+    Avoca v Boort
+    Colac v Donald
+    deduct: Avoca, 4, salary cap
+    """
+  file = test_league("rounds: 6\nfinals: 2", 4, fixture)
+  printed = """
+    Test League
+    The ladder after round 4 of 6
+
+       Club    P  W  L  D  For  Agst       %  Ded  Pts  Finals
+    1  Boort   4  4  0  0  376   220  170.91    4   12  Win 2 of 2
+    2  Avoca   4  2  2  0  293   303   96.70    0    8  In the hunt
+    3  Colac   4  2  2  0  248   319   77.74    0    8  Win 2 of 2
+    4  Donald  4  0  4  0  240   315   76.19    0    0  In the hunt
+
+    Allowed for: Donald will lose 1 point in round 5.
+    Allowed for: Boort will lose 2 points in round 5.
+    Allowed for: Avoca will lose 4 points in round 6.
+
+    The run home
+    Boort: R5 at Donald, R6 at Avoca
+    Avoca: R5 v Colac, R6 v Boort
+    Colac: R5 at Avoca, R6 v Donald
+    Donald: R5 v Boort, R6 at Colac
+
+    """
+  with_tool(() => check_printed(file, "--run-home", printed))
 }

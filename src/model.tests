@@ -109,6 +109,19 @@ pub fn League.deducted(self, club: Int, first: Int, last: Int = round_count) -> 
     .sum(lost => lost.points)
 }
 
+// The notes on the deductions after round `last`.
+pub fn League.allowed_for(self, last: Int) -> List<Text> {
+  var notes = List<Text>()
+  for round in last + 1..=round_count {
+    for lost in @deductions().filter(lost => lost.round == round) {
+      points = "{lost.points} point{if lost.points > 1 { "s" } else { "" }}"
+      notes.push("Allowed for: {names[lost.club]} will lose {points} in round {round}.")
+    }
+  }
+
+  notes
+}
+
 // The same season up to round `past`. After it, the games go another way, and the deductions have
 // other reasons.
 pub fn League.with_future_of(self, other: League, past: Int) -> League {

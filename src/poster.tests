@@ -197,7 +197,8 @@ test "a deduction has a badge in its round, which the key explains from then on"
   season.deductions = List.filled(each(1, 2), Deduction { round: 2, club: 3, points: 1 })
   expect marked(History(season, 3), "deducted") == "2D"
   expect as_svg(History(season, each(2, 3))).count(">Points deducted<") == 1
-  expect as_svg(History(season, 1)) == as_svg(History(sample(), 1))
+  expect marked(History(season, 1), "deducted") == ""
+  expect not as_svg(History(season, 1)).contains(each(">Points deducted<", ">Ded<"))
 }
 
 test "a deduction's badge covers nothing, even when every corner is taken" {

@@ -67,7 +67,7 @@ pub data Season {
   round_dates: List<Text>,  // one for each round, and empty where none was given
   games: List<Game> = [],
   byes: List<Bye> = [],
-  deductions: List<Deduction> = [],
+  deductions: List<Deduction> = [],  // in the file's order, and so by round
 }
 
 pub fn Game.side_of(self, club: ClubId) -> Side? {

@@ -60,3 +60,4 @@ expect_count 3 'class="became-safe"'
 "$PROGRAM" season.txt --round 16 --out poster.svg
 expect_count 2 'class="became-safe"'
 expect_count 0 'class="deducted"'
+expect_count 1 '>Allowed for: Yallock Flat will lose 20 points in round 17.<'

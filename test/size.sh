@@ -39,3 +39,5 @@ awk -v n="$clubs" '{ print } /^round / {
 [ "$(grep -c 'class="deducted"' poster.svg)" = $(( 2 * clubs * clubs )) ]
 [ "$(grep -c ' lost 1000000 points ' poster.svg)" = $(( 2 * clubs * clubs )) ]
 "$PROGRAM" deducted.txt --text | grep -q "^ *1  Club 0  .* $(( 2 * clubs ))000000  *0  Safe"
+"$PROGRAM" deducted.txt --run-home --round 1 --out poster.svg
+[ "$(grep -c '>Allowed for: ' poster.svg)" = $(( (2 * clubs - 1) * clubs )) ]
