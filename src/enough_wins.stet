@@ -5,7 +5,7 @@ import ./safety {
   has_no_new_deduction, is_continuation, is_out_of_reach,
 }
 import ./season { Game, Rules, Season }
-import ./tally { deducted_in_all, game_points, is_to_come, is_won }
+import ./tally { deducted_in_all, deductions_are_past_or_ahead, game_points, is_to_come, is_won }
 
 pub spec fn games_left(games: [Game], club: Int, round: Int) -> Int {
   games.count(game => is_to_come(game, club, round))
@@ -250,6 +250,8 @@ proof fn threats_take_slips(
   byes_only_pass(season, club, round, later)
   byes_only_pass(season, rival, round, later)
   deductions_only_grow(future, rival, round, later)
+  deductions_are_past_or_ahead(season, club, round)
+  deductions_are_past_or_ahead(future, club, later)
   spec defeats =
     wins_over(future.games, club, rival, later) - wins_over(season.games, club, rival, round)
   prove floor(future, club, later) >= floor(season, club, round) + wins * least_gain(season.rules)
@@ -351,4 +353,5 @@ proof fn rival_is_the_same(a: Season, b: Season, round: Int, club: Int, rival: I
     == meetings_to_come(b.games, club, rival, round)
 
   bounds_only_narrow(a, rival, round, b, round)
+  bounds_only_narrow(b, rival, round, a, round)
 }

@@ -11,7 +11,10 @@ import ./safety {
   safe_clubs_make_the_finals, safety_lasts,
 }
 import ./season { Season }
-import ./tally { Tally, deducted_in_all, earned_points, is_to_come, is_true_tally }
+import ./tally {
+  Tally, deducted_ahead, deducted_in_all, deductions_are_past_or_ahead, earned_points, is_to_come,
+  is_true_tally,
+}
 import ./whole_fixture { has_whole_fixture }
 
 // A club has the safe mark on one poster. However the season goes on, the last round's ladder
@@ -133,25 +136,21 @@ pub proof fn marks_hold_on_the_latest_ladder(history: History, round: Int, row: 
   claim if history.shows_as_out(standing.club, round) { standing.is_out }
 }
 
-// A round has the same shields and crosses on every chart that reaches it. They're those that its
-// own ladder gave.
-pub proof fn marks_last(history: History, club: Size, round: Int) {
-  spec last = history.ladders.size
-  spec season = history.season
-
-  require 1 <= round <= last, club < season.clubs.size
-
-  claim history.shows_as_safe(club, round) == is_out_of_reach(season, club, round)
-  claim history.shows_as_out(club, round)
-    == (history.shows_run_home and is_eliminated(season, club, round))
-
-  prove every later in round..last + 1 {
-    (not is_out_of_reach(season, club, round) or is_out_of_reach(season, club, later))
-      and (not is_eliminated(season, club, round) or is_eliminated(season, club, later))
-  } by {
-    safety_lasts(season, club, round, later)
-    elimination_lasts(season, club, round, later)
+// Two charts reach a round, and their files differ only in what was still to come after it, and not
+// in the points that each club loses. However far each goes on, that round's marks are the same.
+pub proof fn later_scores_leave_marks_alone(a: History, b: History, round: Int, club: Size) {
+  require 1 <= round <= min(a.ladders.size, b.ladders.size), club < a.season.clubs.size
+  require is_continuation(a.season, b.season, round), is_continuation(b.season, a.season, round)
+  require a.season.clubs.size == b.season.clubs.size
+  require a.season.finals_places == b.season.finals_places, a.shows_run_home == b.shows_run_home
+  require every rival: Int {
+    deducted_in_all(a.season, rival) == deducted_in_all(b.season, rival)
   }
+
+  claim a.shows_as_safe(club, round) == b.shows_as_safe(club, round)
+  claim a.shows_as_out(club, round) == b.shows_as_out(club, round)
+
+  later_results_are_hidden(a.season, b.season, round, club, Tally {})
 }
 
 // Once the season is over, a club has a shield or a diamond just if a finals place is its own.
@@ -244,6 +243,7 @@ pub proof fn later_results_are_hidden(a: Season, b: Season, round: Int, club: In
   tally_is_the_same(a, b, round, club, tally)
   prove every rival in 0..a.clubs.size {
     earned_points(a, rival, round) == earned_points(b, rival, round)
+      and deducted_ahead(a, rival, round) == deducted_ahead(b, rival, round)
       and games_to_come(a, rival, round) == games_to_come(b, rival, round)
   } by {
     tally_is_the_same(a, b, round, rival, tally)
@@ -258,8 +258,12 @@ proof fn tally_is_the_same(a: Season, b: Season, round: Int, club: Int, tally: T
   require is_continuation(a, b, round), is_continuation(b, a, round)
   require deducted_in_all(a, club) == deducted_in_all(b, club)
   claim earned_points(a, club, round) == earned_points(b, club, round)
+  claim deducted_ahead(a, club, round) == deducted_ahead(b, club, round)
   claim games_to_come(a, club, round) == games_to_come(b, club, round)
   claim is_true_tally(tally, a, club, round) == is_true_tally(tally, b, club, round)
+
+  deductions_are_past_or_ahead(a, club, round)
+  deductions_are_past_or_ahead(b, club, round)
 }
 
 // One deduction is added to a season, anywhere among the others. Its club has just that many fewer

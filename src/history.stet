@@ -3,44 +3,26 @@ import ./enough_wins { is_fewest_wins }
 import ./ladder {
   Ladder, Standing, best_place, has_each_club_once, is_ranked, ladders_through, worst_place,
 }
-import ./safety { is_eliminated, is_out_of_reach }
+import ./safety { elimination_lasts, is_eliminated, is_out_of_reach, safety_lasts }
 import ./season { ClubId, Round, Season, is_awaited_in }
 import ./tally { is_decided, is_to_come }
 import ./whole_fixture { has_whole_fixture }
 import ./wins_needed { wins_needed }
 
-// A deduction can overturn a club's safety, or let a rival back in. So a club's marks go back from
-// the latest ladder only as far as they've held without a break.
+// The first round after which a club was safe, or was out. It stays so from then on.
 type Settled { safe_since: Int?, out_since: Int? }
 
-// The first round of the run of trues at the end of `by_round`.
-fn unbroken_since(by_round: [Bool]) -> Int? {
-  claim if result is some(since) { 1 <= since <= by_round.size }
-  claim if result is some(since) {
-    (every at in since - 1..by_round.size { by_round[at] })
-      and (since == 1 or not by_round[since - 2])
-  } else {
-    by_round.size == 0 or not by_round[by_round.size - 1]
-  }
-
-  rounds_before = by_round.find_last(false).map(at => at + 1) else 0
-  if rounds_before < by_round.size { rounds_before + 1 } else { none }
-}
-
-// The club has been safe in every round from `answer` to `last`, and wasn't in the one before.
-// It's none if the club isn't safe after `last`.
+// Up to round `last`, the club is safe in just the rounds from `answer` on.
 spec fn is_safe_since(answer: Int?, season: Season, club: Int, last: Int) -> Bool {
-  since = answer else return not is_out_of_reach(season, club, last)
-  1 <= since <= last
-    and (every round in since..last + 1 { is_out_of_reach(season, club, round) })
-    and (since == 1 or not is_out_of_reach(season, club, since - 1))
+  1 <= (answer else last) <= last and every round in 1..last + 1 {
+    is_out_of_reach(season, club, round) == (answer is some(since) and since <= round)
+  }
 }
 
 spec fn is_out_since(answer: Int?, season: Season, club: Int, last: Int) -> Bool {
-  since = answer else return not is_eliminated(season, club, last)
-  1 <= since <= last
-    and (every round in since..last + 1 { is_eliminated(season, club, round) })
-    and (since == 1 or not is_eliminated(season, club, since - 1))
+  1 <= (answer else last) <= last and every round in 1..last + 1 {
+    is_eliminated(season, club, round) == (answer is some(since) and since <= round)
+  }
 }
 
 spec fn is_settled(settled: Settled, season: Season, club: Int, last: Int) -> Bool {
@@ -57,14 +39,23 @@ fn Settled.new(season: Season, ladders: [Ladder], club: ClubId) -> Settled {
   claim is_settled(result, season, club, ladders.size)
 
   standings = ladders.map(ladder => ladder.rows[ladder.row_of(club)])
-  safe = standings.map(standing => standing.is_safe)
-  out = standings.map(standing => standing.is_out)
+  safe_since = standings.find_where(standing => standing.is_safe).map(at => at + 1)
+  out_since = standings.find_where(standing => standing.is_out).map(at => at + 1)
   prove every round in 1..ladders.size + 1 {
-    safe[round - 1] == is_out_of_reach(season, club, round)
-      and out[round - 1] == is_eliminated(season, club, round)
+    is_out_of_reach(season, club, round) == (safe_since is some(since) and since <= round)
+  } by {
+    prove standings[round - 1].is_safe == is_out_of_reach(season, club, round)
+    if safe_since is some(since) and since <= round { safety_lasts(season, club, since, round) }
   }
 
-  Settled { safe_since: unbroken_since(safe), out_since: unbroken_since(out) }
+  prove every round in 1..ladders.size + 1 {
+    is_eliminated(season, club, round) == (out_since is some(since) and since <= round)
+  } by {
+    prove standings[round - 1].is_out == is_eliminated(season, club, round)
+    if out_since is some(since) and since <= round { elimination_lasts(season, club, since, round) }
+  }
+
+  Settled { safe_since, out_since }
 }
 
 pub type History {
@@ -125,14 +116,14 @@ proof fn games_left_show_all_games(season: Season, ladder: Ladder) {
   }
 }
 
-// The round after which a club's place in the finals became certain, and has stayed so.
+// The round after which a club's place in the finals became certain.
 pub fn History.safe_since(self, club: ClubId) -> Int? {
   claim is_safe_since(result, @season, club, @ladders.size)
 
   @settled[club].safe_since
 }
 
-// The round after which a club could no longer make the finals, and hasn't been able to since.
+// The round after which a club could no longer make the finals.
 pub fn History.out_since(self, club: ClubId) -> Int? {
   claim is_out_since(result, @season, club, @ladders.size)
 
@@ -140,18 +131,14 @@ pub fn History.out_since(self, club: ClubId) -> Int? {
 }
 
 pub fn History.shows_as_safe(self, club: ClubId, round: Int) -> Bool {
-  claim if 1 <= round <= @ladders.size {
-    result == every later in round..@ladders.size + 1 { is_out_of_reach(@season, club, later) }
-  }
+  claim if 1 <= round <= @ladders.size { result == is_out_of_reach(@season, club, round) }
 
   @safe_since(club) is some(since) and since <= round
 }
 
 pub fn History.shows_as_out(self, club: ClubId, round: Int) -> Bool {
   claim if 1 <= round <= @ladders.size {
-    result
-      == (@shows_run_home
-        and every later in round..@ladders.size + 1 { is_eliminated(@season, club, later) })
+    result == (@shows_run_home and is_eliminated(@season, club, round))
   }
 
   @shows_run_home and @out_since(club) is some(since) and since <= round

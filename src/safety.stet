@@ -1,8 +1,8 @@
 // Decides when a place in the finals is certain, or is lost, from points alone.
 import ./season { ClubId, Game, Rules, Season }
 import ./tally {
-  Tally, deducted_ahead, deducted_in_all, deducted_points, earned_points, game_points, is_decided,
-  is_to_come, is_true_tally,
+  Tally, deducted_ahead, deducted_in_all, deducted_points, deductions_are_past_or_ahead,
+  earned_points, game_points, is_decided, is_to_come, is_true_tally,
 }
 import ./whole_fixture { each_round_left_has_a_listing, has_whole_fixture }
 
@@ -264,6 +264,8 @@ pub proof fn bounds_only_narrow(season: Season, club: Int, round: Int, future: S
   spec left_later = season.byes.count(bye => bye.club == club and bye.round > later)
   prove taken + left == taken_later + left_later
   deductions_only_grow(future, club, round, later)
+  deductions_are_past_or_ahead(season, club, round)
+  deductions_are_past_or_ahead(future, club, later)
 }
 
 pub proof fn deductions_only_grow(season: Season, club: Int, round: Int, later: Int) {

@@ -225,3 +225,8 @@ pub spec fn deducted_ahead(season: Season, club: Int, round: Int) -> Int {
     0
   })
 }
+
+pub proof fn deductions_are_past_or_ahead(season: Season, club: Int, round: Int) {
+  claim deducted_points(season, club, round) + deducted_ahead(season, club, round)
+    == deducted_in_all(season, club)
+}
