@@ -1,6 +1,7 @@
 // These tests run the real main on a simulated machine.
 import server/scenarios {
-  CommandResult, check_all_or_nothing, read_file, read_file_bytes, run_command, write_file,
+  CommandResult, check_all_or_nothing, read_file, read_file_bytes, run_command, start_command,
+  write_file,
 }
 import ./model { League, RoundNumber, round_count }
 
@@ -218,6 +219,32 @@ test "a season that comes from standard input isn't overwritten by its poster" w
     outcome = run_command("- --out in", input: small)
     expect read_file("in") == small
     expect outcome.exit_code == 2
+  })
+}
+
+test "a season that's saved to --out while the program waits for its input isn't overwritten"
+    with scenarios {
+  with_tool(() => {
+    program = start_command("- --out season.txt")
+    expect program.wait_for_exit(1s) is none
+
+    write_file("season.txt", small)
+    program.type_text(small)
+    program.close_input()
+    expect program.wait_for_exit(1s) == 2
+    expect read_file("season.txt") == small
+  })
+}
+
+test "a refusal names the file that --out would have overwritten" with scenarios {
+  with_tool(() => {
+    write_file("old.txt", small)
+    expect run_command("in --out old.txt")
+      == refusal("in: --out would overwrite a season file: old.txt", exit_code: 2)
+    expect run_command("in --out latin") == refusal(
+      "in: --out would overwrite a file that isn't plain UTF-8 text: latin",
+      exit_code: 2,
+    )
   })
 }
 

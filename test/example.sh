@@ -24,6 +24,12 @@ cp "$example" season.txt
 if "$PROGRAM" - --out season.txt < season.txt 2> /dev/null; then exit 1; fi
 cmp season.txt "$example"
 
+# This season only reaches the file while the program is waiting for it.
+status=0
+(sleep 1; cat "$example") | tee slow.txt | "$PROGRAM" - --out slow.txt 2> /dev/null || status=$?
+cmp slow.txt "$example"
+[ "$status" = 2 ]
+
 "$PROGRAM" "$example" --round 14 > poster.svg
 expect_count 0 'class="safe"'
 
