@@ -3,6 +3,7 @@ import server/scenarios {
   CommandResult, check_all_or_nothing, read_file, read_file_bytes, run_command, start_command,
   write_file,
 }
+import sim
 import ./model { League, RoundNumber, round_count }
 
 const small = """
@@ -236,6 +237,34 @@ test "a season that's saved to --out while the program waits for its input isn't
   })
 }
 
+// No program can look at a file and replace it in one step, so the rename itself is left exposed.
+test "a season that's saved to --out at any step of a run is kept, except at the rename"
+    with scenarios {
+  has_old_file = each(false, true)
+  with_tool(() => {
+    var exits = List<Int>(), lost_at = List<Int>()
+    for step in 1..100 {
+      name = "poster{step}"
+      if has_old_file { write_file(name, "old\n") }
+      (outcome, saved) = sim.pause_at_file_operation(
+        step,
+        1m,
+        () => run_command("in --out {name}"),
+        _ => write_file(name, small),
+      )
+      if saved is none { break }
+
+      if read_file(name) != small { lost_at.push(step) }
+      exits.push(outcome.exit_code)
+    }
+
+    // It's refused at every step before that one, and after it the poster has been saved.
+    expect lost_at.size == 1
+    expect exits.size < 99
+    expect exits == List.filled_by(exits.size, at => if at + 1 < lost_at[0] { 2 } else { 0 })
+  })
+}
+
 test "a refusal names the file that --out would have overwritten" with scenarios {
   with_tool(() => {
     write_file("old.txt", small)
@@ -248,11 +277,12 @@ test "a refusal names the file that --out would have overwritten" with scenarios
   })
 }
 
-// The file is left as it was, and the message blames the option.
+// The file is left as it was, and the message blames the option and names the file.
 fn check_kept(contents: [u8]) {
   write_file("kept", contents)
   outcome = run_command("in --out kept")
   expect outcome.exit_code == 2 and outcome.stdout == "" and outcome.stderr.contains("--out")
+  expect outcome.stderr.contains("kept")
   expect read_file_bytes("kept") == contents
 }
 
