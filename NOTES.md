@@ -81,6 +81,7 @@ The promises in rules 1, 9 and 10 can't allow for a deduction that isn't in the 
 - `--out` goes by what's in the file, whichever season is being drawn, and refuses a file that it
   can't read to find out. Plain text with no `league:` line, or no `club:` line, isn't taken for a
   season, even if that's only because the word is mistyped.
+- An `--out` file that already holds just what would be saved may keep its modification time.
 - If one club is named League and another Club, the lines of a printed run home look like a season's,
   so `--out` won't replace a file that holds them.
 - An invisible mark that changes the direction of text counts as a control character, both in the

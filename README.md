@@ -15,9 +15,14 @@ It prints the poster unless there's an `--out`, and `-` reads the season from st
 It exits with 1 for a mistake or a missing result in the season, and with 2 for a bad option or a
 file that it can't read or write.
 
-`--out` never replaces a season file. It exits with 2, and leaves the file alone, if that has a
-`league:` line and a `club:` line, isn't UTF-8 text, or has a control character other than a tab or
+`--out` never replaces a season file. It exits with 2, names the file and leaves it alone, if that has
+a `league:` line and a `club:` line, isn't UTF-8 text, or has a control character other than a tab or
 a line break.
+
+It looks when it starts, and again just before it replaces the file. A season can still be lost if
+another program saves it there in the instant after that last look, or by then hasn't written its
+`league:` and `club:` lines. If `--out` is a symbolic link, that instant includes the time taken to
+write the output.
 
 ## The run home
 

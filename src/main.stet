@@ -11,6 +11,9 @@ import ./whole_fixture { has_whole_fixture }
 // Safety is only worked out for a season that has all of its games to come.
 claim before History.new(season, _, _) { has_whole_fixture(season) }
 
+// Nothing is written to a file without a look for a season there.
+claim never uses files except [files.read, save]
+
 // Draws a football league's ladder, round by round, as an SVG poster.
 data Options {
   season: cli.FileOrDash,
@@ -53,22 +56,40 @@ fn warn_of_unfinished_round(season: Season) {
 
 // This goes by what's in the file, since a season that's piped in has no path to compare. Only
 // plain text can be seen not to be a season.
-fn check_holds_no_season(path: Path) {
-  if io.stat(path)?.kind != :file { return }
-
-  file = io.read(path)
-  if looks_like_season(file.utf8_lossy()) {
-    fail BadOption { message: "--out would overwrite a season file" }
+fn check_is_no_season(out: cli.File, contents: [u8]) {
+  if looks_like_season(contents.utf8_lossy()) {
+    fail BadOption { message: "--out would overwrite a season file: {out.text()}" }
   }
 
-  if not is_plain_text(file) {
-    fail BadOption { message: "--out would overwrite a file that isn't plain UTF-8 text" }
+  if not is_plain_text(contents) {
+    fail BadOption {
+      message: "--out would overwrite a file that isn't plain UTF-8 text: {out.text()}",
+    }
   }
 }
 
+fn check_holds_no_season(out: cli.File) {
+  if io.stat(out.path())?.kind == :file { check_is_no_season(out, io.read(out.path())) }
+}
+
+// A season can be saved to `out` at any time, so this looks for one as late as it can.
+fn save(out: cli.File, output: Str) {
+  // An update can't write to a pipe or a device, or to a link such as /dev/stdout.
+  if io.stat_no_follow(out.path()) is some(stat) and stat.kind != :file {
+    check_holds_no_season(out)
+    io.save_or_print(out.path(), add => add(output))
+    return
+  }
+
+  io.update(out.path(), had => {
+    if had is some(contents) { check_is_no_season(out, contents) }
+    copy output.bytes
+  })
+}
+
 fn run(options: Options) {
-  out = options.out?.path()
-  if out is some(path) { check_holds_no_season(path) }
+  // Saving checks again, but this refuses without waiting for the input.
+  if options.out is some(out) { check_holds_no_season(out) }
 
   var input = io.reader_or_stdin(options.season.path())
   bytes = input.read_all()
@@ -79,7 +100,7 @@ fn run(options: Options) {
 
   history = History(season, round, options.run_home)
   output = if options.text { figures.as_text(history) } else { poster.as_svg(history) }
-  io.save_or_print(out, add => add(output))
+  if options.out is some(out) { save(out, output) } else { io.with_stdout(add => add(output)) }
 }
 
 fn main() -> u8 {

@@ -208,7 +208,7 @@ test "a refusal says why, and leaves the files alone" with scenarios {
     expect run_command("in --round 3") == refusal("in: there's no round 3", exit_code: 2)
     expect run_command("latin") == refusal("latin: save this file as UTF-8 text")
     expect run_command("in -o ./in")
-      == refusal("in: --out would overwrite a season file", exit_code: 2)
+      == refusal("in: --out would overwrite a season file: ./in", exit_code: 2)
     expect run_command("missing").exit_code == 2
     expect run_command("in --round 0").exit_code == 2
     expect read_file("old") == "old\n" and read_file("in") == small
@@ -237,8 +237,9 @@ test "a season that's saved to --out while the program waits for its input isn't
   })
 }
 
-// No program can look at a file and replace it in one step, so the rename itself is left exposed.
-test "a season that's saved to --out at any step of a run is kept, except at the rename"
+// No program can look at a file and replace it in one step. io.update takes its last look once the
+// output is on the disk, and then takes four steps to rename it, after closing any old file.
+test "a season that's saved to --out at any step of a run is kept, up to the last look"
     with scenarios {
   has_old_file = each(false, true)
   with_tool(() => {
@@ -258,8 +259,8 @@ test "a season that's saved to --out at any step of a run is kept, except at the
       exits.push(outcome.exit_code)
     }
 
-    // It's refused at every step before that one, and after it the poster has been saved.
-    expect lost_at.size == 1
+    // It's refused at every step before those, and after them the poster has been saved.
+    expect lost_at.size == 4 + Int(has_old_file)
     expect exits.size < 99
     expect exits == List.filled_by(exits.size, at => if at + 1 < lost_at[0] { 2 } else { 0 })
   })

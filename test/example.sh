@@ -25,10 +25,14 @@ if "$PROGRAM" - --out season.txt < season.txt 2> /dev/null; then exit 1; fi
 cmp season.txt "$example"
 
 # This season only reaches the file while the program is waiting for it.
-status=0
-(sleep 1; cat "$example") | tee slow.txt | "$PROGRAM" - --out slow.txt 2> /dev/null || status=$?
-cmp slow.txt "$example"
-[ "$status" = 2 ]
+ln -s slow.txt link.txt
+for out in slow.txt link.txt; do
+  rm -f slow.txt
+  status=0
+  (sleep 1; cat "$example") | tee slow.txt | "$PROGRAM" - --out "$out" 2> /dev/null || status=$?
+  cmp slow.txt "$example"
+  [ "$status" = 2 ]
+done
 
 "$PROGRAM" "$example" --round 14 > poster.svg
 expect_count 0 'class="safe"'
