@@ -1202,3 +1202,17 @@ test "deductions to come are noted by round, and then in the file's order" with 
     """
   with_tool(() => check_printed(file, "--run-home", printed))
 }
+
+test "a deduction with a comma in its points is refused" with scenarios {
+  with_tool(() => {
+    expect run_command("- --text", input: five_rounds("Avoca v Boort", deduction: "Boort, 1,000"))
+      == refusal("-: line 18: write the points without a comma, or put a space before the reason")
+  })
+}
+
+test "a deduction with a plus sign is refused" with scenarios {
+  with_tool(() => {
+    expect run_command("- --text", input: five_rounds("Avoca v Boort", deduction: "Boort, +4"))
+      == refusal(`-: line 18: expected a number from 1 to 1000000, but found "+4"`)
+  })
+}
