@@ -100,6 +100,41 @@ test "a deduction with a mistake is refused with its line" {
     == "9: a deduction goes in the round that it counts from, not above round 1"
 }
 
+// What's typed after a deduction's club, as a person reads it. A comma with a digit after it is
+// part of the number, and the number has to be nothing but digits.
+fn points_and_reason(typed: Str) -> (Int, Text)? {
+  var end = 0
+  while end < typed.size and (typed[end] != ',' or typed.get(end + 1)?.is_digit() == true) {
+    end += 1
+  }
+
+  points = try typed[..end].trim().parse_digits(10)
+  if points == 0 { return none }
+  (points, typed[min(end + 1, typed.size)..].words().list().join(" "))
+}
+
+// Every text of up to `most` characters that could be typed in or around a number.
+fn typings(most: Int) -> List<Text> {
+  var texts: List<Text> = [""]
+  if most == 0 { return texts }
+  for rest in typings(most - 1) {
+    for key in ["0", "4", ",", ".", "+", "-", " ", "x"] { texts.push("{rest}{key}") }
+  }
+
+  texts
+}
+
+test "whatever is typed for a deduction, it takes the points that a person reads, or is refused" {
+  for typed in typings(4) {
+    text = with_line("deduct: A,{typed}")
+    if points_and_reason(typed) is some((points, reason)) {
+      expect read_season(text).deductions == [Deduction { round: 2, club: 0, points, reason }]
+    } else {
+      expect (typed, complaint(text).cut(':').0) == (typed, "14")
+    }
+  }
+}
+
 test "losing any one line is noticed" {
   lines = file.lines()
   lost = each(0..17)
