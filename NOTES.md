@@ -45,7 +45,6 @@ The promises in rules 1, 9 and 10 can't allow for a deduction that isn't in the 
   could draw level is a threat. The ladders show a bye's points only from its round. Where byes earn
   points, the poster says that they count.
 - A deduction that's still to come doesn't lower its club's reach.
-- A deduction's points end at the next comma, so they're written without one, as in 1000.
 - A club gets one minus badge in a round, however many deductions it has there. Each has its own note,
   after the notes on that round's games, in the file's order. A word in it that's too long for a line
   is broken.

@@ -110,6 +110,9 @@ A `deduct:` line goes anywhere among a round's games and byes. It gives the club
 to 1000000, and an optional reason, which may contain commas. The club has that many fewer points
 from that round's ladder on, even if that's below zero. It still needs its game or bye.
 
+The points are plain digits, so `+4` and `1,000` are refused. A reason that starts with a digit needs
+a space after the comma, as in `deduct: Boort, 4, 2 ineligible players`.
+
 Once the ladder includes a deduction, the table has a `Ded` column with each club's total. On the
 poster, the club gets a minus badge in that round, and a note among the interruptions.
 

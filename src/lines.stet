@@ -50,9 +50,18 @@ pub fn Line.key_and_value(self) -> (Text, Str?) {
   (key.trim().lower_ascii(), value.map(text => text.trim()))
 }
 
-pub fn Line.whole_number(self, text: Str, low: Int, high: Int) -> Int {
-  if text.to_int() is some(number) and low <= number <= high { return number }
+fn Line.in_range(self, number: Int?, text: Str, low: Int, high: Int) -> Int {
+  if number is some(value) and low <= value <= high { return value }
   fail @mistake("expected a number from {low} to {high}, but found \"{text}\"")
+}
+
+pub fn Line.whole_number(self, text: Str, low: Int, high: Int) -> Int {
+  @in_range(text.to_int(), text, low, high)
+}
+
+// For a number that's taken away, where "+4" could be meant to add.
+pub fn Line.unsigned_number(self, text: Str, low: Int, high: Int) -> Int {
+  @in_range(text.parse_digits(10), text, low, high)
 }
 
 pub fn Line.count(self, text: Str) -> Count { @whole_number(text, 0, max_number) }

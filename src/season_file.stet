@@ -14,13 +14,15 @@ fn round_number(line: Line) -> Int? { line.key_and_value().0.strip_prefix("round
 fn read_deduction(line: Line, value: Str, round: Round, clubs: ClubIndex) -> Deduction {
   (name, some(rest)) = value.cut(',')
     else fail line.mistake("expected a club and its points, as in \"deduct: Club, 4, reason\"")
-  (points, reason) = rest.cut(',')
-  Deduction {
-    round,
-    club: clubs.find(line, name.trim()),
-    points: line.whole_number(points.trim(), 1, max_number),
-    reason: (reason else "").trim(),
+  (number, after) = rest.cut(',')
+  club = clubs.find(line, name.trim())
+  points = line.unsigned_number(number.trim(), 1, max_number)
+  reason = after else ""
+  if reason.get(0) is some('0'..='9') {
+    fail line.mistake("write the points without a comma, or put a space before the reason")
   }
+
+  Deduction { round, club, points, reason: reason.trim() }
 }
 
 // Returns the line of each game that it adds.
