@@ -71,3 +71,14 @@ expect_count 3 'class="became-safe"'
 expect_count 2 'class="became-safe"'
 expect_count 0 'class="deducted"'
 expect_count 1 '>Allowed for: Yallock Flat will lose 20 points in round 17.<'
+
+# With these rules, the marks are more cautious than the poster's usual words would say.
+with_rule() { awk -v rule="$1" '{ print } /^draw:/ { print rule }' "$example" > season.txt; }
+with_rule 'forfeit loss: -4'
+"$PROGRAM" season.txt --round 15 --text | grep -q 'Yallock Flat .* 44$'
+"$PROGRAM" season.txt --round 15 --out poster.svg
+expect_count 1 '>Safety allows for a club forfeiting its games left.<'
+with_rule 'forfeit win: 2'
+"$PROGRAM" season.txt --round 10 --run-home --text | grep -q 'Yallock Flat .* In the hunt$'
+"$PROGRAM" season.txt --round 10 --run-home --out poster.svg
+expect_count 1 '>Wins needed allow for games won by forfeit.<'
