@@ -75,6 +75,28 @@ test "with the run home, the rules go on to say what its labels mean" (
     ].join(" ")
 }
 
+const on_forfeiting = "Safety allows for a club forfeiting its games left."
+const on_forfeit_wins = "Wins needed allow for games won by forfeit."
+
+// marks.tests and results_table.tests show that the poster has the model's marks and labels.
+test "unless the rules say that they allow for forfeits, the marks are those of games on the field" (
+  league: League,
+  last: RoundNumber,
+) {
+  rules = section(Poster(league.file(), last, run_home: true), "THE RULES")
+    else panic("a poster has rules")
+  for row in league.ladders(last)[last - 1] {
+    if not rules.contains(on_forfeiting) {
+      expect row.is_safe == league.is_safe_unless_it_forfeits(row.club, last)
+    }
+
+    if not rules.contains(on_forfeit_wins) {
+      expect league.wins_needed(row.club, last)
+        == league.wins_needed(row.club, last, on_the_field: true)
+    }
+  }
+}
+
 fn expected_note(game: Fixture, last: Int) -> Text? {
   opening = "Round {game.round}: {names[game.home]} v {names[game.away]} was"
   (due, _) = game.counted else return "{opening} postponed, with no new date."

@@ -286,6 +286,11 @@ fn League.is_safe(self, club: Int, records: [Record]) -> Bool {
   }) < @finals()
 }
 
+pub fn League.is_safe_unless_it_forfeits(self, club: Int, round: Int) -> Bool {
+  records = @clubs().map(each_club => @record(each_club, round))
+  League { ..self, forfeit_loss: max(@forfeit_loss, 0) }.is_safe(club, records)
+}
+
 fn League.secured(self, record: Record) -> Int {
   penalties = record.to_play * min(@forfeit_loss, 0)
   record.points + record.byes_to_come * @bye + penalties - record.to_lose
@@ -301,21 +306,20 @@ fn League.is_out(self, club: Int, records: [Record]) -> Bool {
   }) >= @finals()
 }
 
-// The records once a club has won some more games, each in the way that helps it least.
+// The records once a club has won some more games, each in the way that helps it least, or else
+// on the field.
 fn League.after_wins(
   self,
   take records: List<Record>,
   club: Int,
   games: [Fixture],
+  on_the_field: Bool,
 ) -> List<Record> {
+  (won, lost): (Int, Int) = if on_the_field { (@win, @loss) } else { (min(@win, @forfeit_win), max(@loss, @forfeit_loss)) }
   for game in games {
     for side in [game.home, game.away] {
       records[side].to_play -= 1
-      records[side].points += if side == club {
-        min(@win, @forfeit_win)
-      } else {
-        max(@loss, @forfeit_loss)
-      }
+      records[side].points += if side == club { won } else { lost }
     }
   }
 
@@ -323,14 +327,14 @@ fn League.after_wins(
 }
 
 // Tries every choice of the games that a club has left.
-pub fn League.wins_needed(self, club: Int, round: Int) -> Int? {
+pub fn League.wins_needed(self, club: Int, round: Int, on_the_field: Bool = false) -> Int? {
   records = @clubs().map(each_club => @record(each_club, round))
   left =
     @fixtures().filter(game => [game.home, game.away].has(club) and game.ending_by(round) is none)
   var choices: List<List<Fixture>> = [[]]
   for game in left { choices.append(choices.map(choice => choice + [game])) }
 
-  failures = choices.filter(won => not @is_safe(club, @after_wins(records, club, won)))
+  failures = choices.filter(won => not @is_safe(club, @after_wins(records, club, won, on_the_field)))
   List
     .filled_by(left.size + 1, wins => wins)
     .first_where(wins => failures.all(won => won.size != wins))
