@@ -39,6 +39,11 @@ write the output.
 Like safety, these are cautious: they ignore percentage, and that rivals play each other. So a club
 may need fewer wins than it's told, and one that isn't marked out may already have no real chance.
 
+They allow for forfeits too, and the poster says so where that can matter. If `forfeit loss` is
+negative, safety allows for a club forfeiting its games left. If `forfeit win` is below `win`, or
+`forfeit loss` is above `loss`, the wins needed allow for games won by forfeit. So a club can be
+`In the hunt` though wins on the field would make it safe.
+
 Until the season is over, each club's games to come are listed too. `v` is at home, `at` is away,
 and `TBA` is a postponed game with no new date.
 

@@ -59,23 +59,34 @@ fn key_entries(history: History) -> List<(Html, Text)> {
 fn rules_notes(season: Season) -> List<Text> {
   rules = season.rules
   byes = if rules.bye > 0 { ", counting byes to come," } else { "" }
-  [
+  var notes: List<Text> = [
     "Clubs are ranked by points, then by percentage: scores for divided by scores against.",
     "Points: win {rules.win}, draw {rules.draw}, loss {rules.loss}, bye {rules.bye}, cancelled game {rules.cancelled}.",
     "A forfeit is scored {rules.forfeit_winner_score}–{rules.forfeit_loser_score}. Points: winner {rules.forfeit_win}, forfeiting club {rules.forfeit_loss}.",
     "A club is safe once too few rivals can reach its points{byes} to push it out of the top {season.finals_places}.",
   ]
+  if rules.forfeit_loss < 0 {
+    notes.push("Safety allows for a club forfeiting its games left.")
+  }
+
+  notes
 }
 
 fn run_home_notes(history: History) -> List<Text> {
   if not history.shows_run_home { return [] }
 
-  [
+  var notes: List<Text> = [
     "A club is out once enough rivals to fill the top {history.season.finals_places} are each sure of more points than it can reach.",
     "“Win 2 of 3”: any 2 wins from a club’s 3 games left would make it safe, and likewise for other numbers.",
     "“In the hunt”: a club isn’t out, but even winning all of its games left wouldn’t make it safe.",
     "These labels are cautious. They ignore percentage, and that rivals play each other.",
   ]
+  rules = history.season.rules
+  if rules.forfeit_win < rules.win or rules.forfeit_loss > rules.loss {
+    notes.push("Wins needed allow for games won by forfeit.")
+  }
+
+  notes
 }
 
 // Says only what was known after `round`.

@@ -46,6 +46,9 @@ fn section(poster: Poster, title: Str) -> Text? {
   lines.sorted_by(label => (label.x, label.y)).map(label => label.text).join(" ")
 }
 
+const on_forfeiting = "Safety allows for a club forfeiting its games left."
+const on_forfeit_wins = "Wins needed allow for games won by forfeit."
+
 test "the rules under the chart are the league's" (league: League, last: RoundNumber) {
   expect section(Poster(league.file(), last), "THE RULES")
     == [
@@ -56,7 +59,8 @@ test "the rules under the chart are the league's" (league: League, last: RoundNu
       "Points: winner {league.forfeit_win}, forfeiting club {league.forfeit_loss}.",
       "A club is safe once too few rivals can reach its points{if league.bye == 0 { "" } else { ", counting byes to come," }}",
       "to push it out of the top {league.finals()}.",
-    ].join(" ")
+      if league.forfeit_loss < 0 { on_forfeiting } else { "" },
+    ].join(" ").trim()
 }
 
 test "with the run home, the rules go on to say what its labels mean" (
@@ -64,6 +68,7 @@ test "with the run home, the rules go on to say what its labels mean" (
   last: RoundNumber,
 ) {
   usual = section(Poster(league.file(), last), "THE RULES") else panic("a poster has rules")
+  is_forfeit_worse = league.forfeit_win < league.win or league.forfeit_loss > league.loss
   expect section(Poster(league.file(), last, run_home: true), "THE RULES")
     == [
       usual,
@@ -72,11 +77,9 @@ test "with the run home, the rules go on to say what its labels mean" (
       "safe, and likewise for other numbers. “In the hunt”: a club isn’t out, but even winning all",
       "of its games left wouldn’t make it safe. These labels are cautious. They ignore percentage,",
       "and that rivals play each other.",
-    ].join(" ")
+      if is_forfeit_worse { on_forfeit_wins } else { "" },
+    ].join(" ").trim()
 }
-
-const on_forfeiting = "Safety allows for a club forfeiting its games left."
-const on_forfeit_wins = "Wins needed allow for games won by forfeit."
 
 // marks.tests and results_table.tests show that the poster has the model's marks and labels.
 test "unless the rules say that they allow for forfeits, the marks are those of games on the field" (

@@ -315,7 +315,12 @@ fn League.after_wins(
   games: [Fixture],
   on_the_field: Bool,
 ) -> List<Record> {
-  (won, lost): (Int, Int) = if on_the_field { (@win, @loss) } else { (min(@win, @forfeit_win), max(@loss, @forfeit_loss)) }
+  (won, lost): (Int, Int) = if on_the_field {
+    (@win, @loss)
+  } else {
+    (min(@win, @forfeit_win), max(@loss, @forfeit_loss))
+  }
+
   for game in games {
     for side in [game.home, game.away] {
       records[side].to_play -= 1
@@ -334,7 +339,8 @@ pub fn League.wins_needed(self, club: Int, round: Int, on_the_field: Bool = fals
   var choices: List<List<Fixture>> = [[]]
   for game in left { choices.append(choices.map(choice => choice + [game])) }
 
-  failures = choices.filter(won => not @is_safe(club, @after_wins(records, club, won, on_the_field)))
+  failures =
+    choices.filter(won => not @is_safe(club, @after_wins(records, club, won, on_the_field)))
   List
     .filled_by(left.size + 1, wins => wins)
     .first_where(wins => failures.all(won => won.size != wins))
