@@ -1216,3 +1216,13 @@ test "a deduction with a plus sign is refused" with scenarios {
       == refusal(`-: line 18: expected a number from 1 to 1000000, but found "+4"`)
   })
 }
+
+test "a game that's washed out twice is told what it can do next" with scenarios {
+  file = five_rounds("Avoca v Boort")
+    .replace("round 1\n{avoca_wins}", "round 1\nAvoca v Boort, postponed to round 2")
+  advice = `and later rounds have scores, so give its result, a later round, or plain "postponed"`
+  with_tool(() => {
+    expect run_command("- --text", input: file)
+      == refusal("-: line 9: this game was postponed to round 2, {advice}")
+  })
+}
