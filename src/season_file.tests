@@ -59,6 +59,36 @@ test "an overlooked result is refused" {
     == "13: later rounds have scores, so give this game's result or mark it postponed"
 }
 
+// Four of five rounds have scores, except that one round's game is written as given.
+fn with_game(round: Int, game: Str) -> Text {
+  var text = "league: L\nrounds: 5\nfinals: 1\nwin: 4\ndraw: 2\nclub: A\nclub: B\n"
+  for at in 1..=5 {
+    usual = if at < 5 { "A 1.0 v B 2.0" } else { "A v B" }
+    text += "round {at}\n{if at == round { game } else { usual }}\n"
+  }
+
+  text
+}
+
+test "each way out that's offered for an overdue game works" {
+  (round, due) = each((1, 1), (1, 2), (1, 3), (2, 2), (2, 3), (3, 3))
+  note = if due > round { ", postponed to round {due}" } else { "" }
+  advice = complaint(with_game(round, "A v B{note}"))
+  expect advice.starts_with("{7 + 2 * round}: ")
+
+  // What a secretary would type on reading each phrase.
+  readings: List<(Text, Text)> = [
+    ("result", "A 1.0 v B 2.0{note}"),
+    ("mark it postponed", "A v B{note}, postponed"),
+    ("a later round", "A v B, postponed to round 5"),
+    (`plain "postponed"`, "A v B, postponed"),
+  ]
+  offered = readings.filter(reading => advice.contains(reading.0))
+  expect offered.size >= 2
+  for (_, game) in offered { expect complaint(with_game(round, game)) == "accepted" }
+  expect advice.contains("postponed to round {due},") == (due > round)
+}
+
 test "a fixture with a gap or a repeat is refused" {
   expect complaint(file.replace("bye: B", "")) == "12: B has no game or bye in round 2"
   expect complaint(file.replace("bye: B", "bye: B, A")) == "14: A is in round 2 twice"
