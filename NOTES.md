@@ -32,7 +32,8 @@ The promises in rules 1, 9 and 10 can't allow for a deduction that isn't in the 
 ## Other rules
 - The chart ends at the last round up to which every game has a result or is postponed. A partly
   played round is left out with a warning, and a season with no finished round is refused.
-- A game with no result is refused if a later round has scores, unless it's marked postponed.
+- A game with no result is refused if a round after the one that it's due in has scores. One that's
+  marked plain `postponed` isn't due in any.
 - A postponed game counts from the round that it's made up in, and earlier ladders don't change. One
   that's made up after the last round goes in the last round.
 - A last-round game can't be postponed to a round. It takes plain `postponed` with its result, and

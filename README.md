@@ -95,6 +95,9 @@ A total that's given is checked.
 In the last round only, plain `postponed` can go with a score, a forfeit or `cancelled`, and the
 result counts in that round.
 
+If a game is washed out again, change its line to a later round, or to plain `postponed`. The file
+keeps only that latest date, so it's the one that an earlier round's notes and run home give.
+
 A game that's played early is refused while an earlier round is waiting for a result, so hold an
 early score until its round. A game that both clubs forfeit is refused too.
 

@@ -117,6 +117,13 @@ fn check_no_result_is_missing(season: Season, game_lines: [Line]) {
 
   at = season.games.find_where(game => game.outcome is none and game.due_round() == open_round)
     else panic("an unfinished round has a game with no result")
+  if season.games[at].timing is :postponed_to(round) {
+    advice = `give its result, a later round, or plain "postponed"`
+    fail game_lines[at].mistake(
+      "this game was postponed to round {round}, and later rounds have scores, so {advice}"
+    )
+  }
+
   fail game_lines[at].mistake(
     "later rounds have scores, so give this game's result or mark it postponed"
   )
