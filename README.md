@@ -164,14 +164,15 @@ their notes. The promises about the finals have limits, which come last.
 ### The finals
 
 A club is *sure of* the points that it has, plus those for its byes to come, less any penalty for
-forfeiting its remaining games. Its *reach* is what it would have with the best result in every game
-left, even against other rivals, and its byes. So a place can be certain before it's called safe.
+forfeiting its remaining games, and less its deductions in later rounds. Its *reach* is what it would
+have with the best result in every game left, even against other rivals, and its byes. So a place can
+be certain before it's called safe.
 
 - A club is safe just when too few rivals can reach the points that it's sure of to push it out. It
   then stays safe.
 - However the remaining games go, a safe club finishes inside the finals places, and isn't tied with
   a club outside them.
-- A club gets a shield in a round just when it's safe then and in every later round on the chart.
+- A club gets a shield in a round just when it's safe then, however far the chart goes on.
   `Safe from` gives the first such round.
 - Once the season is over, a club is safe or `On percentage` just when it has a finals place of its
   own. It's `Tied` just when it shares a position that spans the finals line. Neither of those two
@@ -180,7 +181,7 @@ left, even against other rivals, and its byes. So a place can be certain before 
 ### The run home
 
 - A club is out just when enough rivals to fill the finals are each sure of more than it can reach.
-  It then stays out. `Out from` gives the round since which it has been out without a break.
+  It then stays out. `Out from` gives the first such round.
 - However the remaining games go, a club that's out finishes below the finals places, and isn't tied
   with a club inside them.
 - A club that's told a number of wins is safe as soon as it has that many more, whichever games they
@@ -190,20 +191,16 @@ left, even against other rivals, and its byes. So a place can be certain before 
   just when the season is over and the club isn't out.
 - Later results don't change a round's list of games to come, and nor does postponing a later round's
   game. That the list has the right games in the right order is only tested.
-- Later results don't change who was safe or out after a round, or the wins needed. This is proved
-  only while the same deductions are allowed for, as below.
+- Later results don't change who was safe or out after a round, its shields and crosses, or the wins
+  needed. That the printed labels stay the same too is only tested.
 
 ### Where the promises stop
 
 - They take the fixture and the league's rules as they stand in the file.
 - A safe club is also inside the finals places on every ladder on the way, and a club that's out is
   below them, but only if a bye earns no more than the best result of a game.
-- **A deduction that a ladder didn't allow for can undo its promises.** One from the club can undo
-  "safe" or the wins needed, and one from a rival can undo "out".
-- **Only the last finished round allows for later deductions in the file,** by taking them off the
-  points that a club is sure of. Every earlier round ignores them, even if they were entered ahead. So
-  once the next round is finished, `--round`, `Safe from` and `Out from` can show a club as safe or
-  out in a round when it wasn't at the time.
+- **They hold for every deduction in the file, but one that's added later can undo them.** One from
+  the club can undo "safe" or the wins needed, and one from a rival can undo "out".
 
 ## What's only tested
 
@@ -219,11 +216,17 @@ SVG, by its own numbering and key (src/viewer.tests).
 - Against the model, with `--run-home`: the wins needed, for which the model tries every choice of
   games; the labels and the games to come, in the text and on the poster; and each cross and faded
   line. The faded colours themselves were only checked by eye, and for dark lettering.
+- On each week's file of a generated season: that no round's chart makes a promise that a deduction
+  breaks, and that later scores change none of its marks or labels.
 - On generated seasons: that a lost, repeated, misplaced or misnamed line of the fixture is refused;
   that any kind of line break is read; that an earlier round's poster or run home gives away no later
-  result or deduction; that no words on the poster overlap or run off the page, even with a long
-  reason for a deduction; the exit codes; and that no season file is overwritten, even in another
-  encoding or with a stray control character.
+  result or deduction's reason; that the poster mentions forfeits wherever they change safety or the
+  wins needed; that no words on the poster overlap or run off the page, even with a long reason for a
+  deduction; the exit codes; and that no season file is overwritten, even in another encoding or with
+  a stray control character.
+- On each step of a run: that a season that's saved to `--out` then is kept, up to the last look.
+- On a `deduct:` line: that any short mix of digits, signs and commas takes the points that it seems
+  to, or is refused. On an overdue game: that each way out that its refusal offers works.
 - On a game's line: that a total is accepted only if it's right, and that each mix of good and bad
   scores with up to three notes is read as it was written, or refused.
 - On chosen examples: other mistakes in the file and their messages, the key, default colours, the
