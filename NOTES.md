@@ -1,7 +1,9 @@
 # Notes
 
 ## Open questions
-None.
+- **Should a game that's washed out twice keep both of its dates?** Its line has room for one, which
+  counts as known from the game's own round. So giving it a later round changes the date in earlier
+  rounds' notes and run home, against the spirit of rule 11. Their marks and labels don't change.
 
 ## Rules that must always hold
 1. A club that's marked safe makes the finals, however the remaining games go, postponed ones too.

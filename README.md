@@ -136,8 +136,9 @@ other interruptions, or the table in `--text`.
     Allowed for: Boort will lose 8 points in round 5.
 
 Adding a deduction can take a shield or a cross off earlier rounds, and an earlier `--round` can
-reveal a later deduction. It reveals nothing else that came later, and entering later scores never
-changes an earlier round's marks or labels.
+reveal a later deduction. It reveals nothing else that came later, though a postponed game is shown
+with the date that the file now gives it. Entering later scores never changes an earlier round's marks
+or labels.
 
 ## What's proved
 
