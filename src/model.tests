@@ -1,8 +1,6 @@
 // A plain model of a season, for tests to generate. It writes its own file and works out its own
 // ladders, and it must call none of the program. Scores are so small that ties are common.
 
-import arrays
-
 pub const round_count = 5
 
 pub type RoundNumber = Int where 1 <= it <= round_count
@@ -89,9 +87,12 @@ pub fn League.has_bye(self, club: Int, round: Int) -> Bool {
 
 pub data Deduction { round: Int, club: Int, points: Int, reason: Text? }
 
+fn League.sanctions(self) -> [Sanction?; 5] {
+  if @conduct is :sanctioned(sanctions) { sanctions } else { [none; 5] }
+}
+
 pub fn League.deductions(self) -> List<Deduction> {
-  :sanctioned(sanctions) = @conduct else return []
-  sanctions.filter_map(entry => {
+  @sanctions().filter_map(entry => {
     sanction = try entry
     Deduction {
       round: sanction.round,
@@ -128,23 +129,22 @@ pub fn League.with_future_of(self, other: League, past: Int) -> League {
   var league = copy self
   for at in past..round_count { league.fates[at] = other.fates[at] }
 
-  :sanctioned(sanctions) = @conduct else return league
-  league.conduct = :sanctioned(arrays.map(sanctions, entry => {
-    entry.map(lost => Sanction { ..lost, has_reason: lost.has_reason != (lost.round > past) })
-  }))
+  var sanctions = @sanctions()
+  for edit entry in sanctions {
+    if edit entry is some(lost) and lost.round > past { lost.has_reason = not lost.has_reason }
+  }
 
+  league.conduct = :sanctioned(sanctions)
   league
 }
 
 pub fn League.without_deductions_after(self, past: Int) -> League {
-  :sanctioned(sanctions) = @conduct else return self
-  kept = arrays.map(sanctions, entry => if entry is some(lost) and lost.round <= past {
-    entry
-  } else {
-    none
-  })
+  var sanctions = @sanctions()
+  for edit entry in sanctions {
+    if entry is some(lost) and lost.round > past { entry = none }
+  }
 
-  League { ..self, conduct: :sanctioned(kept) }
+  League { ..self, conduct: :sanctioned(sanctions) }
 }
 
 pub fn Fixture.ending_by(self, round: Int) -> Ending? {
