@@ -5,24 +5,17 @@ import server/scenarios {
 }
 import sim
 import ./model { League, RoundNumber, round_count }
+import ./season_text { season_text, towns }
 
-const small = """
-  league: Tiny League
-  rounds: 2
-  finals: 1
-  win: 4
-  draw: 2
-  club: Avoca
-  club: Boort
-  club: Colac
-  club: Donald
+// Avoca and Colac win both of their games, and Avoca has the better percentage.
+const small = season_text(towns(4), """
   round 1
   Avoca 10.0 v Boort 5.0
   Colac 3.2 v Donald 1.4
   round 2
   Avoca 2.0 v Donald 1.0
   Boort 1.0 v Colac 1.1
-  """
+  """)
 
 fn with_tool(scene: fn()) {
   files: [(Str, [u8])] = [("in", small), ("old", "old\n"), ("latin", [0xe9])]
@@ -33,7 +26,7 @@ test "the ladder is printed as it stood after a round" with scenarios {
   with_tool(() => {
     expect run_command("in --round 1 --text") == CommandResult {
       stdout: """
-        Tiny League
+        Test League
         The ladder after round 1 of 2
 
             Club    P  W  L  D  For  Agst       %  Pts  Finals
@@ -95,27 +88,18 @@ test "a round that's partly played is left out, with a warning" with scenarios {
   })
 }
 
-const two_rounds = """
-  league: Test League
-  rounds: 2
-  finals: 2
-  win: 4
-  draw: 2
-  club: Avoca
-  club: Boort
-  club: Colac
-  club: Donald
-  round 1
-  Avoca 10.0 v Boort 5.0 (30)
-  Colac 6.6 v Donald 4.4 (28)
-  round 2
-  Avoca 8.8 v Colac 7.7 (49)
-  Boort 9.9 v Donald 3.3 (21)
-  """
-
 test "plain postponed goes with a result in the last round only" with scenarios {
+  fixture = """
+    round 1
+    Avoca 10.0 v Boort 5.0 (30)
+    Colac 6.6 v Donald 4.4 (28)
+    round 2
+    Avoca 8.8 v Colac 7.7 (49)
+    Boort 9.9 v Donald 3.3 (21)
+    """
+  file = season_text(towns(4), fixture, finals: 2)
   with_tool(() => {
-    expect run_command("- --text", input: two_rounds.replace("(49)", "(49), postponed"))
+    expect run_command("- --text", input: file.replace("(49)", "(49), postponed"))
       == CommandResult {
         stdout: """
           Test League
@@ -130,21 +114,12 @@ test "plain postponed goes with a result in the last round only" with scenarios 
           """,
       }
 
-    expect run_command("- --text", input: two_rounds.replace("(30)", "(30), postponed"))
+    expect run_command("- --text", input: file.replace("(30)", "(30), postponed"))
       == refusal(`-: line 11: say when this result counts, with "postponed to round N"`)
   })
 }
 
-const three_clubs = """
-  league: Test League
-  rounds: 3
-  finals: 2
-  win: 4
-  draw: 2
-  bye: 4
-  club: Avoca
-  club: Boort
-  club: Colac
+const bye_to_come = """
   round 1
   Avoca 10.0 v Boort 5.0 (30)
   bye: Colac
@@ -157,8 +132,9 @@ const three_clubs = """
   """
 
 test "a bye to come counts towards safety, and not in the points shown" with scenarios {
+  file = season_text(towns(3), bye_to_come, finals: 2, settings: "bye: 4")
   with_tool(() => {
-    expect run_command("- --text", input: three_clubs) == CommandResult {
+    expect run_command("- --text", input: file) == CommandResult {
       stdout: """
         Test League
         The ladder after round 2 of 3
@@ -174,7 +150,7 @@ test "a bye to come counts towards safety, and not in the points shown" with sce
 }
 
 test "a rival that could draw level with a club and its bye is still a threat" with scenarios {
-  file = three_clubs.replace("finals: 2", "finals: 1").replace("6.4 (40)", "7.8 (50)")
+  file = season_text(towns(3), bye_to_come.replace("6.4 (40)", "7.8 (50)"), settings: "bye: 4")
   with_tool(() => {
     expect run_command("- --text", input: file) == CommandResult {
       stdout: """
@@ -437,7 +413,7 @@ test "any other file is replaced just if it's UTF-8 with no controls but tabs an
 
 test "what was saved last week can be replaced, even if its title looks like a setting"
     with scenarios {
-  file = small.replace("Tiny League", each("Tiny League", "League: Division 2", "Club: Seniors"))
+  file = small.replace("Test League", each("Test League", "League: Division 2", "Club: Seniors"))
   (before, after) = (each("", " --text"), each("", " --text"))
   with_tool(() => {
     expect run_command("- --round 1 --out saved{before}", input: file) == CommandResult {}
@@ -466,12 +442,6 @@ test "a finished season with no mistake is never blamed for a bad option" (
     expect run_command("- --round={round} {out}", input: league.file()).exit_code
       == if is_usable { 0 } else { 2 }
   })
-}
-
-fn test_league(settings: Str, club_count: Size, fixture: Str) -> Text {
-  clubs: List<Text> = ["Avoca", "Boort", "Colac", "Donald", "Echuca", "Foster"]
-  club_lines = clubs[..club_count].map(club => "club: {club}\n").join("")
-  "league: Test League\nwin: 4\ndraw: 2\n{settings}\n{club_lines}{fixture}"
 }
 
 fn check_printed(file: Str, options: Str, stdout: Str) {
@@ -509,7 +479,7 @@ test "a club can be safe, need wins, be in the hunt or be out" with scenarios {
     Foster v Donald
     Boort v Colac
     """
-  file = test_league("rounds: 7\nfinals: 3", 6, fixture)
+  file = season_text(towns(6), fixture, finals: 3)
   printed = """
     Test League
     The ladder after round 5 of 7
@@ -571,7 +541,7 @@ test "a win over the nearest rival also stops that rival from winning" with scen
     Avoca v Boort
     Colac v Donald
     """
-  file = test_league("rounds: 6\nfinals: 2", 4, fixture)
+  file = season_text(towns(4), fixture, finals: 2)
   printed = """
     Test League
     The ladder after round 5 of 6
@@ -610,7 +580,7 @@ test "the wins needed have to do whichever games they come in" with scenarios {
     Avoca v Colac
     Donald v Boort
     """
-  file = test_league("rounds: 5\nfinals: 2", 4, fixture)
+  file = season_text(towns(4), fixture, finals: 2)
   printed = """
     Test League
     The ladder after round 3 of 5
@@ -663,7 +633,7 @@ test "a postponed game follows its new round's own game, or comes last with no d
     Boort v Colac
     bye: Donald
     """
-  file = test_league("rounds: 7\nfinals: 2\nbye: 4", 5, fixture)
+  file = season_text(towns(5), fixture, finals: 2, settings: "bye: 4")
   printed = """
     Test League
     The ladder after round 5 of 7
@@ -710,7 +680,7 @@ test "a finished season says who was out and who missed on percentage, and lists
     Colac 9.11 v Foster 5.6 (36)
     Donald 16.13 v Echuca 16.15 (111)
     """
-  file = test_league("rounds: 5\nfinals: 3", 6, fixture)
+  file = season_text(towns(6), fixture, finals: 3)
   printed = """
     Test League
     The final ladder, after 5 rounds
@@ -746,7 +716,7 @@ test "an earlier round's run home doesn't tell of later postponements, forfeits 
     Avoca v Colac, Avoca forfeited
     Donald 3.6 v Boort 11.5 (71)
     """
-  file = test_league("rounds: 5\nfinals: 2", 4, fixture)
+  file = season_text(towns(4), fixture, finals: 2)
   printed = """
     Test League
     The ladder after round 3 of 5
@@ -788,7 +758,7 @@ test "the wins needed allow for a win by forfeit that earns less" with scenarios
     Avoca v Boort
     Colac v Donald
     """
-  file = test_league("rounds: 6\nfinals: 2\nforfeit win: 2\nforfeit loss: -2", 4, fixture)
+  file = season_text(towns(4), fixture, finals: 2, settings: "forfeit win: 2\nforfeit loss: -2")
   printed = """
     Test League
     The ladder after round 4 of 6
@@ -841,7 +811,7 @@ const ineligible_player = """
   """
 
 test "a deduction moves a club from its round on, and adds a column" with scenarios {
-  file = test_league("rounds: 9\nfinals: 2", 4, ineligible_player)
+  file = season_text(towns(4), ineligible_player, finals: 2)
   printed = """
     Test League
     The ladder after round 3 of 9
@@ -873,7 +843,7 @@ test "a deduction moves a club from its round on, and adds a column" with scenar
 }
 
 test "a deduction from an unknown club, or of negative points, is refused" with scenarios {
-  file = test_league("rounds: 9\nfinals: 2", 4, ineligible_player)
+  file = season_text(towns(4), ineligible_player, finals: 2)
   with_tool(() => {
     expect run_command("- --text", input: file.replace("Boort, 8", "Bort, 8"))
       == refusal(`-: line 19: no club is called "Bort"`)
@@ -928,7 +898,7 @@ test "deductions add up to less than no points, and none stands in for a bye" wi
     Donald v Echuca
     bye: Colac
     """
-  file = test_league("rounds: 10\nfinals: 2", 5, fixture)
+  file = season_text(towns(5), fixture, finals: 2)
   printed = """
     Test League
     The ladder after round 2 of 10
@@ -990,7 +960,7 @@ test "a club that a deduction brings level is ranked by its percentage" with sce
      4  Donald  2  0  2  0   90   132   68.18    0    0
 
     """
-  with_tool(() => check_printed(test_league("rounds: 9\nfinals: 2", 4, fixture), "", printed))
+  with_tool(() => check_printed(season_text(towns(4), fixture, finals: 2), "", printed))
 }
 
 test "the wins needed allow for the points that were deducted" with scenarios {
@@ -1015,7 +985,7 @@ test "the wins needed allow for the points that were deducted" with scenarios {
     Avoca v Boort
     Colac v Donald
     """
-  file = test_league("rounds: 6\nfinals: 2", 4, fixture)
+  file = season_text(towns(4), fixture, finals: 2)
   printed = """
     Test League
     The ladder after round 4 of 6
@@ -1044,7 +1014,7 @@ fn one_sided(played: Int, deduction_round: Int, deduction: Str) -> Text {
     if round == deduction_round { fixture += "deduct: {deduction}\n" }
   }
 
-  test_league("rounds: 7\nfinals: 1", 2, fixture)
+  season_text(towns(2), fixture)
 }
 
 test "a club that can't afford a deduction isn't safe before it, and can be safe after it"
@@ -1094,7 +1064,7 @@ const boort_wins = "Avoca 1.0 v Boort 2.0 (12)"
 fn five_rounds(fourth: Str, fifth: Str = "Avoca v Boort", deduction: Str = "Avoca, 8") -> Text {
   games = [avoca_wins, avoca_wins, avoca_wins, fourth, fifth]
   rounds = List.filled_by(5, at => "round {at + 1}\n{games[at]}\n").join("")
-  test_league("rounds: 5\nfinals: 1", 2, "{rounds}deduct: {deduction}\n")
+  season_text(towns(2), "{rounds}deduct: {deduction}\n")
 }
 
 test "a deduction to come still holds back a round's labels once the next round is entered"
@@ -1178,7 +1148,7 @@ test "deductions to come are noted by round, and then in the file's order" with 
     Colac v Donald
     deduct: Avoca, 4, salary cap
     """
-  file = test_league("rounds: 6\nfinals: 2", 4, fixture)
+  file = season_text(towns(4), fixture, finals: 2)
   printed = """
     Test League
     The ladder after round 4 of 6
