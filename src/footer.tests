@@ -1,5 +1,6 @@
 import ./helpers { played, season_of }
 import ./model { Fixture, League, RoundNumber, names }
+import ./season_text { numbered, season_text, towns, two_clubs }
 import ./viewer { Poster }
 
 fn note(game: Game, round: Int) -> Text? { game_note(season_of(2, 1, []), game, round) }
@@ -139,9 +140,7 @@ test "the notes tell of each interruption up to the poster's round, and then of 
 }
 
 test "the key says what each shape and letter stands for" {
-  file =
-    "league: L\nrounds: 1\nfinals: 1\nwin: 4\ndraw: 2\nclub: A\nclub: B\nround 1\nA 1.0 v B 0.0"
-  key = Poster(file, 1).key().map(((shape, caption)) => {
+  key = Poster(two_clubs(1, played: 1), 1).key().map(((shape, caption)) => {
     "{shape.map(part => if part.tag == "text" { part.text } else { part.tag }).join(" ")}: {caption}"
   })
 
@@ -159,14 +158,17 @@ test "the key says what each shape and letter stands for" {
 }
 
 // Three rounds, with the given lines above the first game, which was cancelled, and below the last.
-fn three_rounds(first: Str, last: Str) -> Text {
-  heading = "league: L\nrounds: 3\nfinals: 1\nwin: 4\ndraw: 2\nclub: Avoca\nclub: Boort\n"
-  middle = "round 2\nBoort v Avoca, postponed\nround 3\nAvoca 1.0 v Boort 2.0\n"
-  "{heading}round 1\n{first}\nAvoca v Boort, cancelled\n{middle}{last}"
+fn interrupted(first: Str, last: Str) -> Text {
+  rounds: List<Text> = [
+    "{first}\nAvoca v Boort, cancelled",
+    "Boort v Avoca, postponed",
+    "Avoca 1.0 v Boort 2.0\n{last}",
+  ]
+  season_text(towns(2), numbered(rounds))
 }
 
 test "each deduction on the chart has a note among the interruptions, in order of round" {
-  file = three_rounds(
+  file = interrupted(
     "deduct: boort, 4, ineligible player\ndeduct: Avoca, 1\ndeduct: Avoca, 1",
     "deduct: Boort, 1000000, Salary cap, second breach",
   )
@@ -184,7 +186,7 @@ test "each deduction on the chart has a note among the interruptions, in order o
 }
 
 test "a reason can't break the markup" {
-  expect section(Poster(three_rounds("", "deduct: Boort, 2, </text> & co"), 3), "INTERRUPTIONS")
+  expect section(Poster(interrupted("", "deduct: Boort, 2, </text> & co"), 3), "INTERRUPTIONS")
       ?.ends_with("(&lt;/text&gt; &amp; co).")
     == true
 }
@@ -197,7 +199,7 @@ test "a long reason is all there, and runs into nothing, even if it has no space
   for piece in ["late team sheet ", "W", "x/", "資格"] {
     reason = piece.repeat(repeats).trim()
     line = "deduct: Boort, 2, {reason}"
-    poster = Poster(three_rounds(line, line), 3)
+    poster = Poster(interrupted(line, line), 3)
     expect poster.misprints() == []
 
     notes = section(poster, "INTERRUPTIONS") else panic("there are notes")

@@ -5,7 +5,7 @@ import server/scenarios {
 }
 import sim
 import ./model { League, RoundNumber, round_count }
-import ./season_text { season_text, towns }
+import ./season_text { avoca_wins, boort_wins, season_text, towns, two_clubs, unplayed }
 
 // Avoca and Colac win both of their games, and Avoca has the better percentage.
 const small = season_text(towns(4), """
@@ -1006,31 +1006,21 @@ test "the wins needed allow for the points that were deducted" with scenarios {
   with_tool(() => check_printed(file, "--run-home", printed))
 }
 
-// Avoca beats Boort in each of the first `played` of seven rounds, so it's safe from round 4.
-fn one_sided(played: Int, deduction_round: Int, deduction: Str) -> Text {
-  var fixture = ""
-  for round in 1..=7 {
-    fixture += "round {round}\n{if round <= played { "Avoca 2.0 v Boort 1.0" } else { "Avoca v Boort" }}\n"
-    if round == deduction_round { fixture += "deduct: {deduction}\n" }
-  }
-
-  season_text(towns(2), fixture)
-}
-
+// With no deduction, Avoca is safe from round 4 of 7.
 test "a club that can't afford a deduction isn't safe before it, and can be safe after it"
     with scenarios {
-  file = one_sided(7, 5, "Avoca, 12")
+  file = two_clubs(7, played: 7, deduct: (5, "Avoca, 12"))
   with_tool(() => {
     expect finals_notes(file, "--run-home --round 4") == ["Win 2 of 3", "In the hunt"]
     expect finals_notes(file, "--run-home --round 5") == ["Win 1 of 2", "In the hunt"]
     expect finals_notes(file, "--run-home") == ["Safe from R6", "Out from R6"]
-    expect finals_notes(one_sided(7, 5, "Avoca, 11")) == ["Safe from R5", ""]
+    expect finals_notes(two_clubs(7, played: 7, deduct: (5, "Avoca, 11"))) == ["Safe from R5", ""]
   })
 }
 
 test "a rival's deduction makes a club safe no earlier than its own round" with scenarios {
   with_tool(() => {
-    expect finals_notes(one_sided(7, 3, "Boort, 100"), "--run-home")
+    expect finals_notes(two_clubs(7, played: 7, deduct: (3, "Boort, 100")), "--run-home")
       == ["Safe from R3", "Out from R3"]
   })
 }
@@ -1038,18 +1028,18 @@ test "a rival's deduction makes a club safe no earlier than its own round" with 
 test "a deduction that's entered ahead holds back the promises that it could break" with scenarios {
   round = each(5, 7)
   with_tool(() => {
-    expect finals_notes(one_sided(4, round, "Avoca, 3"), "--run-home")
+    expect finals_notes(two_clubs(7, played: 4, deduct: (round, "Avoca, 3")), "--run-home")
       == ["Safe from R4", "Out from R4"]
-    expect finals_notes(one_sided(4, round, "Avoca, 4"), "--run-home")
+    expect finals_notes(two_clubs(7, played: 4, deduct: (round, "Avoca, 4")), "--run-home")
       == ["Win 1 of 3", "In the hunt"]
-    expect finals_notes(one_sided(4, round, "Avoca, 12"), "--run-home")
+    expect finals_notes(two_clubs(7, played: 4, deduct: (round, "Avoca, 12")), "--run-home")
       == ["Win 2 of 3", "In the hunt"]
   })
 }
 
 test "a deduction that's entered ahead only gets a note, and makes no club safe or out"
     with scenarios {
-  file = one_sided(3, 4, "Boort, 100, salary cap")
+  file = two_clubs(7, played: 3, deduct: (4, "Boort, 100, salary cap"))
   with_tool(() => {
     without = run_command("- --text", input: file.replace("deduct:", "#")).stdout
     check_printed(file, "", "{without}\nAllowed for: Boort will lose 100 points in round 4.\n")
@@ -1057,19 +1047,10 @@ test "a deduction that's entered ahead only gets a note, and makes no club safe 
   })
 }
 
-const avoca_wins = "Avoca 2.0 v Boort 1.0 (6)"
-const boort_wins = "Avoca 1.0 v Boort 2.0 (12)"
-
-// Avoca wins the first three of five rounds, for one finals place. The last line is line 18.
-fn five_rounds(fourth: Str, fifth: Str = "Avoca v Boort", deduction: Str = "Avoca, 8") -> Text {
-  games = [avoca_wins, avoca_wins, avoca_wins, fourth, fifth]
-  rounds = List.filled_by(5, at => "round {at + 1}\n{games[at]}\n").join("")
-  season_text(towns(2), "{rounds}deduct: {deduction}\n")
-}
-
 test "a deduction to come still holds back a round's labels once the next round is entered"
     with scenarios {
-  file = five_rounds(each("Avoca v Boort", boort_wins, avoca_wins))
+  fourth = each(unplayed, boort_wins, avoca_wins)
+  file = two_clubs(5, played: 3, except: [(4, fourth)], deduct: (5, "Avoca, 8"))
   printed = """
     Test League
     The ladder after round 3 of 5
@@ -1090,6 +1071,7 @@ test "a deduction to come still holds back a round's labels once the next round 
 
 test "a club is safe only from the round that it could afford its deduction to come"
     with scenarios {
+  file = two_clubs(5, played: 4, deduct: (5, "Avoca, 8"))
   printed = """
     Test League
     The ladder after round 4 of 5
@@ -1105,10 +1087,12 @@ test "a club is safe only from the round that it could afford its deduction to c
     Boort: R5 at Avoca
 
     """
-  with_tool(() => check_printed(five_rounds(avoca_wins), "--run-home", printed))
+  with_tool(() => check_printed(file, "--run-home", printed))
 }
 
 test "an earlier round of a finished season allows for a later deduction" with scenarios {
+  file =
+    two_clubs(5, played: 3, except: [(4, boort_wins), (5, boort_wins)], deduct: (5, "Avoca, 8"))
   printed = """
     Test League
     The ladder after round 3 of 5
@@ -1120,7 +1104,7 @@ test "an earlier round of a finished season allows for a later deduction" with s
     Allowed for: Avoca will lose 8 points in round 5.
 
     """
-  with_tool(() => check_printed(five_rounds(boort_wins, boort_wins), "--round 3", printed))
+  with_tool(() => check_printed(file, "--round 3", printed))
 }
 
 test "deductions to come are noted by round, and then in the file's order" with scenarios {
@@ -1175,21 +1159,25 @@ test "deductions to come are noted by round, and then in the file's order" with 
 
 test "a deduction with a comma in its points is refused" with scenarios {
   with_tool(() => {
-    expect run_command("- --text", input: five_rounds("Avoca v Boort", deduction: "Boort, 1,000"))
+    expect run_command("- --text", input: two_clubs(5, played: 3, deduct: (5, "Boort, 1,000")))
       == refusal("-: line 18: write the points without a comma, or put a space before the reason")
   })
 }
 
 test "a deduction with a plus sign is refused" with scenarios {
   with_tool(() => {
-    expect run_command("- --text", input: five_rounds("Avoca v Boort", deduction: "Boort, +4"))
+    expect run_command("- --text", input: two_clubs(5, played: 3, deduct: (5, "Boort, +4")))
       == refusal(`-: line 18: expected a number from 1 to 1000000, but found "+4"`)
   })
 }
 
 test "a game that's washed out twice is told what it can do next" with scenarios {
-  file = five_rounds("Avoca v Boort")
-    .replace("round 1\n{avoca_wins}", "round 1\nAvoca v Boort, postponed to round 2")
+  file = two_clubs(
+    5,
+    played: 3,
+    except: [(1, "{unplayed}, postponed to round 2")],
+    deduct: (5, "Avoca, 8"),
+  )
   advice = `and later rounds have scores, so give its result, a later round, or plain "postponed"`
   with_tool(() => {
     expect run_command("- --text", input: file)

@@ -3,6 +3,7 @@ import ./helpers { played, season_of }
 import ./model { League, RoundNumber, round_count }
 import ./season { Bye, Deduction, Game, Season }
 import ./season_file { read_season }
+import ./season_text { byes, long_names, numbered, season_text }
 import ./viewer { Poster }
 
 // A leads after round 1 and B after rounds 2 and 3. B is safe after round 2.
@@ -202,20 +203,14 @@ test "a deduction has a badge in its round, which the key explains from then on"
 }
 
 test "a deduction's badge covers nothing, even when every corner is taken" {
-  var file = "league: L\nrounds: 20\nfinals: 1\nwin: 4\ndraw: 2\nclub: A\nclub: B\n"
   last = each(4, 19, 20)
   endings = ["A 1.0 v B 0.0", "A v B, A forfeited", "A v B, cancelled"]
-  for round in 1..=20 {
-    game = if round <= 3 {
-      "{endings[round - 1]}, postponed to round {last}"
-    } else {
-      "A v B, postponed"
-    }
+  rounds = List.filled_by(20, at => {
+    game = if at < 3 { "{endings[at]}, postponed to round {last}" } else { "A v B, postponed" }
+    "{game}\ndeduct: A, 1"
+  })
 
-    file += "round {round}\n{game}\ndeduct: A, 1\n"
-  }
-
-  poster = Poster(file, 20)
+  poster = Poster(season_text(["A", "B"], numbered(rounds)), 20)
   spots = poster.svg.with_tag("g").filter(group => not group.with_tag("title").is_empty())
   expect spots.count(
     spot => spot.with_tag("g").count(mark => mark.children[0].get("r") == "10") == 5
@@ -321,17 +316,20 @@ test "the shade, the ties and the lines are painted in turn, under the discs" {
 }
 
 // Every club has a bye in every round, so they're all fully tied throughout.
-fn idle_season(league: Str, clubs: [Text], rounds: Int, date: Str) -> Text {
-  var file = "league: {league}\nrounds: {rounds}\nfinals: 1\nwin: 4\ndraw: 2\n"
-  for club in clubs { file += "club: {club}\n" }
-  byes = clubs.map(club => club.cut(',').0).join(", ")
-  for round in 1..=rounds { file += "round {round}: {date}\nbye: {byes}\n" }
-  file
+fn all_idle(
+  clubs: [Text],
+  rounds: Size,
+  date: Str = "",
+  finals: Int = 1,
+  league: Str = "L",
+) -> Poster {
+  fixture = numbered(List.filled(rounds, byes(clubs)), date)
+  Poster(season_text(clubs, fixture, finals, league: league), rounds)
 }
 
 test "a crowded poster grows, so that tied clubs and their marks stay apart" {
   date = each("", "Saturday 11 April and Sunday 12 April")
-  poster = Poster(idle_season("L", List.filled_by(24, id => "Club {id}"), 30, date), 30)
+  poster = all_idle(List.filled_by(24, id => "Club {id}"), 30, date)
   spots = poster.svg.with_tag("g").flat_map(group => group.with_class("disc"))
   expect Set.of(spots.map(disc => poster.place(disc.point()))).size == 24 * 30
 
@@ -342,24 +340,23 @@ test "a crowded poster grows, so that tied clubs and their marks stay apart" {
 
 test "a long date stays clear of the table, and leaves the rounds' title on the page" {
   date = "Good Friday 3 April, Saturday 4 April and Easter Monday 6 April"
-  expect Poster(idle_season("L", ["Yea", "Moe"], 2, date), 2).misprints() == []
+  expect all_idle(["Yea", "Moe"], 2, date).misprints() == []
 }
 
 test "a safe tag doesn't cover the sign between tied clubs" {
-  file = idle_season("L", List.filled_by(12, id => "Club {id}"), 1, "")
-  expect Poster(file.replace("finals: 1", "finals: 12"), 1).misprints() == []
+  expect all_idle(List.filled_by(12, id => "Club {id}"), 1, finals: 12).misprints() == []
 }
 
 test "a long title shrinks to fit the page" {
   league = "The Greater Northern Mallee and Wimmera Districts Football and Netball League"
-  poster = Poster(idle_season(league, ["A", "B"], 1, ""), 1)
+  poster = all_idle(["A", "B"], 1, league: league)
   title = poster.svg.with_tag("g")[0].children[0]
   end = title.number("x") + Font { size: title.number("font-size") }.width(league)
   expect title.text == league and poster.svg.number("width") / 2 < end < poster.svg.number("width")
 }
 
 test "points are dark on a pale disc, and white on a dark one" {
-  poster = Poster(idle_season("L", ["A, white", "B, black"], 1, ""), 1)
+  poster = all_idle(["A, white", "B, black"], 1)
   discs = poster.svg.with_tag("g").flat_map(group => group.with_class("disc"))
   expect discs.map(disc => disc.children.map(part => part.get("fill")).join(" "))
     == ["#ffffff #1d262b", "#000000 #ffffff"]
@@ -386,8 +383,8 @@ test "no words run into each other or off the page, whatever the size of the lea
   date_size: Letters,
   are_all_safe: Bool,
 ) {
-  clubs = List.filled_by(club_count, id => "{Char(u8(65 + id))}".repeat(name_size))
-  file = idle_season("N".repeat(name_size), clubs, rounds, "a".repeat(date_size))
+  clubs = long_names(club_count, name_size)
   finals = if are_all_safe { club_count } else { 1 }
-  expect Poster(file.replace("finals: 1", "finals: {finals}"), rounds).misprints() == []
+  expect all_idle(clubs, rounds, "a".repeat(date_size), finals, "N".repeat(name_size)).misprints()
+    == []
 }

@@ -1,5 +1,6 @@
 // Reads the panel back from the poster, by the names across it and the rounds down its side.
 import ./model { League, RoundNumber, body_color, names, round_count }
+import ./season_text { byes, long_names, numbered, season_text }
 import ./viewer { Element, Poster }
 
 // Each club in turn, with its games, as in ("R4", "v Nhill"), in the order they're read.
@@ -48,31 +49,24 @@ test "the panel has each club's games to come, until the season is over" (
   expect Poster(league.file(), last).svg.with_class("run-home").is_empty()
 }
 
-// The first two clubs meet in every round, and the rest have byes. Round 1's game is postponed.
-fn long_season(clubs: [Text], rounds: Int, note: Str) -> Text {
-  var file = "league: L\nrounds: {rounds}\nfinals: 1\nwin: 4\ndraw: 2\n"
-  for club in clubs { file += "club: {club}\n" }
-  for round in 1..=rounds {
-    file += "round {round}\n{clubs[0]} v {clubs[1]}{if round == 1 { note } else { "" }}\n"
-    for club in clubs[2..] { file += "bye: {club}\n" }
-  }
-
-  file
-}
-
 type Letters = Int where 1 <= it <= 60
 type ClubCount = Int where 2 <= it <= 12
 type Rounds = Int where 2 <= it <= 24
 
+// The first two clubs meet in every round, and the rest have byes. Round 1's game is postponed.
 test "a long run home is all there, and no words run into each other or off the page" (
   club_count: ClubCount,
   rounds: Rounds,
   name_size: Letters,
   has_new_date: Bool,
 ) {
-  clubs = List.filled_by(club_count, id => "{Char(u8(65 + id))}".repeat(name_size))
+  clubs = long_names(club_count, name_size)
   note = if has_new_date { ", postponed to round {rounds}" } else { ", postponed" }
-  poster = Poster(long_season(clubs, rounds, note), 1, run_home: true)
+  fixture = numbered(List.filled_by(rounds, at => {
+    "{clubs[0]} v {clubs[1]}{if at == 0 { note } else { "" }}\n{byes(clubs[2..])}"
+  }))
+
+  poster = Poster(season_text(clubs, fixture, league: "L"), 1, run_home: true)
   expect poster.misprints() == []
 
   var expected = List<(Text, List<(Text, Text)>)>()

@@ -2,6 +2,7 @@ import ./history { History }
 import ./model { League, RoundNumber, names }
 import ./poster
 import ./season { Game }
+import ./season_text { boort_wins, two_clubs, unplayed }
 
 const file = """
   league: L
@@ -59,33 +60,25 @@ test "an overlooked result is refused" {
     == "13: later rounds have scores, so give this game's result or mark it postponed"
 }
 
-// Four of five rounds have scores, except that one round's game is written as given.
-fn with_game(round: Int, game: Str) -> Text {
-  var text = "league: L\nrounds: 5\nfinals: 1\nwin: 4\ndraw: 2\nclub: A\nclub: B\n"
-  for at in 1..=5 {
-    usual = if at < 5 { "A 1.0 v B 2.0" } else { "A v B" }
-    text += "round {at}\n{if at == round { game } else { usual }}\n"
-  }
-
-  text
-}
-
 test "each way out that's offered for an overdue game works" {
   (round, due) = each((1, 1), (1, 2), (1, 3), (2, 2), (2, 3), (3, 3))
   note = if due > round { ", postponed to round {due}" } else { "" }
-  advice = complaint(with_game(round, "A v B{note}"))
+  advice = complaint(two_clubs(5, played: 4, except: [(round, "{unplayed}{note}")]))
   expect advice.starts_with("{7 + 2 * round}: ")
 
   // What a secretary would type on reading each phrase.
   readings: List<(Text, Text)> = [
-    ("result", "A 1.0 v B 2.0{note}"),
-    ("mark it postponed", "A v B{note}, postponed"),
-    ("a later round", "A v B, postponed to round 5"),
-    (`plain "postponed"`, "A v B, postponed"),
+    ("result", "{boort_wins}{note}"),
+    ("mark it postponed", "{unplayed}{note}, postponed"),
+    ("a later round", "{unplayed}, postponed to round 5"),
+    (`plain "postponed"`, "{unplayed}, postponed"),
   ]
   offered = readings.filter(reading => advice.contains(reading.0))
   expect offered.size >= 2
-  for (_, game) in offered { expect complaint(with_game(round, game)) == "accepted" }
+  for (_, game) in offered {
+    expect complaint(two_clubs(5, played: 4, except: [(round, game)])) == "accepted"
+  }
+
   expect advice.contains("postponed to round {due},") == (due > round)
 }
 
