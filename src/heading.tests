@@ -67,3 +67,28 @@ test "a mistake is refused with its line" {
   expect complaint(least.replace("win: 2", ""))
     == `0: there has to be a line for "win:" above round 1`
 }
+
+test "no setting can be given twice, even with the same value" {
+  (name, value) = each(
+    ("league", "L"),
+    ("season", "2026"),
+    ("rounds", "2"),
+    ("finals", "1"),
+    ("win", "2"),
+    ("draw", "1"),
+    ("loss", "0"),
+    ("bye", "4"),
+    ("cancelled", "1"),
+    ("forfeit win", "2"),
+    ("forfeit loss", "-2"),
+    ("forfeit score", "60-0"),
+  )
+  once = if least.contains("{name}:") {
+    "{least}# It's set above."
+  } else {
+    "{least}{name}: {value}"
+  }
+
+  expect complaint(once) == "accepted"
+  expect complaint("{once}\n{name}: {value}") == "9: \"{name}\" is set twice"
+}

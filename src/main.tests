@@ -57,6 +57,22 @@ test "a refusal says why, and leaves the files alone" with scenarios {
   })
 }
 
+const half_played = "round 1\nAvoca 12.8 v Boort 9.11 (65)\nround 2\nBoort v Avoca\n"
+
+test "a setting that's given twice is a mistake in the season" with scenarios {
+  file = season_text(towns(2), half_played, settings: "bye: 4\nbye: 0")
+  with_tool(() => {
+    expect run_command("- --text", input: file) == refusal(`-: line 7: "bye" is set twice`)
+  })
+}
+
+test "a round past the last is a bad option, even if the season isn't finished" with scenarios {
+  with_tool(() => {
+    expect run_command("- --text --round 3", input: season_text(towns(2), half_played))
+      == refusal("-: there's no round 3", exit_code: 2)
+  })
+}
+
 type Target = printed | new_file | old_file | season_file | missing_folder
 
 test "a finished season with no mistake is never blamed for a bad option" (

@@ -238,6 +238,14 @@ test "a deduction with a comma in its points is refused" with scenarios {
   })
 }
 
+test "no digit can come straight after the comma that ends a deduction's points" with scenarios {
+  file = two_clubs(2, played: 1, deduct: (2, "Boort, 1,{each(0..=9)}50"))
+  with_tool(() => {
+    expect run_command("- --text", input: file)
+      == refusal("-: line 12: write the points without a comma, or put a space before the reason")
+  })
+}
+
 test "a deduction with a plus sign is refused" with scenarios {
   with_tool(() => {
     expect run_command("- --text", input: two_clubs(5, played: 3, deduct: (5, "Boort, +4")))

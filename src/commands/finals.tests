@@ -55,3 +55,31 @@ test "a rival that could draw level with a club and its bye is still a threat" w
     """
   with_tool(() => check_printed(file, "", printed))
 }
+
+test "clubs that are fully tied across the finals line share a position and a label"
+    with scenarios {
+  fixture = """
+    round 1
+    Avoca 10.0 v Donald 5.0 (30)
+    Boort 10.0 v Colac 10.0 (60)
+    round 2
+    Avoca 10.0 v Colac 5.0 (30)
+    Donald 5.0 v Boort 10.0 (60)
+    round 3
+    Avoca 10.0 v Boort 5.0 (30)
+    Colac 10.0 v Donald 5.0 (30)
+    """
+  file = season_text(towns(4), fixture, finals: 2)
+  printed = """
+    Test League
+    The final ladder, after 3 rounds
+
+        Club    P  W  L  D  For  Agst       %  Pts  Finals
+     1  Avoca   3  3  0  0  180    90  200.00   12  Safe from R2
+    =2  Boort   3  1  1  1  150   150  100.00    6  Tied
+    =2  Colac   3  1  1  1  150   150  100.00    6  Tied
+     4  Donald  3  0  3  0   90   180   50.00    0  Out from R2
+
+    """
+  with_tool(() => check_printed(file, "--run-home", printed))
+}

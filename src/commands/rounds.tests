@@ -36,6 +36,35 @@ test "a round that's partly played is left out, with a warning" with scenarios {
   })
 }
 
+test "the printed ladder has none of a partly played round's scores" with scenarios {
+  fixture = """
+    round 1
+    Avoca 12.8 v Donald 9.11 (65)
+    Boort 14.10 v Colac 8.6 (54)
+    round 2
+    Avoca 10.10 v Colac 11.9 (75)
+    Donald v Boort
+    """
+  printed = """
+    Test League
+    The ladder after round 1 of 2
+
+       Club    P  W  L  D  For  Agst       %  Pts  Finals
+    1  Boort   1  1  0  0   94    54  174.07    4
+    2  Avoca   1  1  0  0   80    65  123.08    4
+    3  Donald  1  0  1  0   65    80   81.25    0
+    4  Colac   1  0  1  0   54    94   57.45    0
+
+    """
+  with_tool(() => {
+    expect run_command("- --text", input: season_text(towns(4), fixture, finals: 2))
+      == CommandResult {
+        stdout: printed,
+        stderr: "ladder: round 2 is left out, as it has a game with no result yet\n",
+      }
+  })
+}
+
 // A round whose games were all postponed has nothing left to wait for.
 fn last_finished(league: League, played: Int) -> Int {
   waiting = league.fixtures().filter_map(game => game.counted.map(counted => counted.0))
