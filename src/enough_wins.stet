@@ -1,8 +1,8 @@
 // What it means for some number of wins to be enough, and why a club that gets them is then safe. A
 // game that the club doesn't win is a slip.
 import ./safety {
-  best_result, bounds_only_narrow, ceiling, deductions_only_grow, floor, games_continue,
-  has_no_new_deduction, is_continuation, is_out_of_reach,
+  best_result, bounds_only_narrow, reachable_points_after, deductions_only_grow, sure_points_after,
+  games_continue, has_no_new_deduction, is_continuation, is_safe_after,
 }
 import ./season { Game, Rules, Season }
 import ./tally { deducted_in_all, deductions_are_past_or_ahead, game_points, is_to_come, is_won }
@@ -27,8 +27,9 @@ spec fn least_drop(rules: Rules) -> Int { best_result(rules) - max(rules.loss, r
 
 // The slips against a rival that would keep it a threat, or else more than the club can make.
 spec fn slips_for(season: Season, club: Int, rival: Int, round: Int, wins: Int) -> Int {
-  lead =
-    ceiling(season, rival, round) - floor(season, club, round) - wins * least_gain(season.rules)
+  lead = reachable_points_after(season, rival, round)
+    - sure_points_after(season, club, round)
+    - wins * least_gain(season.rules)
   if rival == club or lead < 0 { return games_left(season.games, club, round) + 1 }
   if least_drop(season.rules) == 0 { return 0 }
   max(meetings_to_come(season.games, club, rival, round) - lead / least_drop(season.rules), 0)
@@ -130,7 +131,7 @@ pub proof fn enough_wins_make_a_club_safe(
   require is_continuation(future, season, round), later >= round
   require future.clubs.size == season.clubs.size, future.finals_places == season.finals_places
   require wins_of(future.games, club, later) >= wins_of(season.games, club, round) + wins
-  claim is_out_of_reach(future, club, later)
+  claim is_safe_after(future, club, later)
 
   spec ids = range_list(0, season.clubs.size)
   spec costs = slips_by_rival(season, club, round, wins)
@@ -138,9 +139,11 @@ pub proof fn enough_wins_make_a_club_safe(
   slips_are_limited(season.games, club, round, future.games, later, season.clubs.size)
   prove every rival in 0..season.clubs.size {
     slips[rival] >= 0
-      and if rival != club and ceiling(future, rival, later) >= floor(future, club, later) {
-        slips[rival] >= costs[rival]
-      }
+      and if rival != club
+          and reachable_points_after(future, rival, later)
+            >= sure_points_after(future, club, later) {
+              slips[rival] >= costs[rival]
+            }
   } by {
     threats_take_slips(season, club, rival, round, wins, future, later)
   }
@@ -241,12 +244,15 @@ proof fn threats_take_slips(
 
   spec slips = slips_made(season.games, club, rival, round, future.games, later)
   claim slips >= 0
-  claim if rival != club and ceiling(future, rival, later) >= floor(future, club, later) {
+  claim if rival != club
+      and reachable_points_after(future, rival, later) >= sure_points_after(future, club, later) {
     slips >= slips_for(season, club, rival, round, wins)
   }
 
-  wins_raise_the_floor(season.games, season.rules, club, round, future.games, later)
-  defeats_lower_the_ceiling(season.games, season.rules, club, rival, round, future.games, later)
+  wins_raise_sure_points(season.games, season.rules, club, round, future.games, later)
+  defeats_lower_reachable_points(
+    season.games, season.rules, club, rival, round, future.games, later,
+  )
   byes_only_pass(season, club, round, later)
   byes_only_pass(season, rival, round, later)
   deductions_only_grow(future, rival, round, later)
@@ -254,10 +260,11 @@ proof fn threats_take_slips(
   deductions_are_past_or_ahead(future, club, later)
   spec defeats =
     wins_over(future.games, club, rival, later) - wins_over(season.games, club, rival, round)
-  prove floor(future, club, later) >= floor(season, club, round) + wins * least_gain(season.rules)
+  prove sure_points_after(future, club, later)
+    >= sure_points_after(season, club, round) + wins * least_gain(season.rules)
   prove if rival != club {
-    ceiling(future, rival, later)
-      <= ceiling(season, rival, round) - defeats * least_drop(season.rules)
+    reachable_points_after(future, rival, later)
+      <= reachable_points_after(season, rival, round) - defeats * least_drop(season.rules)
   }
 }
 
@@ -268,7 +275,7 @@ proof fn byes_only_pass(season: Season, club: Int, round: Int, later: Int) {
       + season.byes.count(bye => bye.club == club and bye.round > later)
 }
 
-proof fn wins_raise_the_floor(
+proof fn wins_raise_sure_points(
   games: [Game],
   rules: Rules,
   club: Int,
@@ -286,11 +293,11 @@ proof fn wins_raise_the_floor(
 
   if games.size > 0 {
     last = games.size - 1
-    wins_raise_the_floor(games[..last], rules, club, round, future[..last], later)
+    wins_raise_sure_points(games[..last], rules, club, round, future[..last], later)
   }
 }
 
-proof fn defeats_lower_the_ceiling(
+proof fn defeats_lower_reachable_points(
   games: [Game],
   rules: Rules,
   club: Int,
@@ -312,7 +319,7 @@ proof fn defeats_lower_the_ceiling(
 
   if games.size > 0 {
     last = games.size - 1
-    defeats_lower_the_ceiling(games[..last], rules, club, rival, round, future[..last], later)
+    defeats_lower_reachable_points(games[..last], rules, club, rival, round, future[..last], later)
   }
 }
 
@@ -346,8 +353,8 @@ pub proof fn wins_needed_hide_later_results(
 proof fn rival_is_the_same(a: Season, b: Season, round: Int, club: Int, rival: Int) {
   require is_continuation(a, b, round), is_continuation(b, a, round)
   require deducted_in_all(a, rival) == deducted_in_all(b, rival)
-  claim floor(a, rival, round) == floor(b, rival, round)
-    and ceiling(a, rival, round) == ceiling(b, rival, round)
+  claim sure_points_after(a, rival, round) == sure_points_after(b, rival, round)
+    and reachable_points_after(a, rival, round) == reachable_points_after(b, rival, round)
   claim games_left(a.games, club, round) == games_left(b.games, club, round)
   claim meetings_to_come(a.games, club, rival, round)
     == meetings_to_come(b.games, club, rival, round)

@@ -7,7 +7,7 @@ import ./ladder {
 }
 import ./safety {
   bye_beats_every_game, eliminated_clubs_miss_the_finals, elimination_lasts, has_no_new_deduction,
-  is_continuation, is_eliminated, is_out_of_reach, rivals_have_no_new_deduction,
+  is_continuation, is_out_after, is_safe_after, rivals_have_no_new_deduction,
   safe_clubs_make_the_finals, safety_lasts,
 }
 import ./season { Season }
@@ -237,8 +237,8 @@ pub proof fn later_results_are_hidden(a: Season, b: Season, round: Int, club: In
   require every rival: Int { deducted_in_all(a, rival) == deducted_in_all(b, rival) }
 
   claim is_true_tally(tally, a, club, round) == is_true_tally(tally, b, club, round)
-  claim is_out_of_reach(a, club, round) == is_out_of_reach(b, club, round)
-  claim is_eliminated(a, club, round) == is_eliminated(b, club, round)
+  claim is_safe_after(a, club, round) == is_safe_after(b, club, round)
+  claim is_out_after(a, club, round) == is_out_after(b, club, round)
 
   tally_is_the_same(a, b, round, club, tally)
   prove every rival in 0..a.clubs.size {

@@ -3,7 +3,7 @@ import ./enough_wins { is_fewest_wins }
 import ./ladder {
   Ladder, Standing, best_place, has_each_club_once, is_ranked, ladders_through, worst_place,
 }
-import ./safety { elimination_lasts, is_eliminated, is_out_of_reach, safety_lasts }
+import ./safety { elimination_lasts, is_out_after, is_safe_after, safety_lasts }
 import ./season { ClubId, Round, Season, is_awaited_in }
 import ./tally { is_decided, is_to_come }
 import ./whole_fixture { has_whole_fixture }
@@ -15,13 +15,13 @@ type Settled { safe_since: Int?, out_since: Int? }
 // Up to round `last`, the club is safe in just the rounds from `answer` on.
 spec fn is_safe_since(answer: Int?, season: Season, club: Int, last: Int) -> Bool {
   1 <= (answer else last) <= last and every round in 1..last + 1 {
-    is_out_of_reach(season, club, round) == (answer is some(since) and since <= round)
+    is_safe_after(season, club, round) == (answer is some(since) and since <= round)
   }
 }
 
 spec fn is_out_since(answer: Int?, season: Season, club: Int, last: Int) -> Bool {
   1 <= (answer else last) <= last and every round in 1..last + 1 {
-    is_eliminated(season, club, round) == (answer is some(since) and since <= round)
+    is_out_after(season, club, round) == (answer is some(since) and since <= round)
   }
 }
 
@@ -42,16 +42,16 @@ fn Settled.new(season: Season, ladders: [Ladder], club: ClubId) -> Settled {
   safe_since = standings.find_where(standing => standing.is_safe).map(at => at + 1)
   out_since = standings.find_where(standing => standing.is_out).map(at => at + 1)
   prove every round in 1..ladders.size + 1 {
-    is_out_of_reach(season, club, round) == (safe_since is some(since) and since <= round)
+    is_safe_after(season, club, round) == (safe_since is some(since) and since <= round)
   } by {
-    prove standings[round - 1].is_safe == is_out_of_reach(season, club, round)
+    prove standings[round - 1].is_safe == is_safe_after(season, club, round)
     if safe_since is some(since) and since <= round { safety_lasts(season, club, since, round) }
   }
 
   prove every round in 1..ladders.size + 1 {
-    is_eliminated(season, club, round) == (out_since is some(since) and since <= round)
+    is_out_after(season, club, round) == (out_since is some(since) and since <= round)
   } by {
-    prove standings[round - 1].is_out == is_eliminated(season, club, round)
+    prove standings[round - 1].is_out == is_out_after(season, club, round)
     if out_since is some(since) and since <= round { elimination_lasts(season, club, since, round) }
   }
 
@@ -131,14 +131,14 @@ pub fn History.out_since(self, club: ClubId) -> Int? {
 }
 
 pub fn History.shows_as_safe(self, club: ClubId, round: Int) -> Bool {
-  claim if 1 <= round <= @ladders.size { result == is_out_of_reach(@season, club, round) }
+  claim if 1 <= round <= @ladders.size { result == is_safe_after(@season, club, round) }
 
   @safe_since(club) is some(since) and since <= round
 }
 
 pub fn History.shows_as_out(self, club: ClubId, round: Int) -> Bool {
   claim if 1 <= round <= @ladders.size {
-    result == (@shows_run_home and is_eliminated(@season, club, round))
+    result == (@shows_run_home and is_out_after(@season, club, round))
   }
 
   @shows_run_home and @out_since(club) is some(since) and since <= round
@@ -153,7 +153,7 @@ pub fn History.qualification(self, standing: Standing) -> Qualification? {
 
   spec ladder = @ladders[@ladders.size - 1]
   spec places = @season.finals_places
-  spec is_safe = is_out_of_reach(@season, standing.club, @ladders.size)
+  spec is_safe = is_safe_after(@season, standing.club, @ladders.size)
   spec is_settled_by_ratio = has_ended(@season, @ladders.size) and not is_safe
   claim (result is some(:safe_from(_))) == is_safe
   claim if result is some(:safe_from(round)) { @safe_since(standing.club) == round }
@@ -179,7 +179,7 @@ pub type Prospect = out_from(Int) | missed_on_percentage | needs_wins(Int) | in_
 pub fn History.prospect(self, standing: Standing) -> Prospect? {
   proved require @latest().rows.has(standing)
 
-  spec is_out = is_eliminated(@season, standing.club, @ladders.size)
+  spec is_out = is_out_after(@season, standing.club, @ladders.size)
   claim (result is not none) == (@shows_run_home and @qualification(standing) is none)
   claim if result is some(prospect) { (prospect is :out_from(_)) == is_out }
   claim if result is some(:out_from(round)) { @out_since(standing.club) == round }

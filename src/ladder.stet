@@ -124,8 +124,8 @@ proof fn reordering_keeps_each(after: [ClubId], before: [ClubId], club_count: In
 pub spec fn is_ranked(ladder: Ladder, season: Season) -> Bool {
   (every standing in ladder.rows {
     is_true_tally(standing.tally, season, standing.club, ladder.round)
-      and standing.is_safe == safety.is_out_of_reach(season, standing.club, ladder.round)
-      and standing.is_out == safety.is_eliminated(season, standing.club, ladder.round)
+      and standing.is_safe == safety.is_safe_after(season, standing.club, ladder.round)
+      and standing.is_out == safety.is_out_after(season, standing.club, ladder.round)
   }) and is_in_order(ladder)
 }
 

@@ -278,7 +278,7 @@ fn Record.beats(self, other: Record) -> Bool {
 
 fn League.is_safe(self, club: Int, records: [Record]) -> Bool {
   results: List<Int> = [@win, @draw, @loss, @washout, @forfeit_win, @forfeit_loss]
-  least = @secured(records[club])
+  least = @sure_points(records[club])
   @clubs().count(rival => {
     record = records[rival]
     with_byes = record.points + record.byes_to_come * @bye
@@ -291,7 +291,7 @@ pub fn League.is_safe_unless_it_forfeits(self, club: Int, round: Int) -> Bool {
   League { ..self, forfeit_loss: max(@forfeit_loss, 0) }.is_safe(club, records)
 }
 
-fn League.secured(self, record: Record) -> Int {
+fn League.sure_points(self, record: Record) -> Int {
   penalties = record.to_play * min(@forfeit_loss, 0)
   record.points + record.byes_to_come * @bye + penalties - record.to_lose
 }
@@ -302,7 +302,7 @@ fn League.is_out(self, club: Int, records: [Record]) -> Bool {
   with_byes = own.points + own.byes_to_come * @bye
   @clubs().count(rival => {
     rival != club
-      and results.all(points => @secured(records[rival]) > with_byes + own.to_play * points)
+      and results.all(points => @sure_points(records[rival]) > with_byes + own.to_play * points)
   }) >= @finals()
 }
 

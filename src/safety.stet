@@ -1,4 +1,6 @@
-// Decides when a place in the finals is certain, or is lost, from points alone.
+// Decides when a place in the finals is certain, or is lost, from points alone. README.md
+// speaks of the points that a club is "sure of", and those that it can "reach". Each function that
+// the program runs has its rule further down, under the same name with `_after`.
 import ./season { ClubId, Game, Rules, Season }
 import ./tally {
   Tally, deducted_ahead, deducted_in_all, deducted_points, deductions_are_past_or_ahead,
@@ -25,13 +27,14 @@ pub fn best_result(rules: Rules) -> Int {
   )
 }
 
-pub fn points_within_reach(tally: Tally, rules: Rules) -> Int {
+// A club's points with the best result in every game left, and its byes to come.
+pub fn reachable_points(tally: Tally, rules: Rules) -> Int {
   tally.points + tally.games_left * best_result(rules) + tally.byes_left * rules.bye
 }
 
 // A club's points and those for its byes to come, less any penalties for forfeiting all of its
 // remaining games, and its deductions in later rounds.
-pub fn points_secured(tally: Tally, rules: Rules) -> Int {
+pub fn sure_points(tally: Tally, rules: Rules) -> Int {
   tally.points
     + tally.games_left * min(rules.forfeit_loss, 0)
     + tally.byes_left * rules.bye
@@ -42,10 +45,10 @@ pub fn points_secured(tally: Tally, rules: Rules) -> Int {
 // could pass on percentage.
 pub fn is_safe(season: Season, tallies: [Tally], club: ClubId) -> Bool {
   claim every round: Int {
-    if are_true_tallies(tallies, season, round) { result == is_out_of_reach(season, club, round) }
+    if are_true_tallies(tallies, season, round) { result == is_safe_after(season, club, round) }
   }
 
-  secured = points_secured(tallies[club], season.rules)
+  sure = sure_points(tallies[club], season.rules)
   var threats = 0
   for rival, tally in tallies {
     invariant every round: Int {
@@ -54,7 +57,7 @@ pub fn is_safe(season: Season, tallies: [Tally], club: ClubId) -> Bool {
       }
     }
 
-    if rival != club and points_within_reach(tally, season.rules) >= secured { threats += 1 }
+    if rival != club and reachable_points(tally, season.rules) >= sure { threats += 1 }
   }
 
   threats < season.finals_places
@@ -63,11 +66,11 @@ pub fn is_safe(season: Season, tallies: [Tally], club: ClubId) -> Bool {
 // A club that can draw level isn't out, since it could pass on percentage.
 pub fn is_out(season: Season, tallies: [Tally], club: ClubId) -> Bool {
   claim every round: Int {
-    if are_true_tallies(tallies, season, round) { result == is_eliminated(season, club, round) }
+    if are_true_tallies(tallies, season, round) { result == is_out_after(season, club, round) }
   }
 
-  reach = points_within_reach(tallies[club], season.rules)
-  tallies.count(rival => points_secured(rival, season.rules) > reach) >= season.finals_places
+  reach = reachable_points(tallies[club], season.rules)
+  tallies.count(rival => sure_points(rival, season.rules) > reach) >= season.finals_places
 }
 
 pub spec fn are_true_tallies(tallies: [Tally], season: Season, round: Int) -> Bool {
@@ -76,30 +79,31 @@ pub spec fn are_true_tallies(tallies: [Tally], season: Season, round: Int) -> Bo
 }
 
 // The rule: too few rivals could still reach the club's points to push it out.
-pub spec fn is_out_of_reach(season: Season, club: Int, round: Int) -> Bool {
+pub spec fn is_safe_after(season: Season, club: Int, round: Int) -> Bool {
   threats_among(season.clubs.size, season, club, round) < season.finals_places
 }
 
 spec fn threats_among(club_count: Int, season: Season, club: Int, round: Int) -> Int {
   range_list(0, club_count).count(rival => {
-    rival != club and ceiling(season, rival, round) >= floor(season, club, round)
+    rival != club
+      and reachable_points_after(season, rival, round) >= sure_points_after(season, club, round)
   })
 }
 
-// The rule: enough rivals to fill the finals have each secured more than the club can reach.
-pub spec fn is_eliminated(season: Season, club: Int, round: Int) -> Bool {
-  range_list(0, season.clubs.size)
-      .count(rival => floor(season, rival, round) > ceiling(season, club, round))
-    >= season.finals_places
+// The rule: enough rivals to fill the finals are each sure of more than the club can reach.
+pub spec fn is_out_after(season: Season, club: Int, round: Int) -> Bool {
+  range_list(0, season.clubs.size).count(
+    rival => sure_points_after(season, rival, round) > reachable_points_after(season, club, round)
+  ) >= season.finals_places
 }
 
-pub spec fn ceiling(season: Season, club: Int, round: Int) -> Int {
+pub spec fn reachable_points_after(season: Season, club: Int, round: Int) -> Int {
   earned_points(season, club, round)
     + season.games.count(game => is_to_come(game, club, round)) * best_result(season.rules)
     + season.byes.count(bye => bye.club == club and bye.round > round) * season.rules.bye
 }
 
-pub spec fn floor(season: Season, club: Int, round: Int) -> Int {
+pub spec fn sure_points_after(season: Season, club: Int, round: Int) -> Int {
   earned_points(season, club, round)
     + season.games.count(game => is_to_come(game, club, round)) * min(season.rules.forfeit_loss, 0)
     + season.byes.count(bye => bye.club == club and bye.round > round) * season.rules.bye
@@ -156,7 +160,7 @@ pub proof fn safe_clubs_make_the_finals(
   future: Season,
   later: Int,
 ) {
-  require is_out_of_reach(season, club, round), 0 <= club < season.clubs.size
+  require is_safe_after(season, club, round), 0 <= club < season.clubs.size
   require has_no_new_deduction(future, season, club)
   require is_continuation(future, season, round), later >= round >= 0
   require has_whole_fixture(future), future.clubs.size == season.clubs.size
@@ -168,7 +172,7 @@ pub proof fn safe_clubs_make_the_finals(
   bounds_only_narrow(season, club, round, future, later)
   prove every rival in 0..season.clubs.size {
     if earned_points(future, rival, later) >= earned_points(future, club, later) {
-      ceiling(season, rival, round) >= floor(season, club, round)
+      reachable_points_after(season, rival, round) >= sure_points_after(season, club, round)
     }
   } by {
     bounds_only_narrow(season, rival, round, future, later)
@@ -185,7 +189,7 @@ pub proof fn eliminated_clubs_miss_the_finals(
   future: Season,
   later: Int,
 ) {
-  require is_eliminated(season, club, round), 0 <= club < season.clubs.size
+  require is_out_after(season, club, round), 0 <= club < season.clubs.size
   require rivals_have_no_new_deduction(future, season, club)
   require is_continuation(future, season, round), later >= round >= 0
   require has_whole_fixture(future), future.clubs.size == season.clubs.size
@@ -196,7 +200,7 @@ pub proof fn eliminated_clubs_miss_the_finals(
 
   bounds_only_narrow(season, club, round, future, later)
   prove every rival in 0..season.clubs.size {
-    if floor(season, rival, round) > ceiling(season, club, round) {
+    if sure_points_after(season, rival, round) > reachable_points_after(season, club, round) {
       earned_points(future, rival, later) > earned_points(future, club, later)
     }
   } by {
@@ -210,8 +214,8 @@ proof fn clubs_ahead_are_threats(season: Season, club: Int, rival: Int, round: I
   require has_whole_fixture(season), round >= 0
   require 0 <= club < season.clubs.size, 0 <= rival < season.clubs.size
   require round == season.round_dates.size or not bye_beats_every_game(season.rules)
-  claim ceiling(season, rival, round) - earned_points(season, rival, round)
-    >= floor(season, club, round) - earned_points(season, club, round)
+  claim reachable_points_after(season, rival, round) - earned_points(season, rival, round)
+    >= sure_points_after(season, club, round) - earned_points(season, club, round)
 
   each_round_left_has_a_listing(season, club, round)
   each_round_left_has_a_listing(season, rival, round)
@@ -226,11 +230,11 @@ proof fn clubs_ahead_are_threats(season: Season, club: Int, rival: Int, round: I
 // A club that's been found safe is found safe in every later round of the same file.
 pub proof fn safety_lasts(season: Season, club: Int, round: Int, later: Int) {
   require later >= round
-  claim if is_out_of_reach(season, club, round) { is_out_of_reach(season, club, later) }
+  claim if is_safe_after(season, club, round) { is_safe_after(season, club, later) }
 
   bounds_only_narrow(season, club, round, season, later)
   prove every rival in 0..season.clubs.size {
-    ceiling(season, rival, later) <= ceiling(season, rival, round)
+    reachable_points_after(season, rival, later) <= reachable_points_after(season, rival, round)
   } by {
     bounds_only_narrow(season, rival, round, season, later)
   }
@@ -239,11 +243,12 @@ pub proof fn safety_lasts(season: Season, club: Int, round: Int, later: Int) {
 // A club that's been found out is found out in every later round of the same file.
 pub proof fn elimination_lasts(season: Season, club: Int, round: Int, later: Int) {
   require later >= round
-  claim if is_eliminated(season, club, round) { is_eliminated(season, club, later) }
+  claim if is_out_after(season, club, round) { is_out_after(season, club, later) }
 
   bounds_only_narrow(season, club, round, season, later)
   prove every rival in 0..season.clubs.size {
-    rival == club or floor(season, rival, later) >= floor(season, rival, round)
+    rival == club
+      or sure_points_after(season, rival, later) >= sure_points_after(season, rival, round)
   } by {
     bounds_only_narrow(season, rival, round, season, later)
   }
@@ -252,10 +257,10 @@ pub proof fn elimination_lasts(season: Season, club: Int, round: Int, later: Int
 pub proof fn bounds_only_narrow(season: Season, club: Int, round: Int, future: Season, later: Int) {
   require is_continuation(future, season, round), later >= round
   claim if has_no_new_deduction(future, season, club) {
-    floor(season, club, round) <= floor(future, club, later)
+    sure_points_after(season, club, round) <= sure_points_after(future, club, later)
   }
 
-  claim ceiling(future, club, later) <= ceiling(season, club, round)
+  claim reachable_points_after(future, club, later) <= reachable_points_after(season, club, round)
 
   games_narrow_the_bounds(season.games, season.rules, club, round, future.games, later)
   spec taken = season.byes.count(bye => bye.club == club and bye.round <= round)

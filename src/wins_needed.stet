@@ -2,11 +2,11 @@
 import ./enough_wins {
   cheapest_come_first, is_fewest_wins, meetings_to_come, slips_by_rival, wins_will_do,
 }
-import ./safety { are_true_tallies, best_result, points_secured, points_within_reach }
+import ./safety { are_true_tallies, best_result, sure_points, reachable_points }
 import ./season { ClubId, Game, Rules, Season }
 import ./tally { Tally }
 
-// What a win adds to a club's secured points. It may come by forfeit, and it rules out a penalty.
+// What a win adds to a club's sure points. It may come by forfeit, and it rules out a penalty.
 fn gain_from_a_win(rules: Rules) -> Size {
   min(rules.win, rules.forfeit_win) - min(rules.forfeit_loss, 0)
 }
@@ -34,13 +34,13 @@ fn are_enough(wins: Size, season: Season, tallies: [Tally], club: ClubId, meetin
   }
 
   own = tallies[club]
-  secured = points_secured(own, season.rules) + wins * gain_from_a_win(season.rules)
+  sure = sure_points(own, season.rules) + wins * gain_from_a_win(season.rules)
   defeat_cost = cost_of_a_defeat(season.rules)
   too_many = own.games_left + 1  // for those that can't be a threat
   slips = List.filled_by(tallies.size, rival => {
     if rival == club { return too_many }
-    reach = points_within_reach(tallies[rival], season.rules)
-    slips_to_reach(secured, reach, meetings[rival], defeat_cost) else too_many
+    reach = reachable_points(tallies[rival], season.rules)
+    slips_to_reach(sure, reach, meetings[rival], defeat_cost) else too_many
   })
 
   prove every round: Int {
