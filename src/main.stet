@@ -56,7 +56,7 @@ fn warn_of_unfinished_round(season: Season) {
 
 // This goes by what's in the file, since a season that's piped in has no path to compare. Only
 // plain text can be seen not to be a season.
-fn check_is_no_season(out: cli.File, contents: [u8]) {
+fn check_contents_are_replaceable(out: cli.File, contents: [u8]) {
   if looks_like_season(contents.utf8_lossy()) {
     fail BadOption { message: "--out would overwrite a season file: {out.text()}" }
   }
@@ -68,28 +68,28 @@ fn check_is_no_season(out: cli.File, contents: [u8]) {
   }
 }
 
-fn check_holds_no_season(out: cli.File) {
-  if io.stat(out.path())?.kind == :file { check_is_no_season(out, io.read(out.path())) }
+fn check_file_is_replaceable(out: cli.File) {
+  if io.stat(out.path())?.kind == :file { check_contents_are_replaceable(out, io.read(out.path())) }
 }
 
 // A season can be saved to `out` at any time, so this looks for one as late as it can.
 fn save(out: cli.File, output: Str) {
   // An update can't write to a pipe or a device, or to a link such as /dev/stdout.
   if io.stat_no_follow(out.path()) is some(stat) and stat.kind != :file {
-    check_holds_no_season(out)
+    check_file_is_replaceable(out)
     io.save_or_print(out.path(), add => add(output))
     return
   }
 
   io.update(out.path(), had => {
-    if had is some(contents) { check_is_no_season(out, contents) }
+    if had is some(contents) { check_contents_are_replaceable(out, contents) }
     copy output.bytes
   })
 }
 
 fn run(options: Options) {
   // Saving checks again, but this refuses without waiting for the input.
-  if options.out is some(out) { check_holds_no_season(out) }
+  if options.out is some(out) { check_file_is_replaceable(out) }
 
   var input = io.reader_or_stdin(options.season.path())
   bytes = input.read_all()

@@ -8,14 +8,14 @@ type ClubCount = Int where 2 <= it <= 6
 type Places = Int where 1 <= it <= 6
 type Small = Int where 0 <= it <= 2
 type Points = Int where 0 <= it <= 4
-type Penalty = Int where -2 <= it <= 1
+type ForfeitPoints = Int where -2 <= it <= 1
 type Delay = Int where 1 <= it < round_count
 
 pub type Ending = kicked(Small, Small, Small, Small) | home_forfeit | away_forfeit | washout
 pub type Fate = on_time(Ending) | delayed(Delay, Ending) | never_played
 
-type Forgone = Int where 1 <= it <= 9
-pub data Sanction { round: RoundNumber, club: u8, points: Forgone, has_reason: Bool }
+type DeductedPoints = Int where 1 <= it <= 9
+pub data Sanction { round: RoundNumber, club: u8, points: DeductedPoints, has_reason: Bool }
 
 // Many seasons have no deductions at all.
 pub type Conduct = clean | sanctioned([Sanction?; 5])
@@ -29,7 +29,7 @@ pub data League {
   bye: Points,
   washout: Points,
   forfeit_win: Points,
-  forfeit_loss: Penalty,
+  forfeit_loss: ForfeitPoints,
   fates: [[Fate; 3]; round_count],  // of each game in each round
   conduct: Conduct,
 }

@@ -5,7 +5,7 @@ import colors { Color }
 pub const max_number = 1_000_000
 pub type Count = Int where 0 <= it <= max_number
 pub type SignedCount = Int where -max_number <= it <= max_number
-pub type Penalty = Int where 1 <= it <= max_number
+pub type DeductedPoints = Int where 1 <= it <= max_number
 
 pub type Total = Int where it >= 0
 pub type Round = Int where 1 <= it <= max_number
@@ -54,7 +54,7 @@ pub data Bye { round: Round, club: ClubId }
 pub data Deduction {
   round: Round,  // the first whose ladder is without them
   club: ClubId,
-  points: Penalty,
+  points: DeductedPoints,
   reason: Text = "",
 }
 
