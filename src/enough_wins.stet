@@ -5,10 +5,9 @@ import ./safety {
   games_continue, has_no_new_deduction, is_continuation, is_safe_after,
 }
 import ./season { Game, Rules, Season }
-import ./tally { deducted_in_all, deductions_are_past_or_ahead, game_points, is_to_come, is_won }
-
-pub spec fn games_left(games: [Game], club: Int, round: Int) -> Int {
-  games.count(game => is_to_come(game, club, round))
+import ./tally {
+  byes_only_pass, deducted_in_all, deductions_are_past_or_ahead, game_points, games_left_after,
+  is_to_come, is_won,
 }
 
 spec fn opponent(game: Game, club: Int) -> Int {
@@ -30,7 +29,7 @@ spec fn slips_for(season: Season, club: Int, rival: Int, round: Int, wins: Int) 
   lead = reachable_points_after(season, rival, round)
     - sure_points_after(season, club, round)
     - wins * least_gain(season.rules)
-  if rival == club or lead < 0 { return games_left(season.games, club, round) + 1 }
+  if rival == club or lead < 0 { return games_left_after(season.games, club, round) + 1 }
   if least_drop(season.rules) == 0 { return 0 }
   max(meetings_to_come(season.games, club, rival, round) - lead / least_drop(season.rules), 0)
 }
@@ -45,12 +44,12 @@ pub spec fn wins_will_do(season: Season, club: Int, round: Int, wins: Int) -> Bo
     or are_beyond_budget(
       slips_by_rival(season, club, round, wins),
       season.finals_places,
-      games_left(season.games, club, round) - wins,
+      games_left_after(season.games, club, round) - wins,
     )
 }
 
 pub spec fn is_fewest_wins(answer: Int?, season: Season, club: Int, round: Int) -> Bool {
-  left = games_left(season.games, club, round)
+  left = games_left_after(season.games, club, round)
   (if answer is some(wins) {
     0 <= wins <= left and wins_will_do(season, club, round, wins)
   } else {
@@ -149,7 +148,7 @@ pub proof fn enough_wins_make_a_club_safe(
   }
 
   // The club has made too few slips to pay for enough threats to fill the finals.
-  prove slips.sum() <= games_left(season.games, club, round) - wins
+  prove slips.sum() <= games_left_after(season.games, club, round) - wins
   prove every price: Int {
     if price >= 0 {
       slips.sum() >= ids.count(at => slips[at] >= costs[at]) * price - discounts(costs, price)
@@ -198,7 +197,9 @@ proof fn slips_are_limited(
 ) {
   require games_continue(future, games, round), later >= round, club_count >= 0
   claim range_list(0, club_count).sum(rival => slips_made(games, club, rival, round, future, later))
-    <= games_left(games, club, round) - wins_of(future, club, later) + wins_of(games, club, round)
+    <= games_left_after(games, club, round)
+      - wins_of(future, club, later)
+      + wins_of(games, club, round)
 
   if games.size > 0 {
     last = games.size - 1
@@ -253,8 +254,8 @@ proof fn threats_take_slips(
   defeats_lower_reachable_points(
     season.games, season.rules, club, rival, round, future.games, later,
   )
-  byes_only_pass(season, club, round, later)
-  byes_only_pass(season, rival, round, later)
+  byes_only_pass(season.byes, club, round, later)
+  byes_only_pass(season.byes, rival, round, later)
   deductions_only_grow(future, rival, round, later)
   deductions_are_past_or_ahead(season, club, round)
   deductions_are_past_or_ahead(future, club, later)
@@ -268,13 +269,6 @@ proof fn threats_take_slips(
   }
 }
 
-proof fn byes_only_pass(season: Season, club: Int, round: Int, later: Int) {
-  claim season.byes.count(bye => bye.club == club and bye.round <= round)
-      + season.byes.count(bye => bye.club == club and bye.round > round)
-    == season.byes.count(bye => bye.club == club and bye.round <= later)
-      + season.byes.count(bye => bye.club == club and bye.round > later)
-}
-
 proof fn wins_raise_sure_points(
   games: [Game],
   rules: Rules,
@@ -285,7 +279,7 @@ proof fn wins_raise_sure_points(
 ) {
   require games_continue(future, games, round), later >= round
 
-  spec played = games_left(games, club, round) - games_left(future, club, later)
+  spec played = games_left_after(games, club, round) - games_left_after(future, club, later)
   spec won = wins_of(future, club, later) - wins_of(games, club, round)
   spec gain = future.sum(game => game_points(game, rules, club, later))
     - games.sum(game => game_points(game, rules, club, round))
@@ -308,7 +302,7 @@ proof fn defeats_lower_reachable_points(
 ) {
   require games_continue(future, games, round), later >= round
 
-  spec played = games_left(games, rival, round) - games_left(future, rival, later)
+  spec played = games_left_after(games, rival, round) - games_left_after(future, rival, later)
   spec defeats = wins_over(future, club, rival, later) - wins_over(games, club, rival, round)
   spec gain = future.sum(game => game_points(game, rules, rival, later))
     - games.sum(game => game_points(game, rules, rival, round))
@@ -355,7 +349,7 @@ proof fn rival_is_the_same(a: Season, b: Season, round: Int, club: Int, rival: I
   require deducted_in_all(a, rival) == deducted_in_all(b, rival)
   claim sure_points_after(a, rival, round) == sure_points_after(b, rival, round)
     and reachable_points_after(a, rival, round) == reachable_points_after(b, rival, round)
-  claim games_left(a.games, club, round) == games_left(b.games, club, round)
+  claim games_left_after(a.games, club, round) == games_left_after(b.games, club, round)
   claim meetings_to_come(a.games, club, rival, round)
     == meetings_to_come(b.games, club, rival, round)
 

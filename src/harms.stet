@@ -12,8 +12,8 @@ import ./safety {
 }
 import ./season { Season }
 import ./tally {
-  Tally, deducted_ahead, deducted_in_all, deductions_are_past_or_ahead, earned_points, is_to_come,
-  is_true_tally,
+  Tally, deducted_ahead, deducted_in_all, deductions_are_past_or_ahead, earned_points,
+  games_left_after, is_true_tally,
 }
 import ./whole_fixture { has_whole_fixture }
 
@@ -244,14 +244,10 @@ pub proof fn later_results_are_hidden(a: Season, b: Season, round: Int, club: In
   prove every rival in 0..a.clubs.size {
     earned_points(a, rival, round) == earned_points(b, rival, round)
       and deducted_ahead(a, rival, round) == deducted_ahead(b, rival, round)
-      and games_to_come(a, rival, round) == games_to_come(b, rival, round)
+      and games_left_after(a.games, rival, round) == games_left_after(b.games, rival, round)
   } by {
     tally_is_the_same(a, b, round, rival, tally)
   }
-}
-
-spec fn games_to_come(season: Season, club: Int, round: Int) -> Int {
-  season.games.count(game => is_to_come(game, club, round))
 }
 
 proof fn tally_is_the_same(a: Season, b: Season, round: Int, club: Int, tally: Tally) {
@@ -259,7 +255,7 @@ proof fn tally_is_the_same(a: Season, b: Season, round: Int, club: Int, tally: T
   require deducted_in_all(a, club) == deducted_in_all(b, club)
   claim earned_points(a, club, round) == earned_points(b, club, round)
   claim deducted_ahead(a, club, round) == deducted_ahead(b, club, round)
-  claim games_to_come(a, club, round) == games_to_come(b, club, round)
+  claim games_left_after(a.games, club, round) == games_left_after(b.games, club, round)
   claim is_true_tally(tally, a, club, round) == is_true_tally(tally, b, club, round)
 
   deductions_are_past_or_ahead(a, club, round)

@@ -5,7 +5,7 @@ import ./ladder {
 }
 import ./safety { elimination_lasts, is_out_after, is_safe_after, safety_lasts }
 import ./season { ClubId, Round, Season, is_awaited_in }
-import ./tally { is_decided, is_to_come }
+import ./tally { games_left_after, is_decided }
 import ./whole_fixture { has_whole_fixture }
 import ./wins_needed { wins_needed }
 
@@ -113,6 +113,9 @@ proof fn games_left_show_all_games(season: Season, ladder: Ladder) {
     if game.home < season.clubs.size and not is_decided(game, ladder.round) {
       not ladder.rows.all(row => row.tally.games_left == 0)
     }
+  } by {
+    prove is_decided(game, ladder.round)
+      or games_left_after(season.games, game.home, ladder.round) > 0
   }
 }
 

@@ -3,8 +3,9 @@
 // the program runs has its rule further down, under the same name with `_after`.
 import ./season { ClubId, Game, Rules, Season }
 import ./tally {
-  Tally, deducted_ahead, deducted_in_all, deducted_points, deductions_are_past_or_ahead,
-  earned_points, game_points, is_decided, is_to_come, is_true_tally,
+  Tally, byes_left_after, byes_only_pass, deducted_ahead, deducted_in_all, deducted_points,
+  deductions_are_past_or_ahead, earned_points, game_points, games_left_after, is_decided,
+  is_true_tally,
 }
 import ./whole_fixture { each_round_left_has_a_listing, has_whole_fixture }
 
@@ -99,14 +100,14 @@ pub spec fn is_out_after(season: Season, club: Int, round: Int) -> Bool {
 
 pub spec fn reachable_points_after(season: Season, club: Int, round: Int) -> Int {
   earned_points(season, club, round)
-    + season.games.count(game => is_to_come(game, club, round)) * best_result(season.rules)
-    + season.byes.count(bye => bye.club == club and bye.round > round) * season.rules.bye
+    + games_left_after(season.games, club, round) * best_result(season.rules)
+    + byes_left_after(season.byes, club, round) * season.rules.bye
 }
 
 pub spec fn sure_points_after(season: Season, club: Int, round: Int) -> Int {
   earned_points(season, club, round)
-    + season.games.count(game => is_to_come(game, club, round)) * min(season.rules.forfeit_loss, 0)
-    + season.byes.count(bye => bye.club == club and bye.round > round) * season.rules.bye
+    + games_left_after(season.games, club, round) * min(season.rules.forfeit_loss, 0)
+    + byes_left_after(season.byes, club, round) * season.rules.bye
     - deducted_ahead(season, club, round)
 }
 
@@ -219,9 +220,9 @@ proof fn clubs_ahead_are_threats(season: Season, club: Int, rival: Int, round: I
 
   each_round_left_has_a_listing(season, club, round)
   each_round_left_has_a_listing(season, rival, round)
-  spec own_byes = season.byes.count(bye => bye.club == club and bye.round > round)
-  spec byes = season.byes.count(bye => bye.club == rival and bye.round > round)
-  spec games = season.games.count(game => is_to_come(game, rival, round))
+  spec own_byes = byes_left_after(season.byes, club, round)
+  spec byes = byes_left_after(season.byes, rival, round)
+  spec games = games_left_after(season.games, rival, round)
   prove games
     >= season.games.count(game => game.round > round and (game.home == rival or game.away == rival))
   prove own_byes <= games + byes
@@ -263,11 +264,7 @@ pub proof fn bounds_only_narrow(season: Season, club: Int, round: Int, future: S
   claim reachable_points_after(future, club, later) <= reachable_points_after(season, club, round)
 
   games_narrow_the_bounds(season.games, season.rules, club, round, future.games, later)
-  spec taken = season.byes.count(bye => bye.club == club and bye.round <= round)
-  spec left = season.byes.count(bye => bye.club == club and bye.round > round)
-  spec taken_later = season.byes.count(bye => bye.club == club and bye.round <= later)
-  spec left_later = season.byes.count(bye => bye.club == club and bye.round > later)
-  prove taken + left == taken_later + left_later
+  byes_only_pass(season.byes, club, round, later)
   deductions_only_grow(future, club, round, later)
   deductions_are_past_or_ahead(season, club, round)
   deductions_are_past_or_ahead(future, club, later)
@@ -288,8 +285,7 @@ proof fn games_narrow_the_bounds(
 ) {
   require games_continue(future, games, round), later >= round
 
-  spec played = games.count(game => is_to_come(game, club, round))
-    - future.count(game => is_to_come(game, club, later))
+  spec played = games_left_after(games, club, round) - games_left_after(future, club, later)
   spec gain = future.sum(game => game_points(game, rules, club, later))
     - games.sum(game => game_points(game, rules, club, round))
   claim played * min(rules.forfeit_loss, 0) <= gain <= played * best_result(rules)

@@ -1,5 +1,5 @@
 // Adds up one club's results to the end of a round.
-import ./season { ClubId, Game, Outcome, Rules, Season, Side, Total }
+import ./season { Bye, ClubId, Game, Outcome, Rules, Season, Side, Total }
 
 pub data Tally {
   won: Int = 0,
@@ -116,8 +116,8 @@ pub spec fn is_true_tally(tally: Tally, season: Season, club: Int, round: Int) -
     and tally.deducted == deducted_points(season, club, round)
     and has_true_scores(tally, season.games, season.rules, club, round)
     and has_true_counts(tally, season.games, club, round)
-    and tally.byes == season.byes.count(bye => bye.club == club and bye.round <= round)
-    and tally.byes_left == season.byes.count(bye => bye.club == club and bye.round > round)
+    and tally.byes == byes_taken_by(season.byes, club, round)
+    and tally.byes_left == byes_left_after(season.byes, club, round)
 }
 
 spec fn has_true_scores(tally: Tally, games: [Game], rules: Rules, club: Int, round: Int) -> Bool {
@@ -130,7 +130,7 @@ spec fn has_true_counts(tally: Tally, games: [Game], club: Int, round: Int) -> B
     and tally.drawn == games.count(game => counted_as(game, club, round) is :drawn)
     and tally.lost == games.count(game => counted_as(game, club, round) is :lost)
     and tally.cancelled == games.count(game => counted_as(game, club, round) is :cancelled)
-    and tally.games_left == games.count(game => is_to_come(game, club, round))
+    and tally.games_left == games_left_after(games, club, round)
 }
 
 type CountedAs = won | drawn | lost | cancelled | uncounted
@@ -163,6 +163,23 @@ pub spec fn plays_in(game: Game, club: Int) -> Bool { game.home == club or game.
 
 pub spec fn is_to_come(game: Game, club: Int, round: Int) -> Bool {
   plays_in(game, club) and not is_decided(game, round)
+}
+
+pub spec fn games_left_after(games: [Game], club: Int, round: Int) -> Int {
+  games.count(game => is_to_come(game, club, round))
+}
+
+pub spec fn byes_taken_by(byes: [Bye], club: Int, round: Int) -> Int {
+  byes.count(bye => bye.club == club and bye.round <= round)
+}
+
+pub spec fn byes_left_after(byes: [Bye], club: Int, round: Int) -> Int {
+  byes.count(bye => bye.club == club and bye.round > round)
+}
+
+pub proof fn byes_only_pass(byes: [Bye], club: Int, round: Int, later: Int) {
+  claim byes_taken_by(byes, club, round) + byes_left_after(byes, club, round)
+    == byes_taken_by(byes, club, later) + byes_left_after(byes, club, later)
 }
 
 spec fn side_score(game: Game, rules: Rules, is_home: Bool) -> Int {
@@ -200,7 +217,7 @@ pub spec fn game_points(game: Game, rules: Rules, club: Int, round: Int) -> Int 
 
 pub spec fn earned_points(season: Season, club: Int, round: Int) -> Int {
   season.games.sum(game => game_points(game, season.rules, club, round))
-    + season.byes.count(bye => bye.club == club and bye.round <= round) * season.rules.bye
+    + byes_taken_by(season.byes, club, round) * season.rules.bye
     - deducted_points(season, club, round)
 }
 

@@ -1,6 +1,7 @@
 // What it means for a season's fixture to be whole. Safety is worked out from the games to come, so
 // it's only right if none is missing.
 import ./season { Bye, Game, Season }
+import ./tally { byes_left_after }
 
 pub spec fn has_whole_fixture(season: Season) -> Bool {
   is_listed_through(season, season.round_dates.size)
@@ -53,5 +54,5 @@ pub proof fn each_round_left_has_a_listing(season: Season, club: Int, round: Int
 
 pub spec fn listings_after(games: [Game], byes: [Bye], club: Int, round: Int) -> Int {
   games.count(game => game.round > round and (game.home == club or game.away == club))
-    + byes.count(bye => bye.club == club and bye.round > round)
+    + byes_left_after(byes, club, round)
 }
