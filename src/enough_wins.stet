@@ -1,13 +1,12 @@
 // What it means for some number of wins to be enough, and why a club that gets them is then safe. A
 // game that the club doesn't win is a slip.
 import ./safety {
-  best_result, bounds_only_narrow, reachable_points_after, deductions_only_grow, sure_points_after,
-  games_continue, has_no_new_deduction, is_continuation, is_safe_after,
+  best_result, reachable_points_after, deductions_only_grow, sure_points_after, games_continue,
+  has_no_new_deduction, is_continuation, is_safe_after,
 }
 import ./season { Game, Rules, Season }
 import ./tally {
-  byes_only_pass, deducted_in_all, deductions_are_past_or_ahead, game_points, games_left_after,
-  is_to_come, is_won,
+  byes_only_pass, deductions_are_past_or_ahead, game_points, games_left_after, is_to_come, is_won,
 }
 
 spec fn opponent(game: Game, club: Int) -> Int {
@@ -25,7 +24,7 @@ spec fn least_gain(rules: Rules) -> Int {
 spec fn least_drop(rules: Rules) -> Int { best_result(rules) - max(rules.loss, rules.forfeit_loss) }
 
 // The slips against a rival that would keep it a threat, or else more than the club can make.
-spec fn slips_for(season: Season, club: Int, rival: Int, round: Int, wins: Int) -> Int {
+pub spec fn slips_for(season: Season, club: Int, rival: Int, round: Int, wins: Int) -> Int {
   lead = reachable_points_after(season, rival, round)
     - sure_points_after(season, club, round)
     - wins * least_gain(season.rules)
@@ -315,44 +314,4 @@ proof fn defeats_lower_reachable_points(
     last = games.size - 1
     defeats_lower_reachable_points(games[..last], rules, club, rival, round, future[..last], later)
   }
-}
-
-// Two seasons differ only in what was still to come after a round, and not in the points that
-// each club loses. Then a club needs the same wins after that round in both.
-pub proof fn wins_needed_hide_later_results(
-  a: Season,
-  b: Season,
-  round: Int,
-  club: Int,
-  answer: Int?,
-) {
-  require is_continuation(a, b, round), is_continuation(b, a, round)
-  require a.clubs.size == b.clubs.size, a.finals_places == b.finals_places
-  require every rival: Int { deducted_in_all(a, rival) == deducted_in_all(b, rival) }
-
-  claim is_fewest_wins(answer, a, club, round) == is_fewest_wins(answer, b, club, round)
-
-  rival_is_the_same(a, b, round, club, club)
-  prove every wins: Int {
-    wins_will_do(a, club, round, wins) == wins_will_do(b, club, round, wins)
-  } by {
-    prove every rival in 0..a.clubs.size {
-      slips_for(a, club, rival, round, wins) == slips_for(b, club, rival, round, wins)
-    } by {
-      rival_is_the_same(a, b, round, club, rival)
-    }
-  }
-}
-
-proof fn rival_is_the_same(a: Season, b: Season, round: Int, club: Int, rival: Int) {
-  require is_continuation(a, b, round), is_continuation(b, a, round)
-  require deducted_in_all(a, rival) == deducted_in_all(b, rival)
-  claim sure_points_after(a, rival, round) == sure_points_after(b, rival, round)
-    and reachable_points_after(a, rival, round) == reachable_points_after(b, rival, round)
-  claim games_left_after(a.games, club, round) == games_left_after(b.games, club, round)
-  claim meetings_to_come(a.games, club, rival, round)
-    == meetings_to_come(b.games, club, rival, round)
-
-  bounds_only_narrow(a, rival, round, b, round)
-  bounds_only_narrow(b, rival, round, a, round)
 }

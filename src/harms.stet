@@ -6,15 +6,11 @@ import ./ladder {
   Ladder, best_place, has_each_club_once, is_ranked, positions_match_rows, worst_place,
 }
 import ./safety {
-  bye_beats_every_game, eliminated_clubs_miss_the_finals, elimination_lasts, has_no_new_deduction,
-  is_continuation, is_out_after, is_safe_after, rivals_have_no_new_deduction,
-  safe_clubs_make_the_finals, safety_lasts,
+  bye_beats_every_game, eliminated_clubs_miss_the_finals, has_no_new_deduction, is_continuation,
+  rivals_have_no_new_deduction, safe_clubs_make_the_finals,
 }
 import ./season { Season }
-import ./tally {
-  Tally, deducted_ahead, deducted_in_all, deductions_are_past_or_ahead, earned_points,
-  games_left_after, is_true_tally,
-}
+import ./tally { Tally, earned_points, is_true_tally }
 import ./whole_fixture { has_whole_fixture }
 
 // A club has the safe mark on one poster. However the season goes on, the last round's ladder
@@ -136,23 +132,6 @@ pub proof fn marks_hold_on_the_latest_ladder(history: History, round: Int, row: 
   claim if history.shows_as_out(standing.club, round) { standing.is_out }
 }
 
-// Two charts reach a round, and their files differ only in what was still to come after it, and not
-// in the points that each club loses. However far each goes on, that round's marks are the same.
-pub proof fn later_scores_leave_marks_alone(a: History, b: History, round: Int, club: Size) {
-  require 1 <= round <= min(a.ladders.size, b.ladders.size), club < a.season.clubs.size
-  require is_continuation(a.season, b.season, round), is_continuation(b.season, a.season, round)
-  require a.season.clubs.size == b.season.clubs.size
-  require a.season.finals_places == b.season.finals_places, a.shows_run_home == b.shows_run_home
-  require every rival: Int {
-    deducted_in_all(a.season, rival) == deducted_in_all(b.season, rival)
-  }
-
-  claim a.shows_as_safe(club, round) == b.shows_as_safe(club, round)
-  claim a.shows_as_out(club, round) == b.shows_as_out(club, round)
-
-  later_results_are_hidden(a.season, b.season, round, club, Tally {})
-}
-
 // Once the season is over, a club has a shield or a diamond just if a finals place is its own.
 pub proof fn final_marks_show_the_finalists(history: History, row: Size) {
   spec last = history.ladders.size
@@ -226,40 +205,6 @@ proof fn one_is_the_club(club: Int, count: Int, season: Season, round: Int) {
     })
 
   if count > 0 { one_is_the_club(club, count - 1, season, round) }
-}
-
-// Two seasons differ only in what was still to come after a round, and not in the points that
-// each club loses. Then a club's figures, and whether it's safe or out after that round, are the
-// same in both, so entering a later result can't change a ladder.
-pub proof fn later_results_are_hidden(a: Season, b: Season, round: Int, club: Int, tally: Tally) {
-  require is_continuation(a, b, round), is_continuation(b, a, round)
-  require a.clubs.size == b.clubs.size, a.finals_places == b.finals_places
-  require every rival: Int { deducted_in_all(a, rival) == deducted_in_all(b, rival) }
-
-  claim is_true_tally(tally, a, club, round) == is_true_tally(tally, b, club, round)
-  claim is_safe_after(a, club, round) == is_safe_after(b, club, round)
-  claim is_out_after(a, club, round) == is_out_after(b, club, round)
-
-  tally_is_the_same(a, b, round, club, tally)
-  prove every rival in 0..a.clubs.size {
-    earned_points(a, rival, round) == earned_points(b, rival, round)
-      and deducted_ahead(a, rival, round) == deducted_ahead(b, rival, round)
-      and games_left_after(a.games, rival, round) == games_left_after(b.games, rival, round)
-  } by {
-    tally_is_the_same(a, b, round, rival, tally)
-  }
-}
-
-proof fn tally_is_the_same(a: Season, b: Season, round: Int, club: Int, tally: Tally) {
-  require is_continuation(a, b, round), is_continuation(b, a, round)
-  require deducted_in_all(a, club) == deducted_in_all(b, club)
-  claim earned_points(a, club, round) == earned_points(b, club, round)
-  claim deducted_ahead(a, club, round) == deducted_ahead(b, club, round)
-  claim games_left_after(a.games, club, round) == games_left_after(b.games, club, round)
-  claim is_true_tally(tally, a, club, round) == is_true_tally(tally, b, club, round)
-
-  deductions_are_past_or_ahead(a, club, round)
-  deductions_are_past_or_ahead(b, club, round)
 }
 
 // One deduction is added to a season, anywhere among the others. Its club has just that many fewer
