@@ -1,7 +1,5 @@
 // Compares the chart's frame and lines with the model, on generated seasons.
-import ./model {
-  League, RoundNumber, body_color, date, is_marked_out, names, round_count, stripe_color,
-}
+import ./model { League, RoundNumber, body_color, date, names, round_count, stripe_color }
 import ./viewer { Poster, faded }
 
 test "each round so far has its number and its own date" (league: League, last: RoundNumber) {
@@ -78,7 +76,7 @@ fn check_lines(league: League, last: Int, run_home: Bool) {
       to = ladders[round].find_where(later => later.club == row.club) else panic("it has a row")
       var colors: List<Text> = [body_color(row.club)]
       if stripe_color(row.club) is some(stripe) { colors.push(stripe) }
-      is_thin = run_home and is_marked_out(ladders, row.club, round)
+      is_thin = run_home and row.is_out
       if is_thin { colors = colors.map(color => faded(color)) }
       expected.push(Stretch { from: (round, from + 1), to: (round + 1, to + 1), colors, is_thin })
     }

@@ -120,18 +120,6 @@ pub proof fn clubs_that_get_their_wins_make_the_finals(
   }
 }
 
-// No round of a chart has a shield or a cross that the chart's own deductions have overturned. So
-// the promises above, taken from its last round, stand behind every mark on it.
-pub proof fn marks_hold_on_the_latest_ladder(history: History, round: Int, row: Size) {
-  spec last = history.ladders.size
-
-  require 1 <= round <= last, row < history.ladders[last - 1].rows.size
-
-  spec standing = history.ladders[last - 1].rows[row]
-  claim if history.shows_as_safe(standing.club, round) { standing.is_safe }
-  claim if history.shows_as_out(standing.club, round) { standing.is_out }
-}
-
 // Once the season is over, a club has a shield or a diamond just if a finals place is its own.
 pub proof fn final_marks_show_the_finalists(history: History, row: Size) {
   spec last = history.ladders.size

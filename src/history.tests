@@ -67,22 +67,6 @@ test "a club that's out stays out, and ends below the finals places" (league: Le
   }
 }
 
-test "a club that gets the wins that it was told to is safe at the end" (league: League) {
-  for variant in [league.finished(), league.finished().with_usual_points()] {
-    season = read_season(variant.file())
-    final = History(season, round_count).latest()
-    for round in 1..round_count {
-      history = History(season, round, shows_run_home: true)
-      for standing in history.latest().rows {
-        some(:needs_wins(wins)) = history.prospect(standing) else continue
-        ending = final.rows[final.row_of(standing.club)]
-        expect 1 <= wins <= standing.tally.games_left
-        expect ending.is_safe or ending.tally.won < standing.tally.won + wins
-      }
-    }
-  }
-}
-
 // The chart of each round, from each week's file that reaches it.
 fn weekly_charts(league: League) -> List<History> {
   var charts = List<History>()
@@ -96,7 +80,7 @@ fn weekly_charts(league: League) -> List<History> {
   charts
 }
 
-test "no chart makes a promise that a deduction in the file breaks" (league: League) {
+test "every chart's promises are kept, whatever deductions are in the file" (league: League) {
   for variant in [league.finished(), league.finished().with_usual_points()] {
     final = variant.ladders(round_count)[round_count - 1]
     for history in weekly_charts(variant) {
@@ -105,6 +89,7 @@ test "no chart makes a promise that a deduction in the file breaks" (league: Lea
         if history.safe_since(standing.club) is not none { expect ending.last <= league.finals() }
         if history.out_since(standing.club) is not none { expect ending.first > league.finals() }
         if history.prospect(standing) is some(:needs_wins(wins)) {
+          expect 1 <= wins <= standing.tally.games_left
           expect ending.is_safe or ending.record.won < standing.tally.won + wins
         }
       }

@@ -1,8 +1,7 @@
 // Compares the marks with the model, on generated seasons. A mark means what the poster's own key
 // says that its shape means.
 import ./model {
-  League, RoundNumber, body_color, first_out_round, first_safe_round, is_marked_out, is_marked_safe,
-  names, round_count,
+  League, RoundNumber, body_color, first_out_round, first_safe_round, names, round_count,
 }
 import ./viewer { Element, Poster, faded }
 
@@ -68,13 +67,9 @@ fn expected_spots(league: League, last: Int, run_home: Bool = false) -> List<Spo
   for round in 1..=last {
     for at, row in ladders[round - 1] {
       var marks = expected_events(league, row.club, round).keys()
-      shape = if is_marked_safe(ladders, row.club, round) {
-        "Safe in the finals"
-      } else {
-        "Premiership points"
-      }
+      shape = if row.is_safe { "Safe in the finals" } else { "Premiership points" }
 
-      color = if run_home and is_marked_out(ladders, row.club, round) {
+      color = if run_home and row.is_out {
         faded(body_color(row.club))
       } else {
         body_color(row.club)

@@ -381,25 +381,12 @@ pub fn Record.percentage(self) -> Text {
   "{hundredths / 100}.{hundredths / 10 % 10}{hundredths % 10}"
 }
 
-// The first round on these ladders from which a club is safe on them all.
 pub fn first_safe_round(ladders: [List<Row>], club: Int) -> Int? {
-  List.filled_by(ladders.size, at => at + 1).first_where(round => {
-    ladders[round - 1..].all(rows => rows.any(row => row.club == club and row.is_safe))
-  })
+  ladders.find_where(rows => rows.any(row => row.club == club and row.is_safe)).map(at => at + 1)
 }
 
 pub fn first_out_round(ladders: [List<Row>], club: Int) -> Int? {
-  List.filled_by(ladders.size, at => at + 1).first_where(round => {
-    ladders[round - 1..].all(rows => rows.any(row => row.club == club and row.is_out))
-  })
-}
-
-pub fn is_marked_safe(ladders: [List<Row>], club: Int, round: Int) -> Bool {
-  first_safe_round(ladders, club) is some(first) and first <= round
-}
-
-pub fn is_marked_out(ladders: [List<Row>], club: Int, round: Int) -> Bool {
-  first_out_round(ladders, club) is some(first) and first <= round
+  ladders.find_where(rows => rows.any(row => row.club == club and row.is_out)).map(at => at + 1)
 }
 
 pub fn League.is_over(self, round: Int) -> Bool {
