@@ -3,9 +3,9 @@
 import ./game_line { ClubIndex, read_game }
 import ./heading { read_heading }
 import ./lines { Line, Mistake, meaningful_lines }
-import ./season { Bye, ClubId, Deduction, Round, Season, is_awaited_in, max_number }
+import ./season { Bye, Club, ClubId, Deduction, Round, Season, is_awaited_in, max_number }
 import ./tally { is_decided }
-import ./whole_fixture { fits, has_whole_fixture, is_listed_through, listings }
+import ./whole_fixture { has_whole_fixture, is_listed_through, is_partly_listed }
 
 // The number on a line such as "round 3" or "round 3: 18 Apr".
 fn round_number(line: Line) -> Int? { line.key_and_value().0.strip_prefix("round ")?.to_int() }
@@ -25,6 +25,34 @@ fn read_deduction(line: Line, value: Str, round: Round, clubs: ClubIndex) -> Ded
   Deduction { round, club, points, reason: reason.trim() }
 }
 
+// Reads "Club" or "Club, Club, ...".
+fn read_byes(line: Line, value: Str, round: Round, clubs: ClubIndex) -> List<Bye> {
+  claim if succeeds {
+    every bye in result { bye.round == round and bye.club < clubs.size }
+  }
+
+  value.split(',').map(name => Bye { round, club: clubs.find(line, name.trim()) })
+}
+
+// Checks that each club has just one game or bye in a round.
+type RollCall { round: Round, listed: Set<ClubId> = Set() }
+
+fn RollCall.add(edit self, line: Line, club: ClubId, clubs: [Club]) {
+  if @listed.has(club) {
+    fail line.mistake("{clubs[club].name} is in round {@round} twice")
+  }
+
+  @listed.add(club)
+}
+
+fn RollCall.check_none_is_missing(self, title: Line, clubs: [Club]) {
+  for id, club in clubs {
+    if not @listed.has(id) {
+      fail title.mistake("{club.name} has no game or bye in round {@round}")
+    }
+  }
+}
+
 // Returns the line of each game that it adds.
 fn read_round(
   edit season: Season,
@@ -39,66 +67,29 @@ fn read_round(
     and season.finals_places == old season.finals_places
   claim season.round_dates.size == old season.round_dates.size
 
-  var listed = Set<ClubId>(), game_lines = List<Line>()
+  var roll = RollCall { round }, game_lines = List<Line>()
   for line in body {
-    invariant fits(season, round)
-    invariant every earlier in 1..round {
-      every club in 0..season.clubs.size { listings(season.games, season.byes, club, earlier) == 1 }
-    }
+    invariant is_partly_listed(season, round, roll.listed)
 
-    invariant every club: ClubId {
-      listings(season.games, season.byes, club, round) == Int(listed.has(club))
-    }
+    match line.key_and_value() {
+      ("deduct", some(value)) => season.deductions.push(read_deduction(line, value, round, clubs))
+      ("bye", some(value)) => for bye in read_byes(line, value, round, clubs) {
+        invariant is_partly_listed(season, round, roll.listed)
 
-    key_and_value = line.key_and_value()
-    if key_and_value is ("deduct", some(value)) {
-      season.deductions.push(read_deduction(line, value, round, clubs))
-      continue
-    }
-
-    var named = List<ClubId>()
-    if key_and_value is ("bye", some(names)) {
-      named = names.split(',').map(name => clubs.find(line, name.trim()))
-      for at, club in named {
-        invariant every other: ClubId {
-          listings(season.games, season.byes, other, round)
-            == Int(listed.has(other)) + named[..at].count_of(other)
-        }
-
-        season.byes.push(Bye { round, club })
+        roll.add(line, bye.club, season.clubs)
+        season.byes.push(bye)
       }
-    } else {
-      game = read_game(line, round, season.round_count(), clubs)
-      named = [game.home, game.away]
-      season.games.push(game)
-      game_lines.push(line)
-    }
-
-    prove every club: ClubId {
-      listings(season.games, season.byes, club, round)
-        == Int(listed.has(club)) + named.count_of(club)
-    }
-
-    for at, club in named {
-      invariant every other: ClubId {
-        listings(season.games, season.byes, other, round)
-          == Int(listed.has(other)) + named[at..].count_of(other)
+      else => {
+        game = read_game(line, round, season.round_count(), clubs)
+        roll.add(line, game.home, season.clubs)
+        roll.add(line, game.away, season.clubs)
+        season.games.push(game)
+        game_lines.push(line)
       }
-
-      if listed.has(club) {
-        fail line.mistake("{season.clubs[club].name} is in round {round} twice")
-      }
-
-      listed.add(club)
     }
   }
 
-  for id, club in season.clubs {
-    if not listed.has(id) {
-      fail title.mistake("{club.name} has no game or bye in round {round}")
-    }
-  }
-
+  roll.check_none_is_missing(title, season.clubs)
   season.round_dates[round - 1] = title.key_and_value().1 else ""
   game_lines
 }

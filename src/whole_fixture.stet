@@ -1,6 +1,6 @@
 // What it means for a season's fixture to be whole. Safety is worked out from the games to come, so
 // it's only right if none is missing.
-import ./season { Bye, Game, Season }
+import ./season { Bye, ClubId, Game, Season }
 import ./tally { byes_left_after }
 
 pub spec fn has_whole_fixture(season: Season) -> Bool {
@@ -14,12 +14,23 @@ pub spec fn is_listed_through(season: Season, last: Int) -> Bool {
   }
 }
 
-pub spec fn listings(games: [Game], byes: [Bye], club: Int, round: Int) -> Int {
+// The earlier rounds are whole, and so far `round` has just the `listed` clubs, once each.
+pub spec fn is_partly_listed(season: Season, round: Int, listed: Set<ClubId>) -> Bool {
+  fits(season, round)
+    and (every earlier in 1..round {
+      every club in 0..season.clubs.size { listings(season.games, season.byes, club, earlier) == 1 }
+    })
+    and every club: ClubId {
+      listings(season.games, season.byes, club, round) == Int(listed.has(club))
+    }
+}
+
+spec fn listings(games: [Game], byes: [Bye], club: Int, round: Int) -> Int {
   games.count(game => game.round == round and (game.home == club or game.away == club))
     + byes.count(bye => bye.round == round and bye.club == club)
 }
 
-pub spec fn fits(season: Season, last: Int) -> Bool {
+spec fn fits(season: Season, last: Int) -> Bool {
   (every game in season.games {
     game.round <= last and is_possible(game, season.clubs.size, season.round_dates.size)
   }) and every bye in season.byes { bye.round <= last and bye.club < season.clubs.size }
