@@ -1,9 +1,9 @@
 // The latest ladder as a table of figures.
 import unicode { Align }
-import ./deduction_notes { deduction_note }
 import ./games_to_come { round_label, runs_home }
 import ./history { History }
 import ./ladder { Ladder, Standing }
+import ./notes { deductions_to_come }
 
 pub table Column | title: Str {
   played         | "P"
@@ -50,12 +50,9 @@ pub fn position_label(ladder: Ladder, standing: Standing) -> Text {
   if ladder.last_position(standing) > position { "={position}" } else { "{position}" }
 }
 
-fn deductions_to_come_as_text(history: History) -> Text {
-  round = history.latest().round
-  lines = history.season.deductions
-    .filter(deduction => deduction.round > round)
-    .map(deduction => "{deduction_note(history.season, deduction, round)}\n")
-  if lines.is_empty() { "" } else { "\n{lines.join("")}" }
+fn deductions_as_text(history: History) -> Text {
+  lines = deductions_to_come(history.season, history.latest().round)
+  if lines.is_empty() { "" } else { "\n{lines.join("\n")}\n" }
 }
 
 fn run_home_as_text(history: History) -> Text {
@@ -88,6 +85,6 @@ pub fn as_text(history: History) -> Text {
   }
 
   figures = unicode.format_table(rows, alignments + [:left])
-  below = deductions_to_come_as_text(history) + run_home_as_text(history)
+  below = deductions_as_text(history) + run_home_as_text(history)
   "{history.title()}\n{history.subtitle()}\n\n{figures}{below}"
 }

@@ -3,13 +3,12 @@
 import markup
 import unicode
 import unicode/wrapping
-import ./deduction_notes { deduction_note }
 import ./history { History }
 import ./layout { Point, margin }
 import ./lettering { Font }
+import ./notes { Interruption, interruptions, rules_notes }
 import ./palette { Guernsey }
 import ./run_home_panel { Panel }
-import ./season { Game, Season }
 import ./symbols { Event, place }
 
 const font = Font { size: 17 }
@@ -56,63 +55,6 @@ fn key_entries(history: History) -> List<(Html, Text)> {
   entries
 }
 
-fn rules_notes(season: Season) -> List<Text> {
-  rules = season.rules
-  byes = if rules.bye > 0 { ", counting byes to come," } else { "" }
-  var notes: List<Text> = [
-    "Clubs are ranked by points, then by percentage: scores for divided by scores against.",
-    "Points: win {rules.win}, draw {rules.draw}, loss {rules.loss}, bye {rules.bye}, cancelled game {rules.cancelled}.",
-    "A forfeit is scored {rules.forfeit_winner_score}–{rules.forfeit_loser_score}. Points: winner {rules.forfeit_win}, forfeiting club {rules.forfeit_loss}.",
-    "A club is safe once too few rivals can reach its points{byes} to push it out of the top {season.finals_places}.",
-  ]
-  if rules.forfeit_loss < 0 {
-    notes.push("Safety allows for a club forfeiting its games left.")
-  }
-
-  notes
-}
-
-fn run_home_notes(history: History) -> List<Text> {
-  if not history.shows_run_home { return [] }
-
-  var notes: List<Text> = [
-    "A club is out once enough rivals to fill the top {history.season.finals_places} are each sure of more points than it can reach.",
-    "“Win 2 of 3”: any 2 wins from a club’s 3 games left would make it safe, and likewise for other numbers.",
-    "“In the hunt”: a club isn’t out, but even winning all of its games left wouldn’t make it safe.",
-    "These labels are cautious. They ignore percentage, and that rivals play each other.",
-  ]
-  rules = history.season.rules
-  if rules.forfeit_win < rules.win or rules.forfeit_loss > rules.loss {
-    notes.push("Wins needed allow for games won by forfeit.")
-  }
-
-  notes
-}
-
-// Says only what was known after `round`.
-fn game_note(season: Season, game: Game, round: Int) -> Text? {
-  if game.round > round { return none }
-  home = season.clubs[game.home].name
-  away = season.clubs[game.away].name
-  var events = List<Text>()
-  match game.timing {
-    :on_time => {}
-    :postponed if game.outcome is none => events.push("postponed, with no new date")
-    :postponed => events.push("postponed")
-    :postponed_to(later) => events.push("postponed to round {later}")
-  }
-
-  match game.outcome_after(round) {
-    some(:forfeited(by)) => events.push("forfeited by {if by is :home { home } else { away }}")
-    some(:cancelled) => events.push("cancelled")
-    some(:played(_, _)) if game.timing is :postponed => events.push("played later")
-    some(:played(_, _)) | none => {}
-  }
-
-  if events.is_empty() { return none }
-  "Round {game.round}: {home} v {away} was {events.join(", and ")}."
-}
-
 // Puts line feeds in a word that's wider than `room`, such as a web address in a reason.
 fn broken_to_fit(word: Str, room: Int) -> Text {
   if font.width(word) <= room { return word }
@@ -132,15 +74,12 @@ fn broken_to_fit(word: Str, room: Int) -> Text {
   text
 }
 
-// In order of round, with a round's games before its deductions. So those to come are last.
-fn interruptions(season: Season, round: Int, room: Int) -> List<Text> {
-  var notes = season.games.filter_map(game => (game.round, try game_note(season, game, round)))
-  for deduction in season.deductions {
-    note = deduction_note(season, deduction, round)
-    notes.push((deduction.round, note.words().map(word => broken_to_fit(word, room)).join(" ")))
+// Only a deduction's note has its long words broken, since its reason can be any text at all.
+fn fitted(note: Interruption, room: Int) -> Text {
+  match note {
+    :game(text) => text
+    :deduction(text) => text.words().map(word => broken_to_fit(word, room)).join(" ")
   }
-
-  notes.sorted_by(note => note.0).map(note => note.1)
 }
 
 // It's drawn downward, and `bottom` is where the next part goes.
@@ -188,7 +127,6 @@ fn Footer.add_notes(edit self, title: Str, notes: [Text]) {
 }
 
 pub fn Footer.new(history: History, top: Int, width: Int) -> Footer {
-  season = history.season
   var footer = Footer { bottom: top, width }
   footer.add_key(history)
   if Panel.of(history, footer.bottom, width) is some(panel) {
@@ -196,10 +134,11 @@ pub fn Footer.new(history: History, top: Int, width: Int) -> Footer {
     footer.bottom = panel.bottom
   }
 
-  footer.add_notes("THE RULES", rules_notes(season) + run_home_notes(history))
+  footer.add_notes("THE RULES", rules_notes(history))
+  room = footer.column_width()
   footer.add_notes(
     "INTERRUPTIONS",
-    interruptions(season, history.latest().round, footer.column_width()),
+    interruptions(history.season, history.latest().round).map(note => fitted(note, room)),
   )
   footer
 }

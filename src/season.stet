@@ -88,6 +88,9 @@ pub fn Game.outcome_after(self, round: Int) -> Outcome? {
   if @due_round() is some(due) and due <= round { @outcome } else { none }
 }
 
+// Otherwise it's still to come after that round.
+pub fn Deduction.is_made_by(self, round: Int) -> Bool { @round <= round }
+
 pub fn Season.round_count(self) -> Size { @round_dates.size }
 
 // The number of rounds, from the first, in which every game has a result or was postponed.

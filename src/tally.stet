@@ -77,7 +77,7 @@ fn deductions_of(season: Season, club: ClubId, round: Int) -> (Total, Total) {
   var so_far = 0, later = 0
   for deduction in season.deductions {
     if deduction.club != club { continue }
-    if deduction.round <= round { so_far += deduction.points } else { later += deduction.points }
+    if deduction.is_made_by(round) { so_far += deduction.points } else { later += deduction.points }
   }
 
   (so_far, later)

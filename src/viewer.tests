@@ -112,6 +112,14 @@ pub fn Poster.key(self) -> List<(List<Element>, Text)> {
   })
 }
 
+// The words from one title to the next or to the end, however they're wrapped.
+pub fn Poster.section(self, title: Str) -> Text? {
+  start = try @labels.find_where(label => label.text == title)
+  rest = @labels[start + 1..]
+  lines = rest[..rest.find_where(label => label.text == "INTERRUPTIONS") else rest.size]
+  lines.sorted_by(label => (label.x, label.y)).map(label => label.text).join(" ")
+}
+
 // The box around a text's capitals. With no typeface at hand, its width is the program's estimate.
 data Lettering { text: Text, left: Int, right: Int, top: Int, bottom: Int }
 
