@@ -1,59 +1,21 @@
-// The key to the marks, any run home, the league's rules, and a note on each game that didn't go to
-// plan and on each deduction.
+// Lays out what goes below the chart: the key, any run home, the rules and the interruptions.
 import markup
 import unicode
 import unicode/wrapping
 import ./history { History }
+import ./key { key_entries }
 import ./layout { Point, margin }
 import ./lettering { Font }
 import ./notes { Interruption, interruptions, rules_notes }
-import ./palette { Guernsey }
+import ./palette
 import ./run_home_panel { Panel }
-import ./symbols { Event, place }
+import ./symbols { place }
 
 const font = Font { size: 17 }
 const title_font = Font { size: 15, weight: :bold, color: palette.green }
 const line_height = 26
 const key_line_height = 46
 const narrowest_column = 620
-
-table caption(event: Event) -> Str {
-  :postponed => "Game postponed"
-  :made_up   => "Postponed game played"
-  :bye       => "Bye"
-  :forfeit   => "Forfeited"
-  :cancelled => "Game cancelled"
-  :deducted  => "Points deducted"
-}
-
-fn key_entries(history: History) -> List<(Html, Text)> {
-  plain = Guernsey { body: palette.white, stripe: none }
-  var entries: List<(Html, Text)> = [
-    (symbols.disc("12", plain), "Premiership points"),
-    (place(symbols.crown(), "key", Point { x: 0, y: 27 }), "Ladder leader"),
-    (symbols.shield("", plain), "Safe in the finals"),
-  ]
-  if history.latest().rows.any(row => history.qualification(row) is some(:on_percentage)) {
-    diamond = place(symbols.percentage_diamond(), "key", Point { x: 0, y: -26 })
-    entries.push((diamond, "In the finals on percentage"))
-  }
-
-  if history.latest().rows.any(row => history.shows_as_out(row.club, history.latest().round)) {
-    cross = place(symbols.out_cross(), "key", Point { x: 0, y: -30 })
-    entries.push((cross, "Out of the finals, with a faded line from here"))
-  }
-
-  entries.push(
-    (Font { size: 22, weight: :bold }.draw("=", 0, 0, :middle), "Level on points and percentage")
-  )
-  has_deduction = history.latest().rows.any(row => row.tally.deducted > 0)
-  for event in Event.all {
-    if event is :deducted and not has_deduction { continue }
-    entries.push((symbols.badge(event), "{caption(event)}"))
-  }
-
-  entries
-}
 
 // Puts line feeds in a word that's wider than `room`, such as a web address in a reason.
 fn broken_to_fit(word: Str, room: Int) -> Text {

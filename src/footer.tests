@@ -1,5 +1,4 @@
 import ./notes { interrupted }
-import ./season_text { two_clubs }
 import ./viewer { Poster }
 
 test "notes fill the columns, and the footer grows to hold them" {
@@ -7,24 +6,6 @@ test "notes fill the columns, and the footer grows to hold them" {
   footer.add_notes("T", ["one", "two", "three", "four", "five"])
   expect footer.bottom == 62 + 2 * line_height + line_height / 2
   expect footer.draw().text().count(`x="` + "{margin + narrowest_column}") == 2
-}
-
-test "the key says what each shape and letter stands for" {
-  key = Poster(two_clubs(1, played: 1), 1).key().map(((shape, caption)) => {
-    "{shape.map(part => if part.tag == "text" { part.text } else { part.tag }).join(" ")}: {caption}"
-  })
-
-  expect key == [
-    "circle 12: Premiership points",
-    "path: Ladder leader",
-    "path path: Safe in the finals",
-    "=: Level on points and percentage",
-    "circle P: Game postponed",
-    "circle +: Postponed game played",
-    "circle B: Bye",
-    "circle F: Forfeited",
-    "circle C: Game cancelled",
-  ]
 }
 
 type Repeats = Int where 1 <= it <= 400
