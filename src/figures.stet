@@ -1,9 +1,5 @@
-// The latest ladder as a table of figures.
-import unicode { Align }
-import ./games_to_come { round_label, runs_home }
-import ./history { History }
+// The columns of the ladder's table, which the poster and the text share.
 import ./ladder { Ladder, Standing }
-import ./notes { deductions_to_come }
 
 pub table Column | title: Str {
   played         | "P"
@@ -48,43 +44,4 @@ pub fn columns_for(ladder: Ladder) -> List<Column> {
 pub fn position_label(ladder: Ladder, standing: Standing) -> Text {
   position = ladder.position(standing)
   if ladder.last_position(standing) > position { "={position}" } else { "{position}" }
-}
-
-fn deductions_as_text(history: History) -> Text {
-  lines = deductions_to_come(history.season, history.latest().round)
-  if lines.is_empty() { "" } else { "\n{lines.join("\n")}\n" }
-}
-
-fn run_home_as_text(history: History) -> Text {
-  season = history.season
-  lines = runs_home(history).map(run => {
-    games = run.engagements.map(next => "{round_label(next.round)} {next.meeting.label(season)}")
-    "{season.clubs[run.club].name}: {games.join(", ")}\n"
-  })
-
-  if lines.is_empty() { "" } else { "\nThe run home\n{lines.join("")}" }
-}
-
-pub fn as_text(history: History) -> Text {
-  ladder = history.latest()
-  columns = columns_for(ladder)
-  var titles: List<Text> = ["", "Club"], alignments: List<Align> = [:right, :left]
-  for column in columns {
-    titles.push(column.title)
-    alignments.push(:right)
-  }
-
-  var rows: List<List<Text>> = [titles + ["Finals"]]
-  for standing in ladder.rows {
-    var row: List<Text> = [
-      position_label(ladder, standing),
-      history.season.clubs[standing.club].name,
-    ]
-    row.append(columns.map(column => column.cell(standing)))
-    rows.push(row + [history.finals_note(standing)])
-  }
-
-  figures = unicode.format_table(rows, alignments + [:left])
-  below = deductions_as_text(history) + run_home_as_text(history)
-  "{history.title()}\n{history.subtitle()}\n\n{figures}{below}"
 }

@@ -1,11 +1,11 @@
 import cli
 import io
-import ./figures
 import ./history { History }
 import ./lines { Mistake, is_plain_text }
 import ./poster
 import ./season { Round, Season }
 import ./season_file { looks_like_season, read_season }
+import ./text_report
 import ./whole_fixture { has_whole_fixture }
 
 // Safety is only worked out for a season that has all of its games to come.
@@ -99,7 +99,7 @@ fn run(options: Options) {
   if options.round is none { warn_of_unfinished_round(season) }
 
   history = History(season, round, options.run_home)
-  output = if options.text { figures.as_text(history) } else { poster.as_svg(history) }
+  output = if options.text { text_report.as_text(history) } else { poster.as_svg(history) }
   if options.out is some(out) { save(out, output) } else { io.with_stdout(add => add(output)) }
 }
 
