@@ -58,15 +58,10 @@ fn check_lines(league: League, last: Int, run_home: Bool) {
     strokes = ribbon.children
     expect strokes.all(stroke => stroke.get("d") == strokes[0].get("d"))
     expect strokes.map(stroke => -stroke.number("stroke-width")).is_sorted()
-    [x, y, _, _, _, _, end_x, end_y] = strokes[0].numbers("d") else panic("it's one curve")
+    (from, to) = poster.ends(ribbon)
     colors = strokes[2..].map(stroke => stroke.get("stroke"))  // inside the halo and the edge
     is_thin = strokes[2].number("stroke-width") < 5
-    drawn.push(Stretch {
-      from: poster.place((x, y)),
-      to: poster.place((end_x, end_y)),
-      colors,
-      is_thin,
-    })
+    drawn.push(Stretch { from, to, colors, is_thin })
   }
 
   var expected = List<Stretch>()

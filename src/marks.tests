@@ -21,13 +21,9 @@ fn meaning(mark: Element, key: [(List<Element>, Text)]) -> Text {
 // All that's drawn for a club in a round. `title` is what a browser shows under the pointer.
 data Spot { place: (Int, Int), title: Text, marks: List<Text> }
 
-fn spot_groups(poster: Poster) -> List<Element> {
-  poster.svg.with_tag("g").filter(group => not group.with_tag("title").is_empty())
-}
-
 fn drawn_spots(poster: Poster) -> List<Spot> {
   key = poster.key()
-  spot_groups(poster).map(group => {
+  poster.spots().map(group => {
     marks = group.with_tag("g")
     Spot {
       place: poster.place(marks[0].point()),
@@ -167,7 +163,7 @@ test "every mark is on its club's disc, and no badge hides another" (
   league: League,
   last: RoundNumber,
 ) {
-  for group in spot_groups(Poster(league.file(), last)) {
+  for group in Poster(league.file(), last).spots() {
     marks = group.with_tag("g")
     (x, y) = marks[0].point()
     badges = marks[1..].filter(mark => mark.children[0].tag == "circle").map(mark => mark.point())

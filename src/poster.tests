@@ -1,6 +1,8 @@
-// These tests read the finished SVG, as a viewer would.
+// These tests read the finished poster through viewer.tests. Only those of its markup and its bytes
+// look at the SVG itself.
 import ./helpers { played, season_of }
 import ./model { League, RoundNumber, round_count }
+import ./palette { Guernsey }
 import ./season { Bye, Deduction, Game, Season }
 import ./season_file { read_season }
 import ./season_text { byes, long_names, numbered, season_text }
@@ -18,35 +20,27 @@ fn sample() -> Season {
   ])
 }
 
-// What follows each `opening`, up to the next `closing`.
-fn between(svg: Str, opening: Str, closing: Str) -> List<Text> {
-  svg.split_text(opening).list()[1..].map(rest => "{rest.cut_text(closing).0}")
+test "the shade covers the finals places and no others" {
+  poster = Poster.of(sample(), 3)
+  row_height = poster.row_ys[1] - poster.row_ys[0]
+  bands = poster.svg.with_class("finals")
+  expect bands.map(band => (band.number("y"), band.number("height")))
+    == [(poster.row_ys[0] - row_height / 2, 2 * row_height)]
 }
 
-test "the shade covers the finals places and no others" {
-  history = History(sample(), 3)
-  layout = Layout(history)
-  band = between(as_svg(history), `class="finals"`, "/>")[0]
-  expect between(band, ` y="`, `"`) == ["{layout.row_top(0)}"]
-  expect between(band, `height="`, `"`) == ["{2 * layout.row_height}"]
-}
+// The colour of a club in `sample`, which gives them none of their own.
+fn default_color(club: Size) -> Text { "{Guernsey(sample().clubs[club], club).body}" }
 
 test "each club's line runs through its row in each round" {
-  history = History(sample(), 3)
-  layout = Layout(history)
-  ribbons = between(as_svg(history), `class="ribbon"`, "</g>")
+  poster = Poster.of(sample(), 3)
+  ribbons = poster.svg.with_class("ribbon")
   expect ribbons.size == 8
 
-  rows_by_club = [[0, 1, 2], [1, 0, 0], [2, 2, 1], [3, 3, 3]]
-  for club, rows in rows_by_club {
-    color = chart.guernsey_of(history, club).body
-    own = ribbons.filter(ribbon => ribbon.contains(`"` + "{color}"))
-    expect own.size == 2
-    for at, ribbon in own {
-      (from, to) = (layout.point(at + 1, rows[at]), layout.point(at + 2, rows[at + 1]))
-      path = between(ribbon, ` d="`, `"`)[0]
-      expect path.starts_with("M{from.x} {from.y}C") and path.ends_with(" {to.x} {to.y}")
-    }
+  for club, rows in [[1, 2, 3], [2, 1, 1], [3, 3, 2], [4, 4, 4]] {
+    color = default_color(club)
+    own = ribbons.filter(ribbon => ribbon.children.any(stroke => stroke.get("stroke") == color))
+    expect own.map(ribbon => poster.ends(ribbon))
+      == [((1, rows[0]), (2, rows[1])), ((2, rows[1]), (3, rows[2]))]
   }
 }
 
@@ -60,30 +54,13 @@ test "names can't break the markup" {
     and not svg.contains("<script")
 }
 
-// The round and the club nearest to each mark of one kind, as in "1A 2B".
-fn marked(history: History, kind: Str) -> Text {
-  layout = Layout(history)
-  var found = List<Text>()
-  for position in between(as_svg(history), `<g class="` + kind + `" transform="translate(`, ")") {
-    [x, y] =
-      position.words().filter_map(word => word.to_int()) else panic("a mark has an x and a y")
-    if y >= layout.chart_bottom() { continue }
-    ladder = history.ladders.min_by(each_one => (layout.round_x(each_one.round) - x).abs())
-      else panic("there's a round")
-    club = ladder.rows[(y - layout.row_top(0)) / layout.row_height].club
-    found.push("{ladder.round}{history.season.clubs[club].name}")
-  }
-
-  found.sorted().join(" ")
-}
-
 test "leaders are crowned, and a safe club has a shield from the round that it became safe" {
-  history = History(sample(), 3)
-  expect marked(history, "leader") == "1A 2B 3B"
-  expect marked(history, "became-safe") == "2B 3C"
-  expect marked(history, "safe") == "2B 3B 3C"
-  expect marked(history, "disc") == "1A 1B 1C 1D 2A 2C 2D 3A 3D"
-  expect marked(history, "tied") == ""
+  poster = Poster.of(sample(), 3)
+  expect poster.marked("leader") == "1A 2B 3B"
+  expect poster.marked("became-safe") == "2B 3C"
+  expect poster.marked("safe") == "2B 3B 3C"
+  expect poster.marked("disc") == "1A 1B 1C 1D 2A 2C 2D 3A 3D"
+  expect poster.marked("tied") == ""
 }
 
 // B has 12 points after round 3, C 6, A 4 and D 2, until B loses some.
@@ -92,34 +69,34 @@ fn sample_with_deduction(points: Int) -> Season {
 }
 
 test "a club has its shields from the round that it could afford its deduction" {
-  history = History(sample_with_deduction(1), 3)
-  expect marked(history, "became-safe") == "2B 3C"
-  expect marked(history, "safe") == "2B 3B 3C"
-  expect marked(History(sample_with_deduction(each(2, 7)), 3), each("safe", "became-safe"))
+  poster = Poster.of(sample_with_deduction(1), 3)
+  expect poster.marked("became-safe") == "2B 3C"
+  expect poster.marked("safe") == "2B 3B 3C"
+  expect Poster.of(sample_with_deduction(each(2, 7)), 3).marked(each("safe", "became-safe"))
     == "3B 3C"
 }
 
 test "a deduction that would cost a club its safety keeps its shields off every round's poster" {
-  history = History(sample_with_deduction(each(8, 12)), each(2, 3))
-  expect not marked(history, each("safe", "became-safe")).contains("B")
+  poster = Poster.of(sample_with_deduction(each(8, 12)), each(2, 3))
+  expect not poster.marked(each("safe", "became-safe")).contains("B")
 }
 
 test "a club has no cross while a rival's deduction to come could let it in" {
   var season = sample()
   season.finals_places = 1
-  expect marked(History(season, 3, true), "became-out") == "2C 2D 3A"
+  expect Poster.of(season, 3, run_home: true).marked("became-out") == "2C 2D 3A"
 
   season.deductions = [Deduction { round: 3, club: 1, points: 8 }]
-  expect marked(History(season, 3, true), "became-out") == "3A 3B 3D"
-  expect marked(History(season, 2, true), "became-out") == ""
+  expect Poster.of(season, 3, run_home: true).marked("became-out") == "3A 3B 3D"
+  expect Poster.of(season, 2, run_home: true).marked("became-out") == ""
 }
 
 test "fully tied clubs each have their own disc, and share the lead" {
-  history = History(season_of(4, 2, [played(1, 0, 9, 1, 9), played(1, 2, 5, 3, 5)]), 1)
-  expect marked(history, "tied") == "1A"
-  expect between(as_svg(history), `class="tied"`, "</g>")[0].count(">=<") == 3
-  expect marked(history, "disc") == "1A 1B 1C 1D"
-  expect marked(history, "leader") == "1A 1B 1C 1D"
+  poster = Poster.of(season_of(4, 2, [played(1, 0, 9, 1, 9), played(1, 2, 5, 3, 5)]), 1)
+  expect poster.marked("tied") == "1A"
+  expect poster.svg.with_class("tied")[0].children.count(sign => sign.text == "=") == 3
+  expect poster.marked("disc") == "1A 1B 1C 1D"
+  expect poster.marked("leader") == "1A 1B 1C 1D"
 }
 
 // A, C and E win, and the first two are fully tied.
@@ -129,18 +106,19 @@ fn three_winners(finals_places: Size) -> Season {
 }
 
 test "a finalist on percentage has a diamond, and a club that's tied for a place has none" {
-  expect marked(History(three_winners(1), 1), "on-percentage") == ""
-  expect marked(History(three_winners(2), 1), "on-percentage") == "1A 1C"
-  expect marked(History(three_winners(2), 1), "safe") == ""
-  expect marked(History(three_winners(3), 1), "on-percentage") == ""
-  expect marked(History(three_winners(3), 1), "safe") == "1A 1C 1E"
+  expect Poster.of(three_winners(1), 1).marked("on-percentage") == ""
+  expect Poster.of(three_winners(2), 1).marked("on-percentage") == "1A 1C"
+  expect Poster.of(three_winners(2), 1).marked("safe") == ""
+  expect Poster.of(three_winners(3), 1).marked("on-percentage") == ""
+  expect Poster.of(three_winners(3), 1).marked("safe") == "1A 1C 1E"
 }
 
 test "there's no diamond, even in the key, while a game is still to be played" {
   var season = three_winners(2)
   season.games[2] = Game { round: 1, home: 4, away: 5, timing: :postponed }
-  svg = as_svg(History(season, 1))
-  expect not svg.contains("on-percentage") and not svg.contains("on percentage")
+  poster = Poster.of(season, 1)
+  expect poster.marked("on-percentage") == ""
+  expect not poster.lettering().any(words => words.text.contains("on percentage"))
 }
 
 fn disrupted() -> Season {
@@ -157,16 +135,16 @@ fn disrupted() -> Season {
 }
 
 test "postponed games, byes, forfeits and cancellations are marked where they happened" {
-  history = History(disrupted(), 3)
-  expect marked(history, "postponed") == "1A 1B 2A 2C"
-  expect marked(history, "made_up") == "3A 3B"
-  expect marked(history, "bye") == "1E 2D 3A"
-  expect marked(history, "forfeit") == "1D 3C"
-  expect marked(history, "cancelled") == "2B 2E"
+  poster = Poster.of(disrupted(), 3)
+  expect poster.marked("postponed") == "1A 1B 2A 2C"
+  expect poster.marked("made_up") == "3A 3B"
+  expect poster.marked("bye") == "1E 2D 3A"
+  expect poster.marked("forfeit") == "1D 3C"
+  expect poster.marked("cancelled") == "2B 2E"
 }
 
 test "a postponed last-round game keeps its mark, beside the one for its result" {
-  history = History(
+  poster = Poster.of(
     season_of(6, 2, [
       Game { ..played(3, 0, 9, 1, 5), timing: :postponed },
       Game { round: 3, home: 2, away: 3, timing: :postponed, outcome: :forfeited(:away) },
@@ -174,10 +152,10 @@ test "a postponed last-round game keeps its mark, beside the one for its result"
     ]),
     3,
   )
-  expect marked(history, "postponed") == "3A 3B 3C 3D 3E 3F"
-  expect marked(history, "made_up") == "3A 3B"
-  expect marked(history, "forfeit") == "3D"
-  expect marked(history, "cancelled") == "3E 3F"
+  expect poster.marked("postponed") == "3A 3B 3C 3D 3E 3F"
+  expect poster.marked("made_up") == "3A 3B"
+  expect poster.marked("forfeit") == "3D"
+  expect poster.marked("cancelled") == "3E 3F"
 }
 
 test "a club can have a mark at every corner" {
@@ -189,17 +167,19 @@ test "a club can have a mark at every corner" {
   ])
   season.games[3].outcome = season.games[each(0..=3)].outcome
   season.round_dates.push("")
-  expect marked(History(season, 4), each("made_up", "forfeit", "cancelled", "postponed"))
+  expect Poster.of(season, 4)
+    .marked(each("made_up", "forfeit", "cancelled", "postponed"))
     .contains("4A")
 }
 
 test "a deduction has a badge in its round, which the key explains from then on" {
   var season = sample()
   season.deductions = List.filled(each(1, 2), Deduction { round: 2, club: 3, points: 1 })
-  expect marked(History(season, 3), "deducted") == "2D"
-  expect as_svg(History(season, each(2, 3))).count(">Points deducted<") == 1
-  expect marked(History(season, 1), "deducted") == ""
-  expect not as_svg(History(season, 1)).contains(each(">Points deducted<", ">Ded<"))
+  expect Poster.of(season, 3).marked("deducted") == "2D"
+  expect Poster.of(season, each(2, 3)).lettering().count(words => words.text == "Points deducted")
+    == 1
+  expect Poster.of(season, 1).marked("deducted") == ""
+  expect not Poster.of(season, 1).lettering().any(words => words.text is "Points deducted" | "Ded")
 }
 
 test "a deduction's badge covers nothing, even when every corner is taken" {
@@ -211,7 +191,7 @@ test "a deduction's badge covers nothing, even when every corner is taken" {
   })
 
   poster = Poster(season_text(["A", "B"], numbered(rounds)), 20)
-  spots = poster.svg.with_tag("g").filter(group => not group.with_tag("title").is_empty())
+  spots = poster.spots()
   expect spots.count(
     spot => spot.with_tag("g").count(mark => mark.children[0].get("r") == "10") == 5
   ) == 1
@@ -231,8 +211,7 @@ test "a deduction's badge covers nothing, even when every corner is taken" {
 }
 
 test "the table has the latest figures, in the order that the lines end" {
-  figures = between(as_svg(History(sample(), 3)), `class="table"`, "</g>")[0]
-  cells = between(figures, "<text", "</text>").map(cell => "{cell.cut('>').1 else ""}")
+  cells = Poster.of(sample(), 3).svg.with_class("table")[0].with_tag("text").map(cell => cell.text)
   expect cells.join(" ")
     == [
       "1 2 3 4",
@@ -250,12 +229,13 @@ test "the table has the latest figures, in the order that the lines end" {
 }
 
 test "a club with no colours of its own has discs that match its line" {
-  history = History(sample(), 3)
-  discs = between(as_svg(history), "<g><title>", "</g>")
-  for id, club in history.season.clubs {
-    fill = `fill="` + "{chart.guernsey_of(history, id).body}"
-    expect discs.filter(disc => disc.contains(fill)).map(disc => "{disc.cut(',').0}")
-      == List.filled(3, club.name)
+  spots = Poster.of(sample(), 3).spots()
+  for id, club in sample().clubs {
+    color = default_color(id)
+    own = spots.filter(
+      spot => spot.with_tag("g")[0].children.any(part => part.get("fill") == color)
+    )
+    expect own.map(spot => spot.club_name()) == List.filled(3, club.name)
   }
 }
 
@@ -305,14 +285,12 @@ test "an earlier round's poster is the one that was drawn at the time" (
 // What's later in an SVG is painted over what's earlier.
 test "the shade, the ties and the lines are painted in turn, under the discs" {
   season = season_of(4, 2, [played(1, 0, 9, 1, 9), played(1, 2, 5, 3, 5), played(2, 0, 9, 2, 5)])
-  svg = as_svg(History(season, 2))
-  layers = [`class="finals"`, `class="tied"`, `class="ribbon"`, "<g><title>", `class="table"`]
-  for at in 1..layers.size {
-    above = svg.cut_text(layers[at]).1 else panic("each layer is there")
-    expect svg.contains(layers[at - 1]) and not above.contains(layers[at - 1])
-  }
-
-  expect not svg.cut_text(`class="finals"`).0.contains(">ROUND<")
+  layers: List<Text> = ["finals", "ROUND", "tied", "ribbon", "spot", "table"]
+  var painted: List<Text> = Poster.of(season, 2).svg.children
+    .map(part => if part.is_spot() { "spot" } else { "{part.get("class")}{part.text}" })
+    .filter(name => layers.has(name))
+  painted.dedup()
+  expect painted == layers
 }
 
 // Every club has a bye in every round, so they're all fully tied throughout.
@@ -330,12 +308,17 @@ fn all_idle(
 test "a crowded poster grows, so that tied clubs and their marks stay apart" {
   date = each("", "Saturday 11 April and Sunday 12 April")
   poster = all_idle(List.filled_by(24, id => "Club {id}"), 30, date)
-  spots = poster.svg.with_tag("g").flat_map(group => group.with_class("disc"))
-  expect Set.of(spots.map(disc => poster.place(disc.point()))).size == 24 * 30
+  discs = poster.spots().flat_map(spot => spot.with_class("disc"))
+  expect Set.of(discs.map(disc => poster.place(disc.point()))).size == 24 * 30
 
   // A crown reaches 37 up, a safe tag 43 down, and a badge 29 to either side.
   expect poster.row_ys[1] - poster.row_ys[0] > 37 + 43
-  expect poster.round_xs[1] - poster.round_xs[0] > max(2 * 29, layout.date_font.width(date))
+  round_width = poster.round_xs[1] - poster.round_xs[0]
+  expect round_width > 2 * 29
+
+  dates = poster.lettering().filter(words => words.text == date)
+  expect dates.size == if date.is_empty() { 0 } else { 30 }
+  expect dates.all(words => words.right - words.left < round_width)
 }
 
 test "a long date stays clear of the table, and leaves the rounds' title on the page" {
@@ -357,7 +340,7 @@ test "a long title shrinks to fit the page" {
 
 test "points are dark on a pale disc, and white on a dark one" {
   poster = all_idle(["A, white", "B, black"], 1)
-  discs = poster.svg.with_tag("g").flat_map(group => group.with_class("disc"))
+  discs = poster.spots().flat_map(spot => spot.with_class("disc"))
   expect discs.map(disc => disc.children.map(part => part.get("fill")).join(" "))
     == ["#ffffff #1d262b", "#000000 #ffffff"]
 }

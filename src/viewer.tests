@@ -5,6 +5,7 @@ import ./history { History }
 import ./lettering { Font }
 import ./palette { Guernsey }
 import ./poster { as_svg }
+import ./season { Season }
 import ./season_file { read_season }
 
 pub data Element { tag: Text, attributes: Map<Text, Text>, text: Text, children: List<Element> }
@@ -77,7 +78,11 @@ fn numbering(labels: [Label]) -> List<Label> {
 
 // The poster of a season file after a round.
 pub fn Poster.new(file: Str, round: Int, run_home: Bool = false) -> Poster {
-  svg = parse(as_svg(History(read_season(file), round, run_home)))
+  Poster.of(read_season(file), round, run_home)
+}
+
+pub fn Poster.of(season: Season, round: Int, run_home: Bool = false) -> Poster {
+  svg = parse(as_svg(History(season, round, run_home)))
   labels = svg.with_tag("text").map(text => {
     (x, y) = text.point()
     Label { text: text.text, x, y }
@@ -102,6 +107,37 @@ pub fn Poster.place(self, point: (Int, Int)) -> (Int, Int) {
   (column + 1, row + 1)
 }
 
+// The places that a piece of a club's line runs from and to.
+pub fn Poster.ends(self, ribbon: Element) -> ((Int, Int), (Int, Int)) {
+  [x, y, _, _, _, _, end_x, end_y] = ribbon.children[0].numbers("d") else panic("it's one curve")
+  (@place((x, y)), @place((end_x, end_y)))
+}
+
+// A spot is all that's drawn for a club in a round. It has a title, which a browser shows under the
+// pointer, and then its marks, starting with the disc or the shield.
+pub fn Element.is_spot(self) -> Bool { @tag == "g" and not @with_tag("title").is_empty() }
+
+pub fn Element.club_name(self) -> Text { @with_tag("title")[0].text.cut(',').0 }
+
+pub fn Poster.spots(self) -> List<Element> { @svg.children.filter(child => child.is_spot()) }
+
+// The round and the club nearest to each mark of one kind, as in "1A 2B".
+pub fn Poster.marked(self, class: Str) -> Text {
+  spots = @spots()
+  marks = @svg.with_class(class) + spots.flat_map(spot => spot.with_class(class))
+  found: List<Text> = marks.map(mark => {
+    (x, y) = mark.point()
+    nearest = spots.min_by(spot => {
+      (spot_x, spot_y) = spot.with_tag("g")[0].point()
+      (spot_x - x).abs() + (spot_y - y).abs()
+    }) else panic("the chart has a spot")
+
+    "{@place(nearest.with_tag("g")[0].point()).0}{nearest.club_name()}"
+  })
+
+  found.sorted().join(" ")
+}
+
 // Each shape in the key, with the words to the right of it.
 pub fn Poster.key(self) -> List<(List<Element>, Text)> {
   @svg.with_class("key").map(entry => {
@@ -121,7 +157,7 @@ pub fn Poster.section(self, title: Str) -> Text? {
 }
 
 // The box around a text's capitals. With no typeface at hand, its width is the program's estimate.
-data Lettering { text: Text, left: Int, right: Int, top: Int, bottom: Int }
+pub data Lettering { text: Text, left: Int, right: Int, top: Int, bottom: Int }
 
 fn Element.lettering(self, origin: (Int, Int)) -> List<Lettering> {
   if @tag != "text" {
@@ -141,9 +177,12 @@ fn Element.lettering(self, origin: (Int, Int)) -> List<Lettering> {
   [Lettering { text: @text, left, right: left + width, top: bottom - size * 72 / 100, bottom }]
 }
 
+// Every text on the poster, in a group or not.
+pub fn Poster.lettering(self) -> List<Lettering> { @svg.lettering((0, 0)) }
+
 // Each text that runs off the page or into another.
 pub fn Poster.misprints(self) -> List<Text> {
-  boxes = @svg.lettering((0, 0)).sorted_by(box => box.top)
+  boxes = @lettering().sorted_by(box => box.top)
   (width, height) = (@svg.number("width"), @svg.number("height"))
   var found = List<Text>()
   for at, box in boxes {
