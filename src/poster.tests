@@ -5,7 +5,7 @@ import ./model { League, RoundNumber, round_count }
 import ./palette { Guernsey }
 import ./season { Bye, Deduction, Game, Season }
 import ./season_file { read_season }
-import ./season_text { byes, long_names, numbered, season_text }
+import ./season_text { ClubCount, Letters, Rounds, byes, long_names, numbered, season_text }
 import ./viewer { Poster }
 
 // A leads after round 1 and B after rounds 2 and 3. B is safe after round 2.
@@ -344,10 +344,6 @@ test "points are dark on a pale disc, and white on a dark one" {
   expect discs.map(disc => disc.children.map(part => part.get("fill")).join(" "))
     == ["#ffffff #1d262b", "#000000 #ffffff"]
 }
-
-type Letters = Int where 1 <= it <= 60
-type ClubCount = Int where 2 <= it <= 16
-type Rounds = Int where 1 <= it <= 24
 
 test "no words run into each other or off the page, whatever the marks and dates" (
   league: League,

@@ -1,6 +1,6 @@
 // Reads the panel back from the poster, by the names across it and the rounds down its side.
 import ./model { League, RoundNumber, body_color, names, round_count }
-import ./season_text { byes, long_names, numbered, season_text }
+import ./season_text { ClubCount, Letters, Rounds, byes, long_names, numbered, season_text }
 import ./viewer { Element, Poster }
 
 // Each club in turn, with its games, as in ("R4", "v Nhill"), in the order they're read.
@@ -49,17 +49,14 @@ test "the panel has each club's games to come, until the season is over" (
   expect Poster(league.file(), last).svg.with_class("run-home").is_empty()
 }
 
-type Letters = Int where 1 <= it <= 60
-type ClubCount = Int where 2 <= it <= 12
-type Rounds = Int where 2 <= it <= 24
-
 // The first two clubs meet in every round, and the rest have byes. Round 1's game is postponed.
 test "a long run home is all there, and no words run into each other or off the page" (
   club_count: ClubCount,
-  rounds: Rounds,
+  rounds_to_come: Rounds,
   name_size: Letters,
   has_new_date: Bool,
 ) {
+  rounds = 1 + rounds_to_come
   clubs = long_names(club_count, name_size)
   note = if has_new_date { ", postponed to round {rounds}" } else { ", postponed" }
   fixture = numbered(List.filled_by(rounds, at => {
@@ -72,7 +69,7 @@ test "a long run home is all there, and no words run into each other or off the 
   var expected = List<(Text, List<(Text, Text)>)>()
   for id, club in clubs {
     game = if id == 0 { "v {clubs[1]}" } else if id == 1 { "at {clubs[0]}" } else { "bye" }
-    var games = List.filled_by(rounds - 1, at => ("R{at + 2}", game))
+    var games = List.filled_by(rounds_to_come, at => ("R{at + 2}", game))
     if id < 2 {
       games.push((if has_new_date { "R{rounds}" } else { "TBA" }, game))
     }

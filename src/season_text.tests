@@ -48,6 +48,11 @@ pub fn two_clubs(
   season_text(towns(2), numbered(lines))
 }
 
+// The sizes of generated seasons that crowd a poster.
+pub type Letters = Int where 1 <= it <= 60
+pub type ClubCount = Int where 2 <= it <= 16
+pub type Rounds = Int where 1 <= it <= 24
+
 // Clubs named AAA, BBB and so on, with that many letters.
 pub fn long_names(count: Size, letters: Size) -> List<Text> {
   List.filled_by(count, id => "{Char(u8(65 + id))}".repeat(letters))
