@@ -1,62 +1,17 @@
 # The Season Ladder Chart
 
-Draws an Australian rules football league's season as an SVG poster. Each club's line weaves through
-its ladder position after every round, over the shaded finals places. A crown marks the leader, and a
-shield marks a club that's safe in the finals. Once the season is over, a white diamond with a % marks
-a club that got in on percentage. Postponed games, byes, forfeits, deductions and ties are marked too.
+This program draws an Australian rules football league's season as a poster. The league's secretary
+keeps the fixture, the scores and the rules for points in a text file. From that, the program works
+out the ladder after every round, draws each club's line weaving through its positions, and marks
+when a place in the finals became certain.
 
-    stet build
-    tmp/main examples/mallee-plains.txt --out poster.svg
-    tmp/main examples/mallee-plains.txt --round 15 --text
-    tmp/main examples/mallee-plains.txt --round 15 --run-home --out poster.svg
+The ladders and the promises about the finals are [proved](#whats-proved). Reading the file, and
+wording and drawing the result, are [only tested](#whats-only-tested).
 
-It prints the poster unless there's an `--out`, and `-` reads the season from standard input.
-`--round N` shows the season as it stood after round N, and `--text` gives the ladder as plain text.
-It exits with 1 for a mistake or a missing result in the season, and with 2 for a bad option or a
-file that it can't read or write.
+## Making a poster
 
-`--out` never replaces a season file. It exits with 2, names the file and leaves it alone, if that has
-a `league:` line and a `club:` line, isn't UTF-8 text, or has a control character other than a tab or
-a line break.
+Here is a small season, with two of its three rounds played. It's in examples/avon-valley.txt.
 
-It looks when it starts, and again just before it replaces the file. A season can still be lost if
-another program saves it there in the instant after that last look, or by then hasn't written its
-`league:` and `club:` lines. If `--out` is a symbolic link, that instant includes the time taken to
-write the output.
-
-## The run home
-
-`--run-home` says who can still make the finals, on the poster and in `--text`, and works with
-`--round`. Each club that has no label in the Finals column gets one of these.
-
-| Label | Meaning |
-|-|-|
-| `Out from R14` | Since round 14, enough rivals to fill the finals have each been sure of more points than it can reach. |
-| `Missed on percentage` | The season is over, and it isn't out. |
-| `Win 2 of 3` | Any two wins from its three games left would make it safe, and one might not. Games left include postponed ones, but not byes. |
-| `In the hunt` | It isn't out, but even winning all of its games wouldn't make it safe without other results. |
-
-Like safety, these are cautious: they ignore percentage, and that rivals play each other. So a club
-may need fewer wins than it's told, and one that isn't marked out may already have no real chance.
-
-They allow for forfeits too, and the poster says so where that can matter. If `forfeit loss` is
-negative, safety allows for a club forfeiting its games left. If `forfeit win` is below `win`, or
-`forfeit loss` is above `loss`, the wins needed allow for games won by forfeit. So a club can be
-`In the hunt` though wins on the field would make it safe.
-
-Until the season is over, each club's games to come are listed too. `v` is at home, `at` is away,
-and `TBA` is a postponed game with no new date.
-
-    Boort: R16 v Echuca, R17 bye, R17 at Colac, R18 v Donald, TBA at Avoca
-
-The poster has them in a panel, with a column for each club and a row for each round. A cross marks
-the round that a club is out from, and its line is thin and faded from there.
-
-## The season file
-
-It's plain text, saved as UTF-8.
-
-    # A line that starts with # is a comment.
     league: Avon Valley Football League
     rounds: 3
     finals: 2
@@ -65,24 +20,69 @@ It's plain text, saved as UTF-8.
 
     club: Avoca, navy, white
     club: Boort, #c8102e
+    club: Colac
     club: Sea Lake
 
     round 1: 11 Apr
-    Avoca 12.8 (80) v Boort 9.11 (65)
-    bye: Sea Lake
+    Avoca 12.8 (80) v Sea Lake 9.11 (65)
+    Boort 14.10 (94) v Colac 8.6 (54)
 
-    round 2
-    Boort v Sea Lake, postponed
-    bye: Avoca
-    deduct: Boort, 4, ineligible player
+    round 2: 18 Apr
+    Boort 7.7 (49) v Avoca 13.12 (90)
+    Colac 10.5 (65) v Sea Lake 9.11 (65)
 
-    round 3
-    Sea Lake v Avoca
-    bye: Boort
+    round 3: 25 Apr
+    Avoca v Colac
+    Sea Lake v Boort
+
+Run `stet build` once, in this folder, to make the program, tmp/main. Then check the ladder as text.
+
+    $ tmp/main examples/avon-valley.txt --text
+    Avon Valley Football League
+    The ladder after round 2 of 3
+
+       Club      P  W  L  D  For  Agst       %  Pts  Finals
+    1  Avoca     2  2  0  0  170   114  149.12    8  Safe from R2
+    2  Boort     2  1  1  0  143   144   99.31    4
+    3  Sea Lake  2  0  1  1  130   145   89.66    2
+    4  Colac     2  0  1  1  119   159   74.84    2
+
+Avoca is safe, since only Boort can still reach its 8 points and two clubs make the finals. The next
+command prints nothing, and saves the poster as an SVG file that a web browser can show or print.
+
+    $ tmp/main examples/avon-valley.txt --out poster.svg
+
+On the poster, the finals places are shaded. A crown marks the leader, and a shield marks a club
+that's safe. Postponed games, byes, forfeits, deductions and ties are marked too. Once the season is
+over, a white diamond in the last round marks a club that got in `On percentage`. Clubs that are fully
+tied across the finals line are labelled `Tied`, and the league has to decide between them.
+
+Each week, add the scores to the file and run the command again. For a whole season with a little of
+everything in it, try examples/mallee-plains.txt.
+
+| Option | What it does |
+|-|-|
+| `--out FILE` | It saves the result to FILE instead of printing it. |
+| `--text` | It gives the ladder as plain text instead of the poster. |
+| `--round N` | It shows the season as it stood after round N. |
+| `--run-home` | It adds who's out, how many wins will do, and the games to come. |
+
+To read the season from standard input, give `-` as its name. The program exits with 1 for a mistake
+or a missing result in the season, and with 2 for a bad option or a file that it can't read or write.
+
+`--out` won't replace a season file. It exits with 2, names the file and leaves it alone, if that has
+a `league:` line and a `club:` line, isn't UTF-8 text, or has a control character other than a tab or
+a line break. That check has [limits](#limits).
+
+## The season file
+
+The file is plain text, saved as UTF-8, and a line that starts with # is a comment. It begins with the
+five settings in the example above, where `finals` is the number of clubs that make the finals, and
+`win` and `draw` are the points for each. The clubs come next, and then the rounds.
 
 List the whole fixture from the start, since safety depends on the games to come. Each club needs one
-game or bye in each round. A club's colours, a round's date and the totals in brackets are optional.
-A total that's given is checked.
+game or bye in each round, and a bye is written as `bye: Sea Lake`. A club's colours, a round's date
+and the totals in brackets are optional. A total that's given is checked.
 
 | A game that was | Write |
 |-|-|
@@ -114,9 +114,10 @@ These settings are optional, and go above round 1.
 
 ## Deductions
 
-A `deduct:` line goes anywhere among a round's games and byes. It gives the club, the points, from 1
-to 1000000, and an optional reason, which may contain commas. The club has that many fewer points
-from that round's ladder on, even if that's below zero. It still needs its game or bye.
+A line such as `deduct: Boort, 4, ineligible player` goes anywhere among a round's games and byes. It
+gives the club, the points, from 1 to 1000000, and an optional reason, which may contain commas. The
+club has that many fewer points from that round's ladder on, even if that's below zero. It still needs
+its game or bye.
 
 The points are plain digits, so `+4` and `1,000` are refused. A reason that starts with a digit needs
 a space after the comma, as in `deduct: Boort, 4, 2 ineligible players`.
@@ -140,11 +141,39 @@ reveal a later deduction. It reveals nothing else that came later, though a post
 with the date that the file now gives it. Entering later scores never changes an earlier round's marks
 or labels.
 
+## The run home
+
+`--run-home` says who can still make the finals, on the poster and in `--text`, and works with
+`--round`. Each club that has no label in the Finals column gets one of these.
+
+| Label | Meaning |
+|-|-|
+| `Out from R14` | Since round 14, enough rivals to fill the finals have each been sure of more points than it can reach. |
+| `Missed on percentage` | The season is over, and it isn't out. |
+| `Win 2 of 3` | Any two wins from its three games left would make it safe, and one might not. Games left include postponed ones, but not byes. |
+| `In the hunt` | It isn't out, but even winning all of its games wouldn't make it safe without other results. |
+
+Like safety, these are cautious: they ignore percentage, and that rivals play each other. So a club
+may need fewer wins than it's told, and one that isn't marked out may already have no real chance.
+
+They allow for forfeits too, and the poster says so where that can matter. If `forfeit loss` is
+negative, safety allows for a club forfeiting its games left. If `forfeit win` is below `win`, or
+`forfeit loss` is above `loss`, the wins needed allow for games won by forfeit. So a club can be
+`In the hunt` though wins on the field would make it safe.
+
+Until the season is over, each club's games to come are listed too. `v` is at home, `at` is away,
+and `TBA` is a postponed game with no new date.
+
+    Boort: R16 v Echuca, R17 bye, R17 at Colac, R18 v Donald, TBA at Avoca
+
+The poster has them in a panel, with a column for each club and a row for each round. A cross marks
+the round that a club is out from, and its line is thin and faded from there.
+
 ## What's proved
 
 The proofs cover the ladders, and the decisions about who gets which mark or label. Reading the file,
 and wording and drawing the result, are only tested. That includes `deduct:` lines, their badges and
-their notes. The promises about the finals have limits, which come last.
+their notes. The promises about the finals have [limits](#limits).
 
 ### The ladders
 
@@ -166,11 +195,12 @@ their notes. The promises about the finals have limits, which come last.
 
 A club is *sure of* the points that it has, plus those for its byes to come, less any penalty for
 forfeiting its remaining games, and less its deductions in later rounds. Its *reach* is what it would
-have with the best result in every game left, even against other rivals, and its byes. So a place can
-be certain before it's called safe.
+have with its byes and the best result in every game left, even against other rivals, and with nothing
+taken off for a later deduction. So a place can be certain before it's called safe. A postponed game
+is one of those left until its result counts.
 
-- A club is safe just when too few rivals can reach the points that it's sure of to push it out. It
-  then stays safe.
+- A club is safe just when too few rivals can reach the points that it's sure of, or more, to push it
+  out. It then stays safe.
 - However the remaining games go, a safe club finishes inside the finals places, and isn't tied with
   a club outside them.
 - A club gets a shield in a round just when it's safe then, however far the chart goes on.
@@ -195,48 +225,65 @@ be certain before it's called safe.
 - Later results don't change who was safe or out after a round, its shields and crosses, or the wins
   needed. That the printed labels stay the same too is only tested.
 
-### Where the promises stop
-
-- They take the fixture and the league's rules as they stand in the file.
-- A safe club is also inside the finals places on every ladder on the way, and a club that's out is
-  below them, but only if a bye earns no more than the best result of a game.
-- **They hold for every deduction in the file, but one that's added later can undo them.** One from
-  the club can undo "safe" or the wins needed, and one from a rival can undo "out".
-
 ## What's only tested
 
-Generated seasons of two to six clubs over five rounds, with and without deductions, are compared with
-a plain model (src/model.tests), which calls none of the program. The poster is read back from its
-SVG, by its own numbering and key (src/viewer.tests).
+The tests generate seasons of two to six clubs over five rounds, with and without deductions, and
+compare the program's answers with those of a plain model, which calls none of the program. They read
+the poster back from its SVG, by its own numbering and key.
 
-- Against the model: that a good file is accepted and read as it was written, the order of tied
-  clubs, the printed ladder, and that `--round` reaches the poster.
-- Against the model, on the poster: each line, disc, shield, diamond, crown, badge and tie, with its
-  colour and place; the names, dates, shading and finals line; the table, with its games played,
-  rounded percentages and the wording of its labels; and the banner, rules and notes.
-- Against the model, with `--run-home`: the wins needed, for which the model tries every choice of
-  games; the labels and the games to come, in the text and on the poster; and each cross and faded
-  line. The faded colours themselves were only checked by eye, and for dark lettering.
-- On each week's file of a generated season: that no round's chart makes a promise that a deduction
-  breaks, and that later scores change none of its marks or labels.
-- On generated seasons: that a lost, repeated, misplaced or misnamed line of the fixture is refused;
-  that any kind of line break is read; that an earlier round's poster or run home gives away no later
-  result or deduction's reason; that the poster mentions forfeits wherever they change safety or the
-  wins needed; that no words on the poster overlap or run off the page, even with a long reason for a
-  deduction; the exit codes; and that no season file is overwritten, even in another encoding or with
-  a stray control character.
-- On each step of a run: that a season that's saved to `--out` then is kept, up to the last look.
-- On a `deduct:` line: that any short mix of digits, signs and commas takes the points that it seems
-  to, or is refused. On an overdue game: that each way out that its refusal offers works.
-- On a game's line: that a total is accepted only if it's right, and that each mix of good and bad
-  scores with up to three notes is read as it was written, or refused.
-- On chosen examples: other mistakes in the file and their messages, the key, default colours, the
-  order of painting, spacing on a crowded poster, a very large season, and saving the file.
+- A good file is accepted and read as it was written. The order of tied clubs and the printed ladder
+  agree with the model, and `--round` reaches the poster.
+- Each line, disc, shield, diamond, crown, badge and tie on the poster has the model's colour and
+  place. The names, dates, shading, finals line, banner, rules and notes agree with the model too, and
+  so does the table, with its games played, rounded percentages and the wording of its labels.
+- With `--run-home`, the wins needed agree with the model, which tries every choice of games. So do the
+  labels, the games to come, and each cross and faded line. The faded colours themselves were only
+  checked by eye, and for dark lettering.
+- In each week's file of a generated season, every round's promises are kept despite any deduction,
+  and later scores change none of its marks or labels. An earlier round's poster or run home gives
+  away no later result or deduction's reason.
+- The poster mentions forfeits wherever they change safety or the wins needed. No words on it overlap
+  or run off the page, even with a long reason for a deduction.
+- A lost, repeated, misplaced or misnamed line of the fixture is refused, and so is any setting that's
+  given twice. Any kind of line break is read.
+- On a game's line, a total is accepted only if it's right, and each mix of good and bad scores with up
+  to three notes is read as it was written, or refused. Each way out that's offered for an overdue
+  game works.
+- On a `deduct:` line, any short mix of digits, signs and commas takes the points that it seems to, or
+  is refused.
+- The exit codes are right, and no season file is overwritten, even in another encoding or with a stray
+  control character. One that's saved to `--out` at any step of a run is kept, up to the last look.
+- Chosen examples cover other mistakes in the file and their messages, the key, default colours, the
+  order of painting, spacing on a crowded poster, a very large season, saving the file, and this page's
+  first example.
 
-The widths of text are estimates for Helvetica and Arial, and no test uses a real typeface. In a
-wider one, such as DejaVu, a long name can touch the table's figures and the title can be cut off.
+Overflow and indexes are checked as the program runs, wherever the compiler can't rule out a fault.
+One such index is that a club's badges in a round fit the five places for them.
 
-## What's checked at run time
+## Limits
 
-Overflow and indexes are checked wherever the compiler can't rule out a fault. One such index is
-that a club's badges in a round fit the five places for them.
+- The promises about the finals take the fixture and the league's rules as they stand in the file.
+- **They hold for every deduction in the file, but one that's added later can undo them.** One from
+  the club can undo "safe" or the wins needed, and one from a rival can undo "out".
+- They are about the final ladder. A safe club is also inside the finals places on every ladder on the
+  way, and a club that's out is below them, but only if a bye earns no more than the best result of a
+  game.
+- `--out` looks for a season when the program starts, and again just before it replaces the file. A
+  season can still be lost if another program saves it there in the instant after that last look, or
+  by then hasn't written its `league:` and `club:` lines. If `--out` is a symbolic link, that instant
+  includes the time taken to write the output.
+- The widths of text are estimates for Helvetica and Arial, and no test uses a real typeface. In a
+  wider one, such as DejaVu, a long name can touch the table's figures and the title can be cut off.
+
+## Changing the program
+
+NOTES.md has the rules that a change has to keep. Check one with `stet prove --thorough`, and then
+`stet test --thorough --scripts`.
+
+In src/, season_file.stet reads a season, history.stet works out its ladders and labels, and
+poster.stet or text_report.stet shows them. The promises about the finals are proved in harms.stet,
+and later_results.stet proves that later results change no earlier round.
+
+A module's tests are beside it, and src/commands/ has tests of the whole command, with a file for each
+subject. They write season files with season_text.tests, generate seasons with model.tests, and read
+posters with viewer.tests.
