@@ -81,14 +81,19 @@ pub proof fn cheapest_come_first(costs: [Int], sorted: [Int], count: Int, budget
       discounts(costs, price) == discounts(sorted, price)
         and discounts(sorted, price) >= count * price - sorted[..count].sum()
     } by {
+      // Sorting the costs leaves their discounts the same.
       permutation_sum(sorted, costs, cost => max(price - cost, 0))
       discounts_of_the_first(sorted, count, price)
     }
 
     // The dearest of the cheapest costs is the price that makes the bound exact.
     spec dearest = if count == 0 { 0 } else { sorted[count - 1] }
+
+    // A price can't be negative, and this one isn't.
     prove every cost in sorted { cost >= 0 }
     discounts_of_the_first(sorted, count, dearest)
+
+    // At that price, the bound is just the sum of the cheapest costs.
     prove discounts(costs, dearest) == count * dearest - sorted[..count].sum()
   }
 }

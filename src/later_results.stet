@@ -83,6 +83,9 @@ proof fn club_is_the_same(a: Season, b: Season, round: Int, club: Int) {
     meetings_to_come(a.games, club, rival, round) == meetings_to_come(b.games, club, rival, round)
   }
 
+  // The club loses as much in all in both seasons, and as much by this round.
   deductions_are_past_or_ahead(a, club, round)
+
+  // So it has as much still to lose.
   deductions_are_past_or_ahead(b, club, round)
 }

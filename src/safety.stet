@@ -1,6 +1,6 @@
 // Decides when a place in the finals is certain, or is lost, from points alone. README.md
-// speaks of the points that a club is "sure of", and those that it can "reach". Each function that
-// the program runs has its rule further down, under the same name with `_after`.
+// speaks of the points that a club is "sure of", and those that it can "reach". The rules for
+// those two, and for `is_safe` and `is_out`, are further down, under the same names with `_after`.
 import ./season { ClubId, Game, Rules, Season }
 import ./tally {
   Tally, byes_left_after, byes_only_pass, deducted_ahead, deducted_in_all, deducted_points,
@@ -266,6 +266,8 @@ pub proof fn bounds_only_narrow(season: Season, club: Int, round: Int, future: S
   games_narrow_the_bounds(season.games, season.rules, club, round, future.games, later)
   byes_only_pass(season.byes, club, round, later)
   deductions_only_grow(future, club, round, later)
+
+  // Sure points leave out all of a club's deductions, whichever rounds they're in.
   deductions_are_past_or_ahead(season, club, round)
   deductions_are_past_or_ahead(future, club, later)
 }
